@@ -46,3 +46,17 @@ test "an old session needs the password to delete the account" with scenarios {
     expect ann.call("DELETE", "/me", `{"password":"ann password"}`).status() == 204
   })
 }
+
+test "a flawed guide is refused, with the reason" with scenarios {
+  with_server(() => {
+    boss = log_in("boss")
+    reply = boss.post("/guides", washer_json().replace(`["drain"]`, `["spin"]`))
+    expect reply.status() == 400 and reply.text_at("error") == "flawed_guide"
+    expect reply.text_at("message") == "spin isn't one of the guide's tests."
+
+    // Neither a misspelled field nor a name that's used twice may quietly drop something.
+    expect boss.post("/guides", washer_json().replace("single_use", "singleuse")).status() == 400
+    expect boss.post("/guides", washer_json().replace("hose-clamp", "bolts")).status() == 400
+    expect boss.post("/guides", washer_json()).int_at("revision") == 1
+  })
+}

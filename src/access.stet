@@ -1,5 +1,7 @@
 // Who may do what.
+import error
 import server/http
+import server/members
 
 // A role includes those below it. The ranks are saved with the accounts.
 pub table Role | rank: Int {
@@ -9,3 +11,8 @@ pub table Role | rank: Int {
 }
 
 pub type Engineer = http.Staff<Text>
+
+pub fn permission_to_set_roles(caller: Engineer) -> members.Permission {
+  if caller.role < Role.admin.rank { fail error.forbidden("Only an admin can set roles.") }
+  members.as_staff(caller)
+}

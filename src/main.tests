@@ -60,3 +60,37 @@ test "a flawed guide is refused, with the reason" with scenarios {
     expect boss.post("/guides", washer_json()).int_at("revision") == 1
   })
 }
+
+test "a technician can list the guides and read each revision" with scenarios {
+  with_server(() => {
+    (boss, ann) = (log_in("boss"), sign_up("ann"))
+    _ = boss.post("/guides", washer_json())
+    _ = boss.post("/guides", washer_json().replace("PUMP-7", "PUMP-8"))
+
+    first = ann.get("/guides?limit=1")
+    expect first.json_at("guides") == `[{"model":"wm-200","revision":1}]`
+    expect ann.get("/guides?from={first.text_at("next")}").int_at("guides.0.revision") == 2
+    expect ann.get("/guides/wm-200/1").text_at("parts.pump.part_number") == "PUMP-7"
+    expect ann.get("/guides/wm-200/2").text_at("parts.pump.part_number") == "PUMP-8"
+    expect ann.get("/guides/wm-200/3").status() == 404
+    expect anonymous().get("/guides").status() == 401
+  })
+}
+
+test "only an admin appoints and dismisses engineers" with scenarios {
+  with_server(() => {
+    [eve_id, bo_id] = ["eve", "bo"].map(name => {
+      anonymous().post("/join", "name={name}&password={name}+password", :form).text_at("id")
+    }) else panic("two names")
+
+    (boss, eve) = (log_in("boss"), log_in("eve"))
+
+    expect eve.put("/members/{eve_id}/role", `{"role":"engineer"}`).status() == 403
+    expect boss.put("/members/{eve_id}/role", `{"role":"engineer"}`).status() == 204
+    expect eve.post("/guides", washer_json()).status() == 201
+    expect eve.put("/members/{bo_id}/role", `{"role":"engineer"}`).status() == 403
+
+    expect boss.put("/members/{eve_id}/role", `{"role":"technician"}`).status() == 204
+    expect eve.post("/guides", washer_json()).status() == 403
+  })
+}

@@ -1,8 +1,12 @@
-// Refusals that name a guide's parts, which the library's errors can't hold.
+// What the routes' replies have in common.
 import json { Json }
 import server/http { Response }
 
-// This has the same shape as the library's errors.
+pub type PageSize = Int where 1 <= it <= 200
+pub data Paging { from: Text = "", limit: PageSize = 50 }
+pub Paging is http.Query
+
+// This has the same shape as the library's errors, whose messages can't name a guide's parts.
 data Refused is Json { error: Text, message: Text }
 
 pub fn refused(status: u16, code: Str, message: Str) -> Response {

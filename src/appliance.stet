@@ -1,0 +1,136 @@
+// Which parts and fasteners are off an appliance, and the order in which they may come and go.
+import server/store
+import ./guide { Count, Id, Part, Way }
+import ./refusal { Refusal }
+import ./tally { Move, Tally }
+
+// What has been done to one part.
+pub data Work {
+  way: Way,    // The way by which it was reached.
+  began: Int,  // Later work has a higher number.
+  is_off: Bool = false,
+  tallies: Map<Id, Tally> = Map(),  // Only the sets of fasteners that were touched are here.
+}
+
+pub fn Work.is_unfinished(self) -> Bool {
+  @is_off or any _, tally in @tallies { not tally.are_all_in() }
+}
+
+pub type Appliance { pub readonly work: Map<Id, Work> = Map(), changes: Int = 0 }
+  // Unfinished work is never covered: the way to it is still clear. The parts on that way came off
+  // earlier, so the latest work can always be finished.
+  claim every _, work in @work {
+    if work.is_unfinished() {
+      every blocker in work.way.blocked_by {
+        @work.get(blocker) is some(outer) and outer.is_off and outer.began < work.began
+      }
+    }
+  }
+  claim every _, work in @work { work.began < @changes }
+
+pub Appliance is store.Row
+
+pub fn Appliance.new() -> Appliance { Appliance {} }
+
+pub fn Appliance.is_off(self, id: Str) -> Bool { @work.get(id) is some(work) and work.is_off }
+
+pub fn Appliance.is_unfinished(self, id: Str) -> Bool {
+  @work.get(id) is some(work) and work.is_unfinished()
+}
+
+pub fn Appliance.is_together(self) -> Bool {
+  every _, work in @work { not work.is_unfinished() }
+}
+
+pub fn Appliance.is_clear(self, way: Way) -> Bool {
+  way.blocked_by.all(blocker => @is_off(blocker))
+}
+
+// Returns none for fasteners that were never touched.
+pub fn Appliance.tally(self, id: Str, fastener: Str) -> Tally? {
+  (try @work.get(id)).tallies.get(fastener)
+}
+
+// Returns the work on a part, to be changed and then recorded. Fails if the part is blocked.
+fn Appliance.reach(self, id: Id, part: Part) -> Work {
+  way = part.ways.first_where(each_way => @is_clear(each_way)) else {
+    blocker = part.ways[0].blocked_by.first_where(other => not @is_off(other))
+    fail Refusal.blocked(id, blocker else panic("a way that isn't clear has a blocker"))
+  }
+
+  earlier = @work.get(id) else return Work { way, began: @changes }
+  if earlier.is_unfinished() { earlier } else { Work { ..earlier, way, began: @changes } }
+}
+
+// Returns the fasteners' new tally.
+pub fn Appliance.move_fasteners(
+  edit self,
+  id: Id,
+  part: Part,
+  name: Id,
+  move: Move,
+  count: Count,
+) -> Tally {
+  claim if succeeds {
+    any way in part.ways { (old self).is_clear(way) }
+  }
+
+  claim if succeeds { @tally(id, name) == result }
+  claim every other: Text { @is_off(other) == (old self).is_off(other) }
+  claim if fails { identical(self, old self) }
+
+  fastener = part.fasteners.get(name) else fail Refusal.unknown_fastener(id, name)
+  var work = @reach(id, part)
+  if work.is_off and move is not :lose { fail Refusal.part_is_off(id) }
+
+  var tally = work.tallies.get(name) else Tally(fastener)
+  tally.apply(move, count) catch e { fail Refusal.too_few(e.available) }
+  work.tallies[name] = tally
+  @work[id] = work
+  @changes += 1
+  tally
+}
+
+pub fn Appliance.remove(edit self, id: Id, part: Part) {
+  claim succeeds == (old self).is_free(id, part)
+  claim if succeeds { @is_off(id) } else { identical(self, old self) }
+  claim every other: Text { other == id or @is_off(other) == (old self).is_off(other) }
+
+  var work = @reach(id, part)
+  if work.is_off { fail Refusal.part_is_off(id) }
+  for name, _ in part.fasteners {
+    is_out = work.tallies.get(name) is some(tally) and tally.are_all_out()
+    if not is_out { fail Refusal.still_fastened(id, name) }
+  }
+
+  work.is_off = true
+  @work[id] = work
+  @changes += 1
+}
+
+// The part is on, nothing blocks one of its ways in, and each of its fasteners has come out.
+pub spec fn Appliance.is_free(self, id: Id, part: Part) -> Bool {
+  not @is_off(id)
+    and (any way in part.ways {
+      every blocker in way.blocked_by { @is_off(blocker) }
+    })
+    and every name, _ in part.fasteners {
+      @tally(id, name) is some(tally) and tally.in_tray + tally.gone == tally.count
+    }
+}
+
+// The part stays unfinished until its fasteners are in too.
+pub fn Appliance.refit(edit self, id: Id) {
+  claim succeeds
+    == ((old self).is_off(id)
+      and every _, work in old @work { not (work.is_unfinished() and work.way.blocked_by.has(id)) })
+  claim if succeeds { not @is_off(id) } else { identical(self, old self) }
+  claim every other: Text { other == id or @is_off(other) == (old self).is_off(other) }
+
+  if not @is_off(id) { fail Refusal.part_is_on(id) }
+  for other, work in @work {
+    if work.way.blocked_by.has(id) and work.is_unfinished() { fail Refusal.would_cover(id, other) }
+  }
+
+  @work[id].is_off = false
+}

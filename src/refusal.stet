@@ -1,0 +1,24 @@
+// Why a step of a repair can't be taken.
+import ./guide { Id }
+
+pub type Refusal =
+  | unknown_fastener(part: Id, fastener: Id)
+  | blocked(part: Id, blocker: Id)
+  | still_fastened(part: Id, fastener: Id)
+  | too_few(available: Int)
+  | part_is_off(Id)
+  | part_is_on(Id)
+  | would_cover(part: Id, unfinished: Id)
+
+// Returns a code for programs and a message for people.
+pub fn Refusal.explain(self) -> (Text, Text) {
+  match self {
+    :unknown_fastener(part, name) => ("unknown_fastener", "{part} has no fasteners named {name}.")
+    :blocked(part, blocker) => ("blocked", "{part} has no clear way in. {blocker} is still on.")
+    :still_fastened(part, name) => ("still_fastened", "{part} is still held by its {name}.")
+    :too_few(available) => ("too_few", "That can only be done to {available} of these fasteners.")
+    :part_is_off(part) => ("part_is_off", "{part} is off the appliance.")
+    :part_is_on(part) => ("part_is_on", "{part} is on the appliance.")
+    :would_cover(part, other) => ("would_cover", "{part} would cover unfinished work on {other}.")
+  }
+}

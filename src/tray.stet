@@ -1,0 +1,68 @@
+// The technician's trays, where each set of loose fasteners has a compartment to itself.
+import json { Json }
+import server/store
+import ./guide { Id }
+
+pub type TraySize = Int where 1 <= it <= 1_000
+
+// A part, and one of its sets of fasteners.
+pub type Label = (Id, Id)
+
+// Both are numbered from 1.
+pub data Place { tray: Int, compartment: Int }
+pub Place is Json
+
+// A slot is a compartment's position, counted from 0 across as many trays as it takes.
+pub type Trays {
+  size: TraySize,
+  pub readonly slots: Map<Label, Int> = Map(),
+  emptied: Set<Int> = Set(),
+  first_unused: Int = 0,
+}
+  // Two sets never share a compartment.
+  claim every label, slot in @slots {
+    every other, other_slot in @slots { label == other or slot != other_slot }
+  }
+  claim every _, slot in @slots { 0 <= slot < @first_unused and not @emptied.has(slot) }
+  claim every slot in @emptied { 0 <= slot < @first_unused }
+  claim @first_unused >= 0
+
+pub Trays is store.Row
+
+pub fn Trays.new(size: TraySize) -> Trays { Trays { size } }
+
+pub fn Trays.place(self, label: Label) -> Place? {
+  slot = try @slots.get(label)
+  Place { tray: slot / @size + 1, compartment: slot % @size + 1 }
+}
+
+pub proof fn sets_are_kept_apart(trays: Trays, a: Label, b: Label) {
+  claim if a != b and trays.place(a) is some(place) { trays.place(b) != place }
+}
+
+// Gives a set the first empty compartment, unless it has one already.
+pub fn Trays.hold(edit self, label: Label) {
+  claim @slots.has(label)
+  claim every held, slot in old @slots { @slots.get(held) == slot }
+  claim every other: Label {
+    other == label or @slots.get(other) == (old @slots).get(other)
+  }
+
+  if @slots.has(label) { return }
+  if @emptied.keys().min() is some(slot) {
+    @emptied.swap_remove(slot)
+    @slots[label] = slot
+  } else {
+    @slots[label] = @first_unused
+    @first_unused += 1
+  }
+}
+
+pub fn Trays.release(edit self, label: Label) {
+  claim not @slots.has(label)
+  claim every other: Label {
+    other == label or @slots.get(other) == (old @slots).get(other)
+  }
+
+  if @slots.swap_remove(label) is some(slot) { @emptied.add(slot) }
+}

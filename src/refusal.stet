@@ -9,6 +9,8 @@ pub type Refusal =
   | part_is_off(Id)
   | part_is_on(Id)
   | would_cover(part: Id, unfinished: Id)
+  | seal_not_disturbed(Id)
+  | test_not_required(Id)
 
 // Returns a code for programs and a message for people.
 pub fn Refusal.explain(self) -> (Text, Text) {
@@ -20,5 +22,7 @@ pub fn Refusal.explain(self) -> (Text, Text) {
     :part_is_off(part) => ("part_is_off", "{part} is off the appliance.")
     :part_is_on(part) => ("part_is_on", "{part} is on the appliance.")
     :would_cover(part, other) => ("would_cover", "{part} would cover unfinished work on {other}.")
+    :seal_not_disturbed(seal) => ("seal_not_disturbed", "{seal} doesn't need replacing.")
+    :test_not_required(test) => ("test_not_required", "{test} isn't one of this repair's tests.")
   }
 }

@@ -1,0 +1,111 @@
+// One repair. Every step goes through `Repair.apply`, whether it's reported or only planned.
+import server/store
+import ./appliance { Appliance }
+import ./checklist { Checklist }
+import ./guide { Guide, Id, Part }
+import ./refusal { Refusal }
+import ./step { OnFasteners, Step }
+import ./tally { Move }
+import ./tray { Trays, TraySize }
+
+pub type Status = open | finished | abandoned
+
+pub type Repair {
+  pub readonly status: Status = :open,
+  pub readonly targets: List<Id> = [],  // The bad parts that have yet to be replaced.
+  pub readonly appliance: Appliance = Appliance(),
+  pub readonly checklist: Checklist = Checklist(),
+  pub readonly trays: Trays,
+}
+
+pub Repair is store.Row
+
+pub fn Repair.new(tray_size: TraySize) -> Repair { Repair { trays: Trays(tray_size) } }
+
+// A repair has to be given the same guide at every step.
+pub fn Repair.apply(edit self, guide: Guide, step: Step) {
+  if @status is not :open { fail Refusal.closed }
+
+  match step {
+    :add_target(on) => @add_target(guide, on.part)
+    :drop_target(on) => @drop_target(on.part)
+    :unfasten(on) => @move_fasteners(guide, :unfasten, on)
+    :seize(on) => @move_fasteners(guide, :seize, on)
+    :free(on) => @move_fasteners(guide, :free, on)
+    :drill_out(on) => @move_fasteners(guide, :drill_out, on)
+    :lose(on) => @move_fasteners(guide, :lose, on)
+    :remove(on) => @remove(guide, on.part)
+    :replace(on) => @replace(guide, on.part)
+    :fit_seal(on) => @checklist.fit_seal(on.seal)
+    :refit(on) => @refit(guide, on.part)
+    :fasten(on) => @move_fasteners(guide, :fasten, on)
+    :fasten_new(on) => @move_fasteners(guide, :fasten_new, on)
+    :pass_test(on) => @record_test(on.test, true)
+    :fail_test(on) => @record_test(on.test, false)
+    :finish => @finish()
+    :abandon => @status = :abandoned
+  }
+}
+
+fn find_part(guide: Guide, id: Id) -> read Part {
+  guide.parts.get(id) else fail Refusal.unknown_part(id)
+}
+
+fn Repair.add_target(edit self, guide: Guide, id: Id) {
+  _ = find_part(guide, id)
+  @targets.push_unique(id)
+}
+
+fn Repair.drop_target(edit self, id: Id) {
+  if not @targets.has(id) { fail Refusal.not_a_target(id) }
+  @targets.retain(target => target != id)
+}
+
+fn Repair.move_fasteners(edit self, guide: Guide, move: Move, on: OnFasteners) {
+  part = find_part(guide, on.part)
+  tally = @appliance.move_fasteners(on.part, part, on.fastener, move, on.count)
+  label = (on.part, on.fastener)
+  if tally.in_tray > 0 { @trays.hold(label) } else { @trays.release(label) }
+  if not tally.are_all_in() { @checklist.forget_outcomes() }
+}
+
+fn Repair.remove(edit self, guide: Guide, id: Id) {
+  part = find_part(guide, id)
+  @appliance.remove(id, part)
+  for seal in part.seals { @checklist.disturb(seal, guide.seals[seal].test) }
+  @checklist.forget_outcomes()
+}
+
+fn Repair.replace(edit self, guide: Guide, id: Id) {
+  part = find_part(guide, id)
+  if not @appliance.is_off(id) { fail Refusal.part_is_on(id) }
+  @drop_target(id)
+  for test in part.tests { @checklist.require_test(test) }
+}
+
+fn Repair.refit(edit self, guide: Guide, id: Id) {
+  part = find_part(guide, id)
+  if not @appliance.is_off(id) { fail Refusal.part_is_on(id) }
+  if @targets.has(id) { fail Refusal.not_replaced(id) }
+  for seal in part.seals {
+    if @checklist.broken_seals.has(seal) { fail Refusal.needs_seal(seal) }
+  }
+
+  @appliance.refit(id)
+}
+
+fn Repair.record_test(edit self, test: Id, passed: Bool) {
+  if not @appliance.is_together() { fail Refusal.not_together }
+  @checklist.record(test, passed)
+}
+
+fn Repair.finish(edit self) {
+  if @targets.first() is some(target) { fail Refusal.not_replaced(target) }
+  if @checklist.broken_seals.keys().first() is some(seal) { fail Refusal.needs_seal(seal) }
+  if not @appliance.is_together() { fail Refusal.not_together }
+  for test, outcome in @checklist.tests {
+    if outcome is not :passed { fail Refusal.needs_test(test) }
+  }
+
+  @status = :finished
+}

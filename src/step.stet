@@ -1,0 +1,29 @@
+// What a technician reports, and what a plan asks for. In JSON, "action" names the case.
+import json { Json }
+import ./guide { Count, Id }
+
+pub type Step =
+  | add_target(OnPart)
+  | drop_target(OnPart)
+  | unfasten(OnFasteners)
+  | seize(OnFasteners)
+  | free(OnFasteners)
+  | drill_out(OnFasteners)
+  | lose(OnFasteners)
+  | remove(OnPart)
+  | replace(OnPart)  // A new part takes a target's place on the bench.
+  | fit_seal(OnSeal)
+  | refit(OnPart)
+  | fasten(OnFasteners)
+  | fasten_new(OnFasteners)
+  | pass_test(OnTest)
+  | fail_test(OnTest)
+  | finish
+  | abandon
+
+pub Step is Json { tag = :member("action") }
+
+pub data OnPart { part: Id }
+pub data OnFasteners { part: Id, fastener: Id, count: Count }
+pub data OnSeal { seal: Id }
+pub data OnTest { test: Id }

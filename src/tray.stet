@@ -16,16 +16,10 @@ pub Place is Json
 pub type Trays {
   size: TraySize,
   pub readonly slots: Map<Label, Int> = Map(),
-  emptied: Set<Int> = Set(),
-  first_unused: Int = 0,
+  contents: List<Label?> = [],
 }
-  // Two sets never share a compartment.
-  claim every label, slot in @slots {
-    every other, other_slot in @slots { label == other or slot != other_slot }
-  }
-  claim every _, slot in @slots { 0 <= slot < @first_unused and not @emptied.has(slot) }
-  claim every slot in @emptied { 0 <= slot < @first_unused }
-  claim @first_unused >= 0
+  // A slot has one label, so two sets never share it.
+  claim every label, slot in @slots { 0 <= slot < @contents.size and @contents[slot] == label }
 
 pub Trays is store.Row
 
@@ -49,13 +43,9 @@ pub fn Trays.hold(edit self, label: Label) {
   }
 
   if @slots.has(label) { return }
-  if @emptied.keys().min() is some(slot) {
-    @emptied.swap_remove(slot)
-    @slots[label] = slot
-  } else {
-    @slots[label] = @first_unused
-    @first_unused += 1
-  }
+  slot = @contents.find_where(content => content is none) else @contents.size
+  if slot == @contents.size { @contents.push(label) } else { @contents[slot] = label }
+  @slots[label] = slot
 }
 
 pub fn Trays.release(edit self, label: Label) {
@@ -64,5 +54,5 @@ pub fn Trays.release(edit self, label: Label) {
     other == label or @slots.get(other) == (old @slots).get(other)
   }
 
-  if @slots.swap_remove(label) is some(slot) { @emptied.add(slot) }
+  if @slots.swap_remove(label) is some(slot) { @contents[slot] = none }
 }

@@ -91,7 +91,26 @@ fn Repair.refit(edit self, guide: Guide, id: Id) {
     if @checklist.broken_seals.has(seal) { fail Refusal.needs_seal(seal) }
   }
 
+  if @target_behind(guide, id) is some(target) { fail Refusal.would_cover(id, target) }
   @appliance.refit(id)
+}
+
+// Finds a target that refitting `cover` would bury. A target counts even if nobody has touched it,
+// and even if other parts lie between the two.
+fn Repair.target_behind(self, guide: Guide, cover: Id) -> Id? {
+  var seen = Set<Id>()
+  for target in @targets {
+    var pending: List<Id> = [target]
+    while pending.pop() is some(id) {
+      if not seen.add(id) { continue }
+      ways = guide.parts[id].ways
+      if ways.any(way => @appliance.is_clear(way) and not way.blocked_by.has(cover)) { continue }
+      if ways.any(way => way.blocked_by.has(cover)) { return target }
+      for way in ways { pending.extend(way.blocked_by) }
+    }
+  }
+
+  none
 }
 
 fn Repair.record_test(edit self, test: Id, passed: Bool) {

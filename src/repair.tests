@@ -50,3 +50,20 @@ test "a closed repair takes no more steps" {
   expect run("finish, add_target pump") fails :closed
   expect run("{lid_off}, abandon, {lid_on}") fails :closed
 }
+
+test "nothing goes back over a second bad part, though it's untouched or several parts deep" {
+  expect run("{lid_off}, {rear_off}, add_target heater, refit rear-panel") fails :would_cover(
+    "rear-panel",
+    "heater",
+  )
+  expect run("{lid_off}, add_target heater, refit lid") fails :would_cover("lid", "heater")
+}
+
+test "a part can go back if it's not in front of a target, or the target has another clear way" {
+  door_off = "unfasten door hinge-bolts 2, remove door"
+  front_off = "unfasten front-panel screws 4, remove front-panel"
+  expect not run("add_target heater, {door_off}, refit door").appliance.is_off("door")
+
+  both_open = "add_target pump, {lid_off}, {rear_off}, {door_off}, {front_off}"
+  expect not run("{both_open}, {rear_on}").appliance.is_off("rear-panel")
+}

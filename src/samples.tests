@@ -1,6 +1,6 @@
 // Guides and steps that the tests share.
 import json
-import ./guide { Guide, Id, Minutes, Part, Way }
+import ./guide { Fastener, Guide, Id, Minutes, Part, Seal, Way }
 import ./repair { Repair }
 import ./step { Step }
 
@@ -71,3 +71,54 @@ pub const pump_on =
 
 pub const rear_on = "refit rear-panel, fasten rear-panel screws 4"
 pub const lid_on = "refit lid, fasten lid screws 2"
+
+// The makings of a generated guide, whose parts are p0 to p5. A mask has a bit for each of them.
+pub type Mask = Int where 0 <= it < 64
+pub type Few = Int where 0 <= it <= 3
+
+pub data Sketch {
+  minutes: Few,
+  first_way: Mask,
+  other_ways: [Mask?; 2],
+  screws: Few,
+  has_clip: Bool,
+  seal: Few,
+}
+
+// A part's first way is behind earlier parts alone, so all can be reached. The others may form
+// circles, and parts may share seals.
+pub fn drawn(sketches: [Sketch; 6]) -> Guide {
+  var parts = List<(Id, Part)>()
+  for at, sketch in sketches {
+    masks = [sketch.first_way % (1 << at)] + sketch.other_ways.filter_map(mask => mask)
+    var part =
+      behind(masks.reversed().map(mask => named(mask).join(" ")).join("|"), sketch.minutes + 1)
+    if sketch.screws > 0 {
+      part.fasteners["screws"] = Fastener { part_number: "S", count: sketch.screws }
+    }
+
+    if sketch.has_clip {
+      part.fasteners["clip"] = Fastener { part_number: "C", count: 1, single_use: true }
+    }
+
+    if sketch.seal > 0 { part.seals = ["seal-{sketch.seal}"] }
+    parts.push(("p{at}", part))
+  }
+
+  var guide = guide_of(parts)
+  for number in 1..=3 {
+    guide.seals["seal-{number}"] = Seal { part_number: "G{number}", test: "test-{number}" }
+    guide.tests["test-{number}"] = "Look for drips."
+  }
+
+  guide
+}
+
+pub fn named(mask: Int) -> List<Id> {
+  var ids = List<Id>()
+  for at in 0..6 {
+    if ((mask >> at) & 1) == 1 { ids.push("p{at}") }
+  }
+
+  ids
+}

@@ -46,6 +46,11 @@ pub fn Appliance.is_clear(self, way: Way) -> Bool {
   way.blocked_by.all(blocker => @is_off(blocker))
 }
 
+// The unfinished parts, latest first, which is an order in which they can go back.
+pub fn Appliance.way_back(self) -> List<Id> {
+  @work.keys().filter(id => @is_unfinished(id)).sorted_by(id => -@work[id].began)
+}
+
 // Returns none for fasteners that were never touched.
 pub fn Appliance.tally(self, id: Str, fastener: Str) -> Tally? {
   (try @work.get(id)).tallies.get(fastener)

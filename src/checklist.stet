@@ -15,6 +15,10 @@ pub Checklist is store.Row
 
 pub fn Checklist.new() -> Checklist { Checklist {} }
 
+pub fn Checklist.tests_to_run(self) -> List<Id> {
+  @tests.keys().filter(test => @tests[test] is not :passed)
+}
+
 pub fn Checklist.require_test(edit self, test: Id) { @tests[test] = :due }
 
 // A seal that's broken already still needs only one replacement.

@@ -6,7 +6,7 @@ import ./guide { Guide, Id, Part }
 import ./refusal { Refusal }
 import ./step { OnFasteners, Step }
 import ./tally { Move }
-import ./tray { Trays, TraySize }
+import ./tray { Place, Trays, TraySize }
 
 pub type Status = open | finished | abandoned
 
@@ -46,6 +46,15 @@ pub fn Repair.apply(edit self, guide: Guide, step: Step) {
     :abandon => @status = :abandoned
   }
 }
+
+// Applies a step, and returns the compartment that its fasteners went into or came out of.
+pub fn Repair.apply_with_place(edit self, guide: Guide, step: Step) -> Place? {
+  earlier = @place_for(step)
+  @apply(guide, step)
+  earlier else @place_for(step)
+}
+
+fn Repair.place_for(self, step: Step) -> Place? { @trays.place(try step.tray_label()) }
 
 fn find_part(guide: Guide, id: Id) -> read Part {
   guide.parts.get(id) else fail Refusal.unknown_part(id)
@@ -122,9 +131,7 @@ fn Repair.finish(edit self) {
   if @targets.first() is some(target) { fail Refusal.not_replaced(target) }
   if @checklist.broken_seals.keys().first() is some(seal) { fail Refusal.needs_seal(seal) }
   if not @appliance.is_together() { fail Refusal.not_together }
-  for test, outcome in @checklist.tests {
-    if outcome is not :passed { fail Refusal.needs_test(test) }
-  }
+  if @checklist.tests_to_run().first() is some(test) { fail Refusal.needs_test(test) }
 
   @status = :finished
 }

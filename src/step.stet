@@ -1,6 +1,7 @@
 // What a technician reports, and what a plan asks for. In JSON, "action" names the case.
 import json { Json }
 import ./guide { Count, Id }
+import ./tray { Label }
 
 pub type Step =
   | add_target(OnPart)
@@ -27,3 +28,8 @@ pub data OnPart { part: Id }
 pub data OnFasteners { part: Id, fastener: Id, count: Count }
 pub data OnSeal { seal: Id }
 pub data OnTest { test: Id }
+
+// The part and the set of fasteners, if this step can put some in a tray or take some out.
+pub fn Step.tray_label(self) -> Label? {
+  if self is :unfasten(on) | :lose(on) | :fasten(on) { (on.part, on.fastener) } else { none }
+}

@@ -1,0 +1,66 @@
+// The steps from where a repair stands to its end. A plan is never saved, so it can't go stale.
+import ./guide { Count, Guide, Id }
+import ./repair { Repair }
+import ./search
+import ./step { OnFasteners, OnPart, OnSeal, OnTest, Step }
+import ./tally { Move, Tally }
+import ./tray { Place }
+
+pub data Planned { step: Step, place: Place? }
+
+pub type Plan {
+  pub readonly steps: List<Planned> = [],
+  pub readonly end: Repair,  // The repair as it will be after those steps.
+  pub readonly is_best: Bool,
+}
+
+pub fn Plan.new(guide: Guide, repair: Repair) -> Plan {
+  if repair.status is not :open { return Plan { end: repair, is_best: true } }
+
+  route = search.best_route(guide, repair.appliance, repair.targets)
+  var plan = Plan { end: repair, is_best: route.is_best }
+  for part in route.parts { plan.take_off(guide, part) }
+  for part in repair.targets { plan.add(guide, :replace(OnPart { part })) }
+  for part in plan.end.appliance.way_back() { plan.put_back(guide, part) }
+  for test in plan.end.checklist.tests_to_run() { plan.add(guide, :pass_test(OnTest { test })) }
+  plan.add(guide, :finish)
+  plan
+}
+
+// Rehearses each step under the rules that a real one has to pass, so that a mistake in planning
+// can't reach a technician.
+fn Plan.add(edit self, guide: Guide, take step: Step) {
+  place = @end.apply_with_place(guide, step) catch _ { panic("a planned step breaks a rule") }
+  @steps.push(Planned { step, place })
+}
+
+fn Plan.take_off(edit self, guide: Guide, part: Id) {
+  for name, _ in guide.parts[part].fasteners {
+    if @all_that_can(guide, part, name, :unfasten) is some(on) { @add(guide, :unfasten(on)) }
+    if @all_that_can(guide, part, name, :drill_out) is some(on) { @add(guide, :drill_out(on)) }
+  }
+
+  @add(guide, :remove(OnPart { part }))
+}
+
+fn Plan.put_back(edit self, guide: Guide, part: Id) {
+  // It may only have lost some screws, before one seized and the plan went another way.
+  if @end.appliance.is_off(part) {
+    for seal in guide.parts[part].seals {
+      if @end.checklist.broken_seals.has(seal) { @add(guide, :fit_seal(OnSeal { seal })) }
+    }
+
+    @add(guide, :refit(OnPart { part }))
+  }
+
+  for name, _ in guide.parts[part].fasteners {
+    if @all_that_can(guide, part, name, :fasten) is some(on) { @add(guide, :fasten(on)) }
+    if @all_that_can(guide, part, name, :fasten_new) is some(on) { @add(guide, :fasten_new(on)) }
+  }
+}
+
+// The fasteners of one set that a move applies to, if there are any.
+fn Plan.all_that_can(self, guide: Guide, part: Id, fastener: Id, move: Move) -> OnFasteners? {
+  tally = @end.appliance.tally(part, fastener) else Tally(guide.parts[part].fasteners[fastener])
+  OnFasteners { part, fastener, count: try Count.of(tally.available(move)) }
+}

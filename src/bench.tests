@@ -1,0 +1,162 @@
+// A technician who strays from the plan at random, and an observer who holds each step that's
+// accepted or planned to SPEC.md's words. The observer calls none of the program's rules.
+import random
+import ./guide { Guide, Id }
+import ./plan { Plan }
+import ./repair { Repair }
+import ./samples { Sketch, drawn, steps, washer }
+import ./step { OnFasteners, Step }
+import ./tray { Place }
+
+data Observer {
+  guide: Guide,
+  off: Set<Id> = Set(),
+  bad: Set<Id> = Set(),
+  empty_holes: Map<(Id, Id), Int> = Map(),
+  loose: List<(Place, Id, Id)> = [],  // Each screw in the trays.
+  torn: Set<Id> = Set(),
+  seal_tests: Set<Id> = Set(),
+  passed: Set<Id> = Set(),
+}
+
+fn Observer.holes(self, part: Id, fastener: Id) -> Int { @empty_holes.get((part, fastener)) else 0 }
+
+fn Observer.is_apart(self, id: Id) -> Bool {
+  @off.has(id) or @guide.parts[id].fasteners.any((name, _) => @holes(id, name) > 0)
+}
+
+// The parts that a hand can get to from outside the appliance.
+fn Observer.in_reach(self) -> List<Id> {
+  var found = List<Id>()
+  loop {
+    more = @guide.parts.keys().filter(id => @guide.parts[id].ways.any(way => {
+      way.blocked_by.all(blocker => @off.has(blocker) and found.has(blocker))
+    }))
+
+    if more == found { return found }
+    found = more
+  }
+}
+
+fn Observer.take_from_tray(edit self, on: OnFasteners, place: Place?) {
+  screw = (place else panic("no compartment was named"), on.part, on.fastener)
+  for _ in 0..on.count {
+    _ = @loose.remove(@loose.find(screw) else panic("the screw isn't there"))
+  }
+}
+
+fn Observer.open_holes(edit self, on: OnFasteners, change: Int) {
+  expect @in_reach().has(on.part) and not @off.has(on.part)
+  holes = @holes(on.part, on.fastener) + change
+  expect 0 <= holes <= @guide.parts[on.part].fasteners[on.fastener].count
+  @empty_holes[(on.part, on.fastener)] = holes
+  @passed.clear()
+}
+
+fn Observer.watch(edit self, step: Step, place: Place?) {
+  match step {
+    :add_target(on) => @bad.add(on.part)
+    :drop_target(on) | :replace(on) => @bad.swap_remove(on.part)
+    :unfasten(on) => {
+      @open_holes(on, on.count)
+      expect (place is none) == @guide.parts[on.part].fasteners[on.fastener].single_use
+      if place is some(compartment) {
+        screw = (compartment, on.part, on.fastener)
+        expect @loose.all(other => other.0 != compartment or other == screw)
+        for _ in 0..on.count { @loose.push(screw) }
+      }
+    }
+    :drill_out(on) => @open_holes(on, on.count)
+    :lose(on) => @take_from_tray(on, place)
+    :fasten(on) => {
+      @take_from_tray(on, place)
+      @open_holes(on, -on.count)
+    }
+    :fasten_new(on) => @open_holes(on, -on.count)
+    :remove(on) => {
+      part = @guide.parts[on.part]
+      expect @in_reach().has(on.part) and not @off.has(on.part)
+      expect part.fasteners.all((name, fastener) => @holes(on.part, name) == fastener.count)
+      @off.add(on.part)
+      @torn.extend(part.seals)
+      for seal in part.seals { @seal_tests.add(@guide.seals[seal].test) }
+      @passed.clear()
+    }
+    :fit_seal(on) => @torn.swap_remove(on.seal)
+    :refit(on) => {
+      expect @off.has(on.part) and not @bad.has(on.part)
+      expect not @guide.parts[on.part].seals.any(seal => @torn.has(seal))
+      work = @in_reach().filter(id => @is_apart(id) or @bad.has(id))
+      @off.swap_remove(on.part)
+      expect Set.of(@in_reach()).has_all(Set.of(work))
+    }
+    :pass_test(on) => @passed.add(on.test)
+    :fail_test(on) => @passed.swap_remove(on.test)
+    :finish => {
+      expect not @guide.parts.any((id, _) => @is_apart(id))
+      expect @bad.is_empty() and @loose.is_empty() and @torn.is_empty()
+      expect @passed.has_all(@seal_tests)
+    }
+    :seize(_) | :free(_) | :abandon => {}
+  }
+}
+
+// Many of these are refused.
+fn stray_steps(guide: Guide) -> List<Step> {
+  var lines: List<Text> = ["finish"]
+  for id, part in guide.parts {
+    for action in ["add_target", "drop_target", "remove", "replace", "refit"] {
+      lines.push("{action} {id}")
+    }
+
+    for name, _ in part.fasteners {
+      for action in ["unfasten", "seize", "free", "drill_out", "lose", "fasten", "fasten_new"] {
+        lines.push("{action} {id} {name} 1")
+      }
+    }
+  }
+
+  for id, _ in guide.seals { lines.push("fit_seal {id}") }
+  for id, _ in guide.tests { lines.push("pass_test {id}, fail_test {id}") }
+  steps(lines.join(","))
+}
+
+fn expect_plan_to_finish(repair: Repair, take observer: Observer) {
+  plan = Plan(observer.guide, repair)
+  for planned in plan.steps { observer.watch(planned.step, planned.place) }
+  expect plan.steps.last()?.step == Step.finish
+}
+
+fn wander(guide: Guide, seed: u64) {
+  strays = stray_steps(guide)
+  var rng = random.new(seed), repair = Repair(2), observer = Observer { guide }
+  for _ in 0..300 {
+    step = if rng.below(5) == 0 {
+      Plan(guide, repair).steps[0].step
+    } else {
+      strays[rng.below(strays.size)]
+    }
+
+    before = copy repair
+    place = repair.apply_with_place(guide, step) catch _ {
+      expect repair == before
+      continue
+    }
+
+    observer.watch(step, place)
+    if step is :finish { repair = before }  // Go on, to try reopening it.
+    expect_plan_to_finish(repair, observer)
+  }
+}
+
+test "any repair of the washer keeps the rules, and can be finished" {
+  wander(washer(), u64(each(0..30)))
+}
+
+test "any repair of any appliance keeps the rules, and can be finished" (
+  sketches: [Sketch; 6],
+  seed: u64,
+) {
+  set_time_limit(120s)
+  wander(drawn(sketches), seed)
+}

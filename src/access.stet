@@ -2,6 +2,9 @@
 import error
 import server/http
 import server/members
+import server/private_rows { Private, Reader }
+import server/saved_state { Tx }
+import ./state { Job, State }
 
 // A role includes those below it. The ranks are saved with the accounts.
 pub table Role | rank: Int {
@@ -15,4 +18,36 @@ pub type Engineer = http.Staff<Text>
 pub fn permission_to_set_roles(caller: Engineer) -> members.Permission {
   if caller.role < Role.admin.rank { fail error.forbidden("Only an admin can set roles.") }
   members.as_staff(caller)
+}
+
+// Who is asking. The field is private, so that handlers can't read a row by themselves.
+pub check Viewer { reader: Reader }
+
+pub fn viewer_for(caller: http.SignedIn<Text>) -> Viewer {
+  claim result.reader.owner == caller.id
+
+  Viewer { reader: private_rows.read_as(caller.id) }
+}
+
+// Who a change is for, which a handler can't set.
+pub fn writer_for(tx: Tx) -> Viewer {
+  claim result.reader.owner == tx.user_id
+
+  Viewer { reader: private_rows.read_as(tx.user_id) }
+}
+
+pub fn Viewer.technician(self) -> Str { @reader.owner }
+
+pub fn Viewer.key(self, id: Str) -> (Text, Text) { (@technician(), id) }
+
+pub fn read_job(viewer: Viewer, stored: Private<Job>) -> Job? {
+  claim if result is not none { stored.owner == viewer.reader.owner }
+
+  stored.read(viewer.reader)
+}
+
+// Someone else's repair gets 404, as if it didn't exist.
+pub fn job(state: State, viewer: Viewer, id: Str) -> Job {
+  stored = error.found(state.jobs.get(viewer.key(id)))
+  error.found(read_job(viewer, stored))
 }

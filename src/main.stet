@@ -8,15 +8,21 @@ import server/auth
 import server/config
 import server/http
 import server/members
+import server/private_rows
 import server/saved_state
 import ./access { Role }
 import ./accounts
 import ./guide_routes
+import ./repair_routes
 import ./state { database }
+
+// With the claims in access.stet, this means that a saved repair is only read for its technician.
+claim never uses private_rows.read_as except [access.viewer_for, access.writer_for]
 
 fn add_routes(edit router: http.Router<Text>) {
   accounts.add_routes(edit router)
   guide_routes.add_routes(edit router)
+  repair_routes.add_routes(edit router)
   router.health("/healthz", () => true)
 }
 

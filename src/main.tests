@@ -1,7 +1,8 @@
 // These tests run the real server on a simulated network, disk and clock.
+import json
 import tasks
-import server/scenarios { TestClient, anonymous, as_user, day, kill, start, wait }
-import ./samples { washer_json }
+import server/scenarios { Reply, TestClient, anonymous, as_user, day, kill, start, wait }
+import ./samples { lid_off, steps, washer_json }
 
 const admin_settings: List<Text> = ["ADMIN_NAME=boss", "ADMIN_PASSWORD=boss password"]
 
@@ -92,5 +93,78 @@ test "only an admin appoints and dismisses engineers" with scenarios {
 
     expect boss.put("/members/{eve_id}/role", `{"role":"technician"}`).status() == 204
     expect eve.post("/guides", washer_json()).status() == 403
+  })
+}
+
+// Publishes the washer's guide, starts a repair of its pump, and returns the repair's path.
+fn start_repair(technician: TestClient) -> Text {
+  _ = log_in("boss").post("/guides", washer_json())
+  body = json.object()
+    .put("model", "wm-200")
+    .put("targets", ["pump"])
+    .put("reference", "job of {technician.name}")
+  "/repairs/{technician.post("/repairs", body.finish()).text_at("id")}"
+}
+
+// Returns the reply to the last step, or to the first that's refused.
+fn report(technician: TestClient, path: Str, script: Str) -> Reply {
+  all = steps(script)
+  for at, step in all {
+    reply = technician.post("{path}/steps", json.encode(step))
+    if at == all.size - 1 or reply.end is not :status(200) { return reply }
+  }
+
+  panic("a script has a step")
+}
+
+test "a step gets its compartment, or the reason that it's refused" with scenarios {
+  with_server(() => {
+    ann = sign_up("ann")
+    path = start_repair(ann)
+    blocked = report(ann, path, "remove pump")
+    expect blocked.status() == 409 and blocked.text_at("error") == "blocked"
+    expect blocked.text_at("message") == "pump has no clear way in. rear-panel is still on."
+    expect report(ann, path, "remove drum").status() == 400
+    expect report(ann, path, "unfasten lid screws 3").text_at("error") == "too_few"
+    expect report(ann, path, "unfasten lid screws 2").json_at("place")
+      == `{"tray":1,"compartment":1}`
+
+    expect ann.post("/repairs", `{"model":"wm-200","targets":["drum"]}`).status() == 400
+    expect ann.post("/repairs", `{"model":"wm-2","targets":[]}`).status() == 404
+    expect ann.get("/repairs").int_at("repairs.size") == 1
+  })
+}
+
+test "a repair keeps the revision that it began with" with scenarios {
+  with_server(() => {
+    ann = sign_up("ann")
+    path = start_repair(ann)
+    _ = log_in("boss").post("/guides", washer_json().replace(`"lid"`, `"worktop"`))
+    expect report(ann, path, lid_off).status() == 200
+    expect ann.post("/repairs", `{"model":"wm-200","targets":["worktop"]}`).status() == 201
+    expect ann.get("/repairs").int_at("repairs.0.revision") == 2
+  })
+}
+
+test "only a closed repair can be deleted" with scenarios {
+  with_server(() => {
+    ann = sign_up("ann")
+    path = start_repair(ann)
+    expect ann.delete(path).status() == 409
+    expect report(ann, path, "abandon").text_at("status") == "abandoned"
+    expect ann.delete(path).status() == 204
+    expect ann.get("/repairs").int_at("repairs.size") == 0
+  })
+}
+
+test "of two steps at once, where one would cover the other, only one is taken" with scenarios {
+  with_server(() => {
+    ann = sign_up("ann")
+    path = start_repair(ann)
+    _ = report(ann, path, "drop_target pump, {lid_off}")
+    rivals = ["refit lid", "unfasten rear-panel screws 1"]
+    statuses =
+      simulate(only: [], () => tasks.map_index(2, i => report(ann, path, rivals[i]).status()))
+    expect statuses.sorted() == [200, 409]
   })
 }

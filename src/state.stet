@@ -1,12 +1,24 @@
 // The stored data, and the rules that every change to it has to pass.
+import server/private_rows { Private }
 import server/saved_state { Tx }
 import server/store
 import ./access { Role }
-import ./guide { Guide }
+import ./guide { Guide, Id }
+import ./repair { Repair }
+
+// The technician's own words for a job, such as a serial number or a work order.
+pub type Reference = Text where it.size <= 200
+
+// A repair, and the guide that it follows.
+pub data Job { model: Id, revision: Int, reference: Reference, repair: Repair }
+
+const max_jobs = 10_000
 
 pub type State {
   // By model and revision. A model's revisions are numbered from 1.
   pub guides: store.Table<(Text, Int), Guide> = store.Table(),
+  // By technician and id.
+  pub jobs: store.Table<(Text, Text), Private<Job>> = store.Table(),
 }
 
 pub State is store.Tables
@@ -16,16 +28,36 @@ pub const database = saved_state.Database<State>.new()
 // Returns 0 for a model that has no guide.
 pub fn State.latest_revision(self, model: Str) -> Int { @guides.count_under(model) }
 
+pub fn State.guide_for(self, job: Job) -> Guide {
+  @guides.get((job.model, job.revision)) else panic("a published guide is never removed")
+}
+
+// Deletes a removed member's repairs. The library calls it as that member.
+pub fn State.remove_member(edit self, edit tx: Tx, _member_id: Str) {
+  State { guides: _, jobs: _ } = self  // A new table won't compile until it's listed here.
+  _ = @jobs.remove_range(:under(tx.user_id))
+}
+
 pub State is saved_state.Stored {
   keeps_members = true
 
   fn rules(before: State, after: State, edit tx: Tx) {
-    State { guides } = after  // A new table won't compile until it's listed here.
+    State { guides, jobs } = after  // A new table won't compile until it's listed here.
 
     guides_are_fixed = guides.all_old_rows(before.guides, _ => false)
     tx.guard_rule("a published guide never changes", guides_are_fixed)
 
     by_engineer = guides.all_changes(before.guides, (_, _, _) => tx.role >= Role.engineer.rank)
     tx.guard_rule("only an engineer publishes a guide", by_engineer)
+
+    only_own_jobs = jobs.all_changes(before.jobs, ((owner, _), _, _) => owner == tx.user_id)
+      and jobs.all_new_values(before.jobs, row => row.owner, id => id == tx.user_id)
+    tx.guard_rule("a technician can change only their own repairs", only_own_jobs)
+
+    tx.guard_rule(
+      "a technician's repairs are within their quota",
+      jobs.count_under(tx.user_id) <= max(max_jobs, before.jobs.count_under(tx.user_id)),
+      message: "You have too many repairs. Delete some that are closed.",
+    )
   }
 }

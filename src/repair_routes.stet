@@ -1,0 +1,109 @@
+// The routes for each technician's repairs.
+import error
+import json { Json }
+import server/http { Created, Reply, Request, Response, SignedIn }
+import server/private_rows { Private }
+import server/verbs { Verbs }
+import ./access
+import ./guide { Id, Ids }
+import ./refusal { Refusal }
+import ./repair { Repair, Status }
+import ./replies { Paging }
+import ./state { database, Job, Reference }
+import ./step { OnPart, Step }
+import ./tray { Place, TraySize }
+
+pub fn add_routes(edit router: http.Router<Text>) {
+  router.write("POST /repairs", start)
+  router.read("GET /repairs", list)
+  router.write("POST /repairs/:id/steps", take_step)
+  router.write("DELETE /repairs/:id", delete)
+}
+
+data Summary is Json { id: Text, model: Id, revision: Int, reference: Reference, status: Status }
+
+fn summary(id: Str, job: Job) -> Summary {
+  Summary {
+    id,
+    model: job.model,
+    revision: job.revision,
+    reference: job.reference,
+    status: job.repair.status,
+  }
+}
+
+fn refused(refusal: Refusal) -> Response {
+  (code, message) = refusal.explain()
+  is_misnamed = refusal is :unknown_part(_) | :unknown_fastener(_, _)
+  replies.refused(if is_misnamed { 400 } else { 409 }, code, message)
+}
+
+data NewRepair is Json {
+  model: Id,
+  targets: Ids,
+  tray_size: TraySize = 12,
+  reference: Reference = "",
+}
+
+fn start(caller: SignedIn<Text>, request: Request, new: NewRepair) -> Response {
+  database.write(request, caller, (state, tx) => {
+    revision = state.latest_revision(new.model)
+    guide =
+      state.guides.get((new.model, revision)) else fail error.not_found("That model has no guide.")
+
+    var job = Job {
+      model: new.model,
+      revision,
+      reference: new.reference,
+      repair: Repair(new.tray_size),
+    }
+
+    for part in new.targets {
+      job.repair.apply(guide, :add_target(OnPart { part })) catch e { return refused(e) }
+    }
+
+    id = tx.new_id()
+    state.jobs.insert(access.writer_for(tx).key(id), Private(tx.user_id, job))
+    Created(summary(id, job)).respond()
+  })
+}
+
+data Summaries is Json { repairs: List<Summary>, next: Text? }
+
+fn list(caller: SignedIn<Text>, request: Request, paging: Paging) -> Summaries {
+  database.read(request, state => {
+    viewer = access.viewer_for(caller)
+    newest_first = state.jobs.all().under(viewer.technician()).reversed()
+    page = newest_first.page(paging.from, paging.limit, ((_, id), stored) => {
+      summary(id, try access.read_job(viewer, stored))
+    })
+
+    Summaries { repairs: page.items, next: page.next }
+  })
+}
+
+// The new plan isn't in here, because other writers would have to wait for its search.
+data Receipt is Json { status: Status, place: Place? }
+
+fn take_step(caller: SignedIn<Text>, request: Request, id: Str, step: Step) -> Response {
+  database.write(request, caller, (state, tx) => {
+    viewer = access.writer_for(tx)
+    var job = access.job(state, viewer, id)
+    place = job.repair.apply_with_place(state.guide_for(job), step) catch e { return refused(e) }
+    receipt = Receipt { status: job.repair.status, place }
+    state.jobs.put(viewer.key(id), Private(tx.user_id, job))
+    http.json_of(200, receipt)
+  })
+}
+
+fn delete(caller: SignedIn<Text>, request: Request, id: Str) -> Response {
+  database.write(request, caller, (state, tx) => {
+    viewer = access.writer_for(tx)
+    if access.job(state, viewer, id).repair.status is :open {
+      fail error.conflict("Finish or abandon this repair first.", code: "still_open")
+    }
+
+    state.jobs.remove(viewer.key(id))
+    http.empty(204)
+  })
+}

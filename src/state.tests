@@ -1,0 +1,54 @@
+// These tests break each rule in `State.rules` on purpose. The routes never do, so nothing else
+// would notice if a rule were weakened or removed.
+import ./samples { washer }
+
+// Starts from a State with one guide, in which Ann has one repair.
+fn is_allowed(user_id: Str, role: Role, make_edit: fn(edit State)) -> Bool {
+  var before = State {}
+  before.guides.put(("wm-200", 1), washer())
+  add_job(edit before, "ann", 0)
+  var after = copy before, tx = saved_state.fake_tx(user_id, Moment.epoch(), role.rank)
+  make_edit(edit after)
+  saved_state.run_rules(before, after, edit tx)
+  tx.broken_rule is none
+}
+
+fn job_of(owner: Str) -> Private<Job> {
+  Private(owner, Job { model: "wm-200", revision: 1, reference: "", repair: Repair(12) })
+}
+
+fn add_job(edit state: State, owner: Str, number: Int) {
+  state.jobs.put((owner, "{number}"), job_of(owner))
+}
+
+test "only an engineer adds a guide, and nobody changes one" {
+  expect is_allowed("eve", :engineer, state => state.guides.put(("wm-200", 2), washer()))
+  expect not is_allowed("ann", :technician, state => state.guides.put(("wm-200", 2), washer()))
+  expect not is_allowed("boss", :admin, state => state.guides.remove(("wm-200", 1)))
+}
+
+test "a technician can change only their own repairs" {
+  expect is_allowed("ann", :technician, state => state.jobs.remove(("ann", "0")))
+  expect not is_allowed("boss", :admin, state => state.jobs.remove(("ann", "0")))
+  expect not is_allowed("bo", :technician, state => state.jobs.put(("bo", "1"), job_of("ann")))
+}
+
+test "a technician has at most 10,000 repairs" {
+  expect is_allowed(
+    "ann",
+    :technician,
+    state => for i in 1..10_000 { add_job(edit state, "ann", i) },
+  )
+  expect not is_allowed(
+    "ann",
+    :technician,
+    state => for i in 1..10_001 { add_job(edit state, "ann", i) },
+  )
+}
+
+test "a removed member's repairs are deleted, and nobody else's are" {
+  var state = State {}, tx = saved_state.fake_tx("ann", Moment.epoch())
+  for owner in ["ann", "bo"] { add_job(edit state, owner, 0) }
+  state.remove_member(edit tx, "ann")
+  expect state.jobs.size() == 1 and state.jobs.has(("bo", "0"))
+}

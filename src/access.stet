@@ -40,7 +40,7 @@ pub fn Viewer.technician(self) -> Str { @reader.owner }
 
 pub fn Viewer.key(self, id: Str) -> (Text, Text) { (@technician(), id) }
 
-pub fn read_job(viewer: Viewer, stored: Private<Job>) -> Job? {
+pub fn read_job(viewer: Viewer, stored: Private<Job>) -> read Job? {
   claim if result is not none { stored.owner == viewer.reader.owner }
 
   stored.read(viewer.reader)

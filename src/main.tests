@@ -168,3 +168,36 @@ test "of two steps at once, where one would cover the other, only one is taken" 
     expect statuses.sorted() == [200, 409]
   })
 }
+
+test "the plan and the counts follow a seized screw, and outlast a crash" with scenarios {
+  with_server(() => {
+    ann = sign_up("ann")
+    path = start_repair(ann)
+    expect ann.get("{path}/plan").text_at("steps.0.text")
+      == "Take screws (2 x T20-12) out of lid, and put in tray 1, compartment 1."
+
+    _ = report(ann, path, "{lid_off}, unfasten rear-panel screws 3, seize rear-panel screws 1")
+    kill()
+    start([])
+
+    expect ann.get("{path}/plan").text_at("steps.0.step.part") == "door"
+    shown = ann.get(path)
+    expect shown.text_at("status") == "open" and shown.json_at("parts_off") == `["lid"]`
+    expect shown.int_at("fasteners.1.in_tray") == 3 and shown.int_at("fasteners.1.seized") == 1
+    expect shown.int_at("fasteners.1.place.compartment") == 2
+  })
+}
+
+test "sending back each plan's first step finishes the repair" with scenarios {
+  with_server(() => {
+    ann = sign_up("ann")
+    path = start_repair(ann)
+    for _ in 0..ann.get("{path}/plan").int_at("steps.size") {
+      next = ann.get("{path}/plan").json_at("steps.0.step")
+      expect ann.post("{path}/steps", next).status() == 200
+    }
+
+    expect ann.get(path).text_at("status") == "finished"
+    expect ann.get(path).json_at("tests") == `{"leak":"passed","drain":"passed"}`
+  })
+}

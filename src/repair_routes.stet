@@ -1,5 +1,6 @@
 // The routes for each technician's repairs.
 import error
+import format { Flat }
 import json { Json }
 import server/http { Created, Reply, Request, Response, SignedIn }
 import server/private_rows { Private }
@@ -12,10 +13,13 @@ import ./replies { Paging }
 import ./state { database, Job, Reference }
 import ./step { OnPart, Step }
 import ./tray { Place, TraySize }
+import ./views { Outlook, Progress }
 
 pub fn add_routes(edit router: http.Router<Text>) {
   router.write("POST /repairs", start)
   router.read("GET /repairs", list)
+  router.read("GET /repairs/:id", show)
+  router.read("GET /repairs/:id/plan", show_plan)
   router.write("POST /repairs/:id/steps", take_step)
   router.write("DELETE /repairs/:id", delete)
 }
@@ -79,6 +83,23 @@ fn list(caller: SignedIn<Text>, request: Request, paging: Paging) -> Summaries {
     })
 
     Summaries { repairs: page.items, next: page.next }
+  })
+}
+
+data Details is Json { summary: Flat<Summary>, progress: Flat<Progress> }
+
+fn show(caller: SignedIn<Text>, request: Request, id: Str) -> Details {
+  database.read(request, state => {
+    job = access.job(state, access.viewer_for(caller), id)
+    progress = views.progress(state.guide_for(job), job.repair)
+    Details { summary: Flat(summary(id, job)), progress: Flat(progress) }
+  })
+}
+
+fn show_plan(caller: SignedIn<Text>, request: Request, id: Str) -> Outlook {
+  database.read(request, state => {
+    job = access.job(state, access.viewer_for(caller), id)
+    views.outlook(state.guide_for(job), job.repair)
   })
 }
 

@@ -1,0 +1,86 @@
+// What a technician is shown of a repair.
+import json { Json }
+import ./checklist { Outcome }
+import ./guide { Guide, Id, PartNumber }
+import ./plan { Plan }
+import ./repair { Repair }
+import ./step { Step }
+import ./tray { Place }
+import ./wording
+
+// How things stand.
+pub data Progress {
+  targets: List<Id>,
+  parts_off: List<Id>,
+  fasteners: List<FastenerCount>,
+  seals_to_replace: List<Id>,
+  tests: Map<Id, Outcome>,
+}
+
+pub Progress is Json
+
+pub data FastenerCount {
+  part: Id,
+  fastener: Id,
+  part_number: PartNumber,
+  removed: Int,
+  counted_back: Int,
+  replaced: Int,
+  in_tray: Int,
+  to_replace: Int,
+  seized: Int,
+  place: Place?,
+}
+
+pub fn progress(guide: Guide, repair: Repair) -> Progress {
+  Progress {
+    targets: repair.targets,
+    parts_off: repair.appliance.way_back().filter(part => repair.appliance.is_off(part)).reversed(),
+    fasteners: fastener_counts(guide, repair),
+    seals_to_replace: repair.checklist.broken_seals.keys(),
+    tests: repair.checklist.tests,
+  }
+}
+
+fn fastener_counts(guide: Guide, repair: Repair) -> List<FastenerCount> {
+  var counts = List<FastenerCount>()
+  for part, work in repair.appliance.work {
+    for fastener, tally in work.tallies {
+      counts.push(FastenerCount {
+        part,
+        fastener,
+        part_number: guide.parts[part].fasteners[fastener].part_number,
+        removed: tally.removed,
+        counted_back: tally.counted_back,
+        replaced: tally.replaced,
+        in_tray: tally.in_tray,
+        to_replace: tally.gone,
+        seized: tally.seized,
+        place: repair.trays.place((part, fastener)),
+      })
+    }
+  }
+
+  counts
+}
+
+// What's left to do.
+pub data Outlook { is_best: Bool, steps: List<Instruction> }
+pub Outlook is Json
+
+// `step` is the body to send once it's done.
+pub data Instruction { text: Text, step: Step, place: Place? }
+
+pub fn outlook(guide: Guide, repair: Repair) -> Outlook {
+  plan = Plan(guide, repair)
+  Outlook {
+    is_best: plan.is_best,
+    steps: plan.steps.map(it => {
+      Instruction {
+        text: wording.instruction(guide, it.step, it.place),
+        step: it.step,
+        place: it.place,
+      }
+    }),
+  }
+}

@@ -4,6 +4,7 @@ import random
 import ./guide { Guide, Id }
 import ./plan { Plan }
 import ./repair { Repair }
+import ./replacements
 import ./samples { Sketch, drawn, steps, washer }
 import ./step { OnFasteners, Step }
 import ./tray { Place }
@@ -15,6 +16,7 @@ data Observer {
   empty_holes: Map<(Id, Id), Int> = Map(),
   loose: List<(Place, Id, Id)> = [],  // Each screw in the trays.
   torn: Set<Id> = Set(),
+  spoiled: Map<Text, Int> = Map(),  // What can't be used again, by part number.
   seal_tests: Set<Id> = Set(),
   passed: Set<Id> = Set(),
 }
@@ -53,7 +55,24 @@ fn Observer.open_holes(edit self, on: OnFasteners, change: Int) {
   @passed.clear()
 }
 
+fn Observer.count_spoiled(edit self, step: Step) {
+  match step {
+    :unfasten(on) | :drill_out(on) | :lose(on) => {
+      fastener = @guide.parts[on.part].fasteners[on.fastener]
+      if fastener.single_use or step is not :unfasten(_) {
+        @spoiled.get_or_insert(fastener.part_number, 0) += on.count
+      }
+    }
+    :remove(on) => for seal in @guide.parts[on.part].seals {
+      if not @torn.has(seal) { @spoiled.increment(@guide.seals[seal].part_number) }
+    }
+    :replace(on) => @spoiled.increment(@guide.parts[on.part].part_number)
+    else => {}
+  }
+}
+
 fn Observer.watch(edit self, step: Step, place: Place?) {
+  @count_spoiled(step)
   match step {
     :add_target(on) => @bad.add(on.part)
     :drop_target(on) | :replace(on) => @bad.swap_remove(on.part)
@@ -125,6 +144,10 @@ fn expect_plan_to_finish(repair: Repair, take observer: Observer) {
   plan = Plan(observer.guide, repair)
   for planned in plan.steps { observer.watch(planned.step, planned.place) }
   expect plan.steps.last()?.step == Step.finish
+
+  listed = replacements.list(observer.guide, repair, plan.end)
+  expect listed.size == observer.spoiled.size
+  expect listed.all(line => observer.spoiled.get(line.part_number) == line.needed)
 }
 
 fn wander(guide: Guide, seed: u64) {

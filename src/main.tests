@@ -181,6 +181,8 @@ test "the plan and the counts follow a seized screw, and outlast a crash" with s
     start([])
 
     expect ann.get("{path}/plan").text_at("steps.0.step.part") == "door"
+    expect ann.get("{path}/plan").json_at("replacements").contains("BOOT-4")
+    expect ann.get("{path}/plan").text_at("tests.0.test") == "door-leak"
     shown = ann.get(path)
     expect shown.text_at("status") == "open" and shown.json_at("parts_off") == `["lid"]`
     expect shown.int_at("fasteners.1.in_tray") == 3 and shown.int_at("fasteners.1.seized") == 1

@@ -12,7 +12,8 @@ pub type Status = open | finished | abandoned
 
 pub type Repair {
   pub readonly status: Status = :open,
-  pub readonly targets: List<Id> = [],  // The bad parts that have yet to be replaced.
+  pub readonly targets: List<Id> = [],           // The bad parts that have yet to be replaced.
+  pub readonly new_parts: Map<Id, Int> = Map(),  // How many times each has been replaced.
   pub readonly appliance: Appliance = Appliance(),
   pub readonly checklist: Checklist = Checklist(),
   pub readonly trays: Trays,
@@ -89,6 +90,7 @@ fn Repair.replace(edit self, guide: Guide, id: Id) {
   part = find_part(guide, id)
   if not @appliance.is_off(id) { fail Refusal.part_is_on(id) }
   @drop_target(id)
+  @new_parts.increment(id)
   for test in part.tests { @checklist.require_test(test) }
 }
 

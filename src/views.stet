@@ -4,6 +4,7 @@ import ./checklist { Outcome }
 import ./guide { Guide, Id, PartNumber }
 import ./plan { Plan }
 import ./repair { Repair }
+import ./replacements { Replacement }
 import ./step { Step }
 import ./tray { Place }
 import ./wording
@@ -64,12 +65,20 @@ fn fastener_counts(guide: Guide, repair: Repair) -> List<FastenerCount> {
   counts
 }
 
-// What's left to do.
-pub data Outlook { is_best: Bool, steps: List<Instruction> }
+// The steps that are left, and all the replacements and tests of a repair that goes to plan.
+pub data Outlook {
+  is_best: Bool,
+  steps: List<Instruction>,
+  replacements: List<Replacement>,
+  tests: List<FinalTest>,
+}
+
 pub Outlook is Json
 
 // `step` is the body to send once it's done.
 pub data Instruction { text: Text, step: Step, place: Place? }
+
+pub data FinalTest { test: Id, instructions: Text, outcome: Outcome }
 
 pub fn outlook(guide: Guide, repair: Repair) -> Outlook {
   plan = Plan(guide, repair)
@@ -80,6 +89,14 @@ pub fn outlook(guide: Guide, repair: Repair) -> Outlook {
         text: wording.instruction(guide, it.step, it.place),
         step: it.step,
         place: it.place,
+      }
+    }),
+    replacements: replacements.list(guide, repair, plan.end),
+    tests: plan.end.checklist.tests.map((test, _) => {
+      FinalTest {
+        test,
+        instructions: guide.tests[test],
+        outcome: repair.checklist.tests.get(test) else :due,
       }
     }),
   }

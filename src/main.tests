@@ -1,7 +1,10 @@
 // These tests run the real server on a simulated network, disk and clock.
 import json
 import tasks
+import server/access_test { Customer }
+import server/request_search
 import server/scenarios { Reply, TestClient, anonymous, as_user, day, kill, start, wait }
+import server/two_worlds
 import ./samples { lid_off, steps, washer_json }
 
 const admin_settings: List<Text> = ["ADMIN_NAME=boss", "ADMIN_PASSWORD=boss password"]
@@ -146,6 +149,21 @@ test "a repair keeps the revision that it began with" with scenarios {
   })
 }
 
+test "a repair is hidden from other technicians and from the admin" with scenarios {
+  with_server(() => {
+    path = start_repair(sign_up("ann"))
+    for other in [sign_up("bo"), log_in("boss")] {
+      replies = [
+        other.get(path),
+        other.get("{path}/plan"),
+        report(other, path, "abandon"),
+        other.delete(path),
+      ]
+      expect replies.all(reply => reply.status() == 404)
+    }
+  })
+}
+
 test "only a closed repair can be deleted" with scenarios {
   with_server(() => {
     ann = sign_up("ann")
@@ -201,5 +219,67 @@ test "sending back each plan's first step finishes the repair" with scenarios {
 
     expect ann.get(path).text_at("status") == "finished"
     expect ann.get(path).json_at("tests") == `{"leak":"passed","drain":"passed"}`
+  })
+}
+
+fn take_out_one_screw(technician: TestClient, path: Str, key: Int) -> Reply {
+  report(
+    technician.with_header("idempotency-key", "key-{key}"),
+    path,
+    "unfasten rear-panel screws 1",
+  )
+}
+
+test "whatever fails, an acknowledged screw is counted, and a retry doesn't count it twice"
+    with scenarios {
+  with_server(() => {
+    ann = sign_up("ann")
+    path = start_repair(ann)
+    _ = report(ann, path, "{lid_off}, unfasten rear-panel screws 1")
+
+    replies = simulate(() => tasks.map_index(2, key => take_out_one_screw(ann, path, key)))
+    acknowledged = replies.count(reply => reply.end is :status(200))
+    expect ann.get(path).int_at("fasteners.1.in_tray") >= 1 + acknowledged
+
+    for key in 0..2 { expect take_out_one_screw(ann, path, key).status() == 200 }
+    expect ann.get(path).int_at("fasteners.1.in_tray") == 3
+  })
+}
+
+// The next two tests find each route by themselves, and copy these requests where they need to.
+fn set_up_customer(name: Str) -> Customer {
+  (owner, spare) = (sign_up(name), log_in(name))
+  (open, closed, deleted) = (start_repair(owner), start_repair(owner), start_repair(owner))
+  _ = owner.get("/guides/wm-200/1")
+  _ = report(owner, open, "{lid_off}, seize rear-panel screws 1, add_target heater")
+  for path in [closed, deleted] { _ = report(owner, path, "abandon") }
+  _ = owner.delete(deleted)
+
+  Customer {
+    people: [owner],
+    leavers: [(spare, spare.new_request("POST", "/logout", ""))],
+    staff: [log_in("boss")],
+    staff_only: ["POST /guides", "PUT /members/:id/role"],
+  }
+}
+
+test "each route keeps technicians apart" with scenarios {
+  set_time_limit(5m)
+  access_test.run(with_server, set_up_customer, [:shared("GET /guides/*")])
+}
+
+test "no sequence of requests breaks a rule" (seed: request_search.Seed) with scenarios {
+  request_search.run(with_server, seed, set_up_customer)
+}
+
+test "nobody else can tell that Ann has started a repair" with scenarios {
+  two_worlds.run(with_server, worlds => {
+    (ann, bo) = (sign_up("ann"), sign_up("bo"))
+    _ = start_repair(bo)
+    _ = worlds.secretly(
+      owner: ann,
+      outsiders: [bo, anonymous()],
+      () => ann.post("/repairs", `{"model":"wm-200","targets":["heater"]}`),
+    )
   })
 }

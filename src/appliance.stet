@@ -67,6 +67,16 @@ fn Appliance.reach(self, id: Id, part: Part) -> Work {
   if earlier.is_unfinished() { earlier } else { Work { ..earlier, way, began: @changes } }
 }
 
+// The way that's recorded for a part is one of its guide's, and is fixed while it's unfinished.
+pub spec fn Appliance.keeps_true_way(self, before: Appliance, id: Id, part: Part) -> Bool {
+  @work.get(id) is some(work)
+    and if before.is_unfinished(id) {
+      before.work.get(id)?.way == work.way
+    } else {
+      part.ways.has(work.way)
+    }
+}
+
 // Returns the fasteners' new tally.
 pub fn Appliance.move_fasteners(
   edit self,
@@ -80,8 +90,17 @@ pub fn Appliance.move_fasteners(
     any way in part.ways { (old self).is_clear(way) }
   }
 
-  claim if succeeds { @tally(id, name) == result }
+  claim if succeeds {
+    @tally(id, name) == result and @keeps_true_way(old self, id, part)
+  }
+
   claim every other: Text { @is_off(other) == (old self).is_off(other) }
+  claim every other: Id {
+    every set: Id {
+      (other, set) == (id, name) or @tally(other, set) == (old self).tally(other, set)
+    }
+  }
+
   claim if fails { identical(self, old self) }
 
   fastener = part.fasteners.get(name) else fail Refusal.unknown_fastener(id, name)
@@ -98,6 +117,11 @@ pub fn Appliance.move_fasteners(
 
 pub fn Appliance.remove(edit self, id: Id, part: Part) {
   claim succeeds == (old self).is_free(id, part)
+  claim if succeeds { @keeps_true_way(old self, id, part) }
+  claim every other: Id {
+    every name: Id { @tally(other, name) == (old self).tally(other, name) }
+  }
+
   claim if succeeds { @is_off(id) } else { identical(self, old self) }
   claim every other: Text { other == id or @is_off(other) == (old self).is_off(other) }
 
@@ -129,6 +153,10 @@ pub fn Appliance.refit(edit self, id: Id) {
   claim succeeds
     == ((old self).is_off(id)
       and every _, work in old @work { not (work.is_unfinished() and work.way.blocked_by.has(id)) })
+  claim every other: Id {
+    every name: Id { @tally(other, name) == (old self).tally(other, name) }
+  }
+
   claim if succeeds { not @is_off(id) } else { identical(self, old self) }
   claim every other: Text { other == id or @is_off(other) == (old self).is_off(other) }
 

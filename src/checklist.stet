@@ -1,6 +1,6 @@
 // The new seals and the final tests that a repair owes.
 import server/store
-import ./guide { Id }
+import ./guide { Guide, Id }
 import ./refusal { Refusal }
 
 pub type Outcome = due | passed | failed
@@ -15,16 +15,54 @@ pub Checklist is store.Row
 
 pub fn Checklist.new() -> Checklist { Checklist {} }
 
+// The seal has to be replaced, and its test has to be run.
+pub spec fn Checklist.owes(self, guide: Guide, seal: Id) -> Bool {
+  @broken_seals.has(seal)
+    and guide.seals.get(seal) is some(it)
+    and @tests.get(it.test) == Outcome.due
+}
+
 pub fn Checklist.tests_to_run(self) -> List<Id> {
   @tests.keys().filter(test => @tests[test] is not :passed)
 }
 
-pub fn Checklist.require_test(edit self, test: Id) { @tests[test] = :due }
+fn Checklist.require_test(edit self, test: Id) { @tests[test] = :due }
 
 // A seal that's broken already still needs only one replacement.
-pub fn Checklist.disturb(edit self, seal: Id, test: Id) {
+fn Checklist.disturb(edit self, seal: Id, test: Id) {
   @broken_seals.add(seal)
   @require_test(test)
+}
+
+// Nothing that was owed has been let off.
+pub spec fn Checklist.only_adds_to(self, before: Checklist) -> Bool {
+  (every seal in before.broken_seals { @broken_seals.has(seal) })
+    and (every test, _ in before.tests { @tests.has(test) })
+    and every test, outcome in @tests { outcome is :due or before.tests.get(test) == outcome }
+}
+
+pub fn Checklist.require_all(edit self, tests: [Id]) {
+  claim every test in tests { @tests.get(test) == Outcome.due }
+  claim @only_adds_to(old self)
+
+  for at, test in tests {
+    invariant every done in tests[..at] { @tests.get(done) == Outcome.due }
+    invariant @only_adds_to(old self)
+
+    @require_test(test)
+  }
+}
+
+pub fn Checklist.disturb_all(edit self, guide: Guide, seals: [Id]) {
+  claim every seal in seals { @owes(guide, seal) }
+  claim @only_adds_to(old self)
+
+  for at, seal in seals {
+    invariant every done in seals[..at] { @owes(guide, done) }
+    invariant @only_adds_to(old self)
+
+    @disturb(seal, guide.seals[seal].test)
+  }
 }
 
 pub fn Checklist.fit_seal(edit self, seal: Id) {

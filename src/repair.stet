@@ -1,7 +1,7 @@
 // One repair. Every step goes through `Repair.apply`, whether it's reported or only planned.
 import server/store
 import ./appliance { Appliance }
-import ./checklist { Checklist }
+import ./checklist { Checklist, Outcome }
 import ./guide { Guide, Id, Part }
 import ./refusal { Refusal }
 import ./step { OnFasteners, Step }
@@ -18,6 +18,19 @@ pub type Repair {
   pub readonly checklist: Checklist = Checklist(),
   pub readonly trays: Trays,
 }
+  // A finished repair has every part on, and every removed fastener counted back in or replaced.
+  claim if @status is :finished {
+    every _, work in @appliance.work {
+      not work.is_off
+        and every _, tally in work.tallies { tally.removed == tally.counted_back + tally.replaced }
+    }
+  }
+  // It owes no part, seal or test.
+  claim if @status is :finished {
+    @targets.is_empty()
+      and @checklist.broken_seals.is_empty()
+      and every _, outcome in @checklist.tests { outcome is :passed }
+  }
 
 pub Repair is store.Row
 
@@ -25,6 +38,48 @@ pub fn Repair.new(tray_size: TraySize) -> Repair { Repair { trays: Trays(tray_si
 
 // A repair has to be given the same guide at every step.
 pub fn Repair.apply(edit self, guide: Guide, step: Step) {
+  claim if fails { identical(self, old self) }
+  claim if old @status is not :open { fails }
+
+  // A part comes off only when it's free, and that adds each of its seals and their tests.
+  claim every id: Id {
+    if @appliance.is_off(id) and not (old @appliance).is_off(id) {
+      guide.parts.get(id) is some(part)
+        and (old @appliance).is_free(id, part)
+        and every seal in part.seals { @checklist.owes(guide, seal) }
+    }
+  }
+
+  // A part goes back only if it's good and its seals are new.
+  claim every id: Id {
+    if (old @appliance).is_off(id) and not @appliance.is_off(id) {
+      not @targets.has(id)
+        and guide.parts.get(id) is some(part)
+        and every seal in part.seals { not @checklist.broken_seals.has(seal) }
+    }
+  }
+
+  // A seal is owed until a new one is fitted, and a test until it's reported to have passed.
+  claim every seal in old @checklist.broken_seals {
+    @checklist.broken_seals.has(seal) or (step is :fit_seal(on) and on.seal == seal)
+  }
+
+  claim every test, _ in old @checklist.tests { @checklist.tests.has(test) }
+  claim every test, outcome in @checklist.tests {
+    if outcome is :passed {
+      (old @checklist.tests).get(test) == Outcome.passed
+        or (step is :pass_test(on) and on.test == test)
+    }
+  }
+
+  // The counts of a set of fasteners change only by a step that names it.
+  claim every part: Id {
+    every fastener: Id {
+      step.names(part, fastener)
+        or @appliance.tally(part, fastener) == (old @appliance).tally(part, fastener)
+    }
+  }
+
   if @status is not :open { fail Refusal.closed }
 
   match step {
@@ -62,16 +117,22 @@ fn find_part(guide: Guide, id: Id) -> read Part {
 }
 
 fn Repair.add_target(edit self, guide: Guide, id: Id) {
+  proved require @status is :open
+
   _ = find_part(guide, id)
   @targets.push_unique(id)
 }
 
 fn Repair.drop_target(edit self, id: Id) {
+  proved require @status is :open
+
   if not @targets.has(id) { fail Refusal.not_a_target(id) }
   @targets.retain(target => target != id)
 }
 
 fn Repair.move_fasteners(edit self, guide: Guide, move: Move, on: OnFasteners) {
+  proved require @status is :open
+
   part = find_part(guide, on.part)
   tally = @appliance.move_fasteners(on.part, part, on.fastener, move, on.count)
   label = (on.part, on.fastener)
@@ -80,21 +141,27 @@ fn Repair.move_fasteners(edit self, guide: Guide, move: Move, on: OnFasteners) {
 }
 
 fn Repair.remove(edit self, guide: Guide, id: Id) {
+  proved require @status is :open
+
   part = find_part(guide, id)
   @appliance.remove(id, part)
-  for seal in part.seals { @checklist.disturb(seal, guide.seals[seal].test) }
   @checklist.forget_outcomes()
+  @checklist.disturb_all(guide, part.seals)
 }
 
 fn Repair.replace(edit self, guide: Guide, id: Id) {
+  proved require @status is :open
+
   part = find_part(guide, id)
   if not @appliance.is_off(id) { fail Refusal.part_is_on(id) }
   @drop_target(id)
   @new_parts.increment(id)
-  for test in part.tests { @checklist.require_test(test) }
+  @checklist.require_all(part.tests)
 }
 
 fn Repair.refit(edit self, guide: Guide, id: Id) {
+  proved require @status is :open
+
   part = find_part(guide, id)
   if not @appliance.is_off(id) { fail Refusal.part_is_on(id) }
   if @targets.has(id) { fail Refusal.not_replaced(id) }
@@ -125,11 +192,15 @@ fn Repair.target_behind(self, guide: Guide, cover: Id) -> Id? {
 }
 
 fn Repair.record_test(edit self, test: Id, passed: Bool) {
+  proved require @status is :open
+
   if not @appliance.is_together() { fail Refusal.not_together }
   @checklist.record(test, passed)
 }
 
 fn Repair.finish(edit self) {
+  proved require @status is :open
+
   if @targets.first() is some(target) { fail Refusal.not_replaced(target) }
   if @checklist.broken_seals.keys().first() is some(seal) { fail Refusal.needs_seal(seal) }
   if not @appliance.is_together() { fail Refusal.not_together }

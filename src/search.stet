@@ -109,6 +109,7 @@ type Search {
 }
 
 // Tries each way of doing `tasks`, last first, and then puts the marks and the order back.
+// allow(may-not-terminate): Each level marks one more part, and a guide has at most 500.
 fn Search.explore(edit self, take tasks: List<Task>, cost: Int) {
   order_size = @order.size
   match @next_to_reach(edit tasks) {

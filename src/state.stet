@@ -45,14 +45,17 @@ pub State is saved_state.Stored {
     State { guides, jobs } = after  // A new table won't compile until it's listed here.
 
     guides_are_fixed = guides.all_old_rows(before.guides, _ => false)
-    tx.guard_rule("a published guide never changes", guides_are_fixed)
+    kept_guides_are_fixed = tx.keeps_rule("a published guide never changes", guides_are_fixed)
+    proved require kept_guides_are_fixed
 
     by_engineer = guides.all_changes(before.guides, (_, _, _) => tx.role >= Role.engineer.rank)
     tx.guard_rule("only an engineer publishes a guide", by_engineer)
 
     only_own_jobs = jobs.all_changes(before.jobs, ((owner, _), _, _) => owner == tx.user_id)
       and jobs.all_new_values(before.jobs, row => row.owner, id => id == tx.user_id)
-    tx.guard_rule("a technician can change only their own repairs", only_own_jobs)
+    kept_only_own_jobs =
+      tx.keeps_rule("a technician can change only their own repairs", only_own_jobs)
+    proved require kept_only_own_jobs
 
     tx.guard_rule(
       "a technician's repairs are within their quota",

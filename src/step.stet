@@ -33,3 +33,15 @@ pub data OnTest { test: Id }
 pub fn Step.tray_label(self) -> Label? {
   if self is :unfasten(on) | :lose(on) | :fasten(on) { (on.part, on.fastener) } else { none }
 }
+
+pub spec fn Step.names(self, part: Id, fastener: Id) -> Bool {
+  self is :unfasten(on)
+      | :seize(on)
+      | :free(on)
+      | :drill_out(on)
+      | :lose(on)
+      | :fasten(on)
+      | :fasten_new(on)
+    and on.part == part
+    and on.fastener == fastener
+}

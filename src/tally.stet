@@ -39,6 +39,9 @@ pub Tally is store.Row
 pub data TooFew { available: Int }
 
 pub fn Tally.new(fastener: Fastener) -> Tally {
+  claim result.fastened == fastener.count and result.count == fastener.count and result.removed == 0
+  claim result.single_use == fastener.single_use
+
   Tally { count: fastener.count, single_use: fastener.single_use, fastened: fastener.count }
 }
 

@@ -47,7 +47,6 @@ pub fn Checklist.require_all(edit self, tests: [Id]) {
 
   for at, test in tests {
     invariant every done in tests[..at] { @tests.get(done) == Outcome.due }
-    invariant @only_adds_to(old self)
 
     @require_test(test)
   }
@@ -59,7 +58,6 @@ pub fn Checklist.disturb_all(edit self, guide: Guide, seals: [Id]) {
 
   for at, seal in seals {
     invariant every done in seals[..at] { @owes(guide, done) }
-    invariant @only_adds_to(old self)
 
     @disturb(seal, guide.seals[seal].test)
   }

@@ -192,7 +192,7 @@ test "the plan and the counts follow a seized screw, and outlast a crash" with s
     ann = sign_up("ann")
     path = start_repair(ann)
     expect ann.get("{path}/plan").text_at("steps.0.text")
-      == "Take screws (2 x T20-12) out of lid, and put in tray 1, compartment 1."
+      == "Move the screws (2 x T20-12) from lid to tray 1, compartment 1."
 
     _ = report(ann, path, "{lid_off}, unfasten rear-panel screws 3, seize rear-panel screws 1")
     kill()

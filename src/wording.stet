@@ -1,9 +1,8 @@
-// Each step, in words for a technician.
+// Each step of a plan, in words for a technician.
 import ./guide { Guide }
 import ./step { OnFasteners, Step }
 import ./tray { Place }
 
-// The step has to be one that's allowed under this guide.
 pub fn instruction(guide: Guide, step: Step, place: Place?) -> Text {
   holder = if place is some(it) {
     "tray {it.tray}, compartment {it.compartment}"
@@ -12,22 +11,18 @@ pub fn instruction(guide: Guide, step: Step, place: Place?) -> Text {
   }
 
   match step {
-    :add_target(on) => "Mark {on.part} as bad."
-    :drop_target(on) => "Mark {on.part} as good."
-    :unfasten(on) => "Take {counted(guide, on)} out of {on.part}, and put in {holder}."
-    :seize(on) => "Mark {counted(guide, on)} of {on.part} as seized."
-    :free(on) => "Free {counted(guide, on)} of {on.part}."
+    :unfasten(on) => "Move the {counted(guide, on)} from {on.part} to {holder}."
     :drill_out(on) => "Drill the seized {counted(guide, on)} out of {on.part}."
-    :lose(on) => "Write off {counted(guide, on)} from {holder}."
     :remove(on) => "Take off {on.part}. {guide.parts[on.part].instructions}".trim()
     :replace(on) => "Exchange {on.part} for a new {guide.parts[on.part].part_number}."
     :fit_seal(on) => "Fit a new {on.seal} ({guide.seals[on.seal].part_number})."
     :refit(on) => "Put {on.part} back on."
-    :fasten(on) => "Fasten {on.part} with {counted(guide, on)} from {holder}."
-    :fasten_new(on) => "Fasten {on.part} with new {counted(guide, on)}."
-    :pass_test(on) | :fail_test(on) => "Run the {on.test} test. {guide.tests[on.test]}".trim()
+    :fasten(on) => "Fasten {on.part} with the {counted(guide, on)} from {holder}."
+    :fasten_new(on) => "Fasten {on.part} with the new {counted(guide, on)}."
+    :pass_test(on) => "Run the {on.test} test. {guide.tests[on.test]}".trim()
     :finish => "Finish the repair."
-    :abandon => "Abandon the repair."
+    :add_target(_) | :drop_target(_) | :seize(_) | :free(_) | :lose(_) | :fail_test(_) | :abandon =>
+      panic("a plan never asks for this step")
   }
 }
 

@@ -14,3 +14,19 @@
 5. A compartment of my tray holds one set of fasteners, and they stay there until I take them out.
 6. Whatever has happened so far, the plan leads from there to a finished repair.
 7. Nobody else sees or changes my repair, and its guide never changes under me.
+
+## Other rules
+- A plan drills out as few seized fasteners as it can, and then takes the fewest `minutes`. So it goes a long way round before it drills.
+- On a very tangled guide the search stops early. The plan is still safe and complete, but may drill or take more than it has to, and says `"is_best": false`.
+- Reassembly is planned in the reverse of the order in which work began.
+- A seized fastener that never came out may stay in a finished repair, whose counts still show it.
+- A set of fasteners gets the first empty compartment. When a tray is full, the next tray is used.
+- A seal that several parts share is replaced before the first of them goes back. Taking a part off again breaks its new seal.
+- Final tests are recorded only when the appliance is together. Taking anything off again makes them all due again.
+- A failed test stays in the plan until it passes. It's for the technician to add the part at fault as a target.
+- A closed repair takes no more steps. An abandoned one keeps its counts, and may be left apart.
+- A repair follows the revision that was its model's latest when it began.
+- A guide is refused if it uses a name that it doesn't define, gives two of a part's ways one name, or has a part that can never be reached.
+- Names have 1 to 64 lower-case letters, digits, hyphens or underscores.
+- A guide may have 1 MiB, and 500 each of parts, seals and tests. A part may have 8 ways, 16 sets of up to 1,000 fasteners, and 1,000 minutes. A list of names may have 50, and instructions 2,000 bytes.
+- A technician may keep 10,000 repairs.

@@ -1,3 +1,83 @@
 # Apart and Together Again
 
-An HTTP service that guides a technician into an appliance and back out. SPEC.md is the brief.
+An HTTP service that guides a technician into an appliance and back out. From the maker's guide, it plans what must come off to reach the bad parts, gives each set of screws a tray compartment, and replans when a screw seizes or the targets change. It then leads the reassembly, and lists the replacements and final tests.
+
+## Run it
+
+    stet build
+    ADMIN_NAME=boss ADMIN_PASSWORD='a long password' tmp/main
+
+It listens on `HOST` (127.0.0.1) and `PORT` (8080), and keeps its data in the folder `DATA` (data). In another shell:
+
+```sh
+api=127.0.0.1:8080
+field() { python3 -c "import json, sys; print(json.load(sys.stdin)['$1'])"; }
+
+# The maker publishes a guide.
+boss="Authorization: Bearer $(curl -s $api/login --json '{"name":"boss","password":"a long password"}' | field token)"
+curl -s $api/guides -H "$boss" --json @examples/washer.json
+
+# A technician sets out to replace the pump. The plan goes in by the rear panel.
+ann="Authorization: Bearer $(curl -s $api/join --json '{"name":"ann","password":"another password"}' | field token)"
+repair=$api/repairs/$(curl -s $api/repairs -H "$ann" --json '{"model":"wm-200","targets":["pump"]}' | field id)
+curl -s $repair/plan -H "$ann"
+curl -s $repair/steps -H "$ann" --json '{"action":"unfasten","part":"lid","fastener":"screws","count":2}'
+curl -s $repair/steps -H "$ann" --json '{"action":"remove","part":"lid"}'
+
+# A screw seizes. The plan now goes in by the front, which adds a door boot and its test.
+curl -s $repair/steps -H "$ann" --json '{"action":"seize","part":"rear-panel","fastener":"screws","count":1}'
+curl -s $repair/plan -H "$ann"
+```
+
+## Routes
+
+| Route | Who | What it does |
+|-|-|-|
+| `POST /join`, `POST /login` | anyone | Takes a `name` and a `password`, and returns an `id` and a bearer `token` |
+| `POST /logout`, `DELETE /me` | a member | Ends the session, or deletes the account and its repairs (send the `password`) |
+| `PUT /members/:id/role` | an admin | Sets the `role` to `technician`, `engineer` or `admin` |
+| `POST /guides` | an engineer or admin | Publishes a model's next revision |
+| `GET /guides`, `GET /guides/:model/:revision` | a member | Lists the guides, or shows one |
+| `POST /repairs` | a member | Starts one, from a `model`, `targets`, and optionally a `tray_size` (12) and a `reference` |
+| `GET /repairs` | a member | Lists their own, newest first |
+| `GET /repairs/:id` | its technician | Shows the targets, the parts that are off, and where each fastener is |
+| `GET /repairs/:id/plan` | its technician | Gives the `steps` from here to the end, the `replacements` and the `tests` |
+| `POST /repairs/:id/steps` | its technician | Records a step, and returns its tray `place` if it has one |
+| `DELETE /repairs/:id` | its technician | Deletes a repair that's finished or abandoned |
+| `GET /healthz` | anyone | Says that the server is up |
+
+A list takes `?limit=`, and `?from=` with the last page's `next`. A step that breaks a rule gets 409, with an `error` code and a `message`. Send an `idempotency-key` header with each step, so that a retry isn't counted twice.
+
+**A guide** is like [examples/washer.json](examples/washer.json). A part can be reached when all of any one of its `ways`' `blocked_by` are off, and one that lists no `ways` is on the outside. Taking it off disturbs its `seals`, and replacing it calls for its `tests`.
+
+**A step** needn't be the plan's next, as long as the rules allow it. Each planned step has `text` to read, and a `step` to send back once it's done.
+
+| `action` | Other fields | Meaning |
+|-|-|-|
+| `add_target`, `drop_target` | `part` | It turns out to be bad, or good after all |
+| `unfasten` | `part`, `fastener`, `count` | They go to the tray, or to the bin if they're single-use |
+| `seize`, `free`, `drill_out` | the same | They won't turn, they turn again, or they're destroyed |
+| `lose` | the same | Some from the tray are lost or damaged |
+| `fasten`, `fasten_new` | the same | They're counted back in, or replaced |
+| `remove`, `replace`, `refit` | `part` | It comes off, is exchanged for a new one, or goes on |
+| `fit_seal` | `seal` | A new seal replaces a disturbed one |
+| `pass_test`, `fail_test` | `test` | The outcome of a final test |
+| `finish`, `abandon` | | Closes the repair |
+
+## What's proved, and what's tested
+
+Proved, for any guide and any sequence of steps:
+- A part comes off only when one of its ways in is clear and all its fasteners are out.
+- While a part is off or lacks a fastener, the way by which it was reached stays clear. A part doesn't go back while it's a target or has a broken seal.
+- In a finished repair, every part is on, and every removed fastener was counted back in or replaced. A single-use one is never counted back.
+- Taking a part off adds each of its seals and their tests. A seal is owed until a new one is reported, a test is never dropped, and a finished repair owes no seal and has passed every test.
+- Two sets of fasteners never share a compartment.
+- No route changes a published guide, or reads or changes a repair for anyone but its technician. This trusts the library's sign-in and store.
+
+Checked on every call: each plan is rehearsed to its end under those rules before it's offered, and only an engineer or an admin can save a guide.
+
+Only tested:
+- That there's always a plan, and that it's the quickest (against trying every set of parts, on small guides).
+- That nothing goes back over a bad part that hasn't been touched yet.
+- That fasteners are in the compartment that's named, and that the list of replacements adds up. Random repairs are compared with an observer that was written from the spec.
+- The checks on a new guide, the HTTP replies, and what survives crashes, retries and simultaneous steps.

@@ -1,7 +1,7 @@
 # Notes
 
 ## Open questions about the spec
-- **When a part has several ways in, what covers it?** We take it to be the way by which the work on it began. That way stays open until the part is back and fastened, even if another has been opened since.
+- **When a part has several ways in, what covers it?** We take it to be the way by which the work on it began, or the first in its guide if several were clear. That way stays open until the part is back and fastened, even if another has been opened since.
 - **Is a bad part that nobody has touched yet "unfinished work"?** We say yes. Nothing in front of it goes back on, unless it would still have a clear way in, or it's dropped as a target.
 - **Can any seal be reused?** We say no, since each disturbed seal adds its replacement. A fastener can, unless its guide says `single_use`.
 - **Who may see what?** We assume one maker. Anyone may sign up as a technician and read its guides, an admin appoints the engineers, and a repair is seen only by its technician.

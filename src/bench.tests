@@ -161,7 +161,7 @@ fn wander(guide: Guide, seed: u64) {
     }
 
     before = copy repair
-    place = repair.apply_with_place(guide, step) catch _ {
+    place = repair.apply(guide, step) catch _ {
       expect repair == before
       continue
     }

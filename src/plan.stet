@@ -30,7 +30,7 @@ pub fn Plan.new(guide: Guide, repair: Repair) -> Plan {
 // Rehearses each step under the rules that a real one has to pass, so that a mistake in planning
 // can't reach a technician.
 fn Plan.add(edit self, guide: Guide, take step: Step) {
-  place = @end.apply_with_place(guide, step) catch _ { panic("a planned step breaks a rule") }
+  place = @end.apply(guide, step) catch _ { panic("a planned step breaks a rule") }
   @steps.push(Planned { step, place })
 }
 

@@ -18,6 +18,15 @@ pub type Repair {
   pub readonly checklist: Checklist = Checklist(),
   pub readonly trays: Trays,
 }
+  // A set of fasteners has a compartment exactly while some of it is loose.
+  claim every (part, fastener), _ in @trays.slots {
+    @appliance.tally(part, fastener) is some(tally) and tally.in_tray > 0
+  }
+  claim every part, work in @appliance.work {
+    every fastener, tally in work.tallies {
+      tally.in_tray == 0 or @trays.slots.has((part, fastener))
+    }
+  }
   // A finished repair has every part on, and every removed fastener counted back in or replaced.
   claim if @status is :finished {
     every _, work in @appliance.work {
@@ -36,8 +45,9 @@ pub Repair is store.Row
 
 pub fn Repair.new(tray_size: TraySize) -> Repair { Repair { trays: Trays(tray_size) } }
 
-// A repair has to be given the same guide at every step.
-pub fn Repair.apply(edit self, guide: Guide, step: Step) {
+// Takes a step, and returns the compartment that its fasteners went into or came out of. A repair
+// has to be given the same guide at every step.
+pub fn Repair.apply(edit self, guide: Guide, step: Step) -> Place? {
   claim if fails { identical(self, old self) }
   claim if old @status is not :open { fails }
 
@@ -80,8 +90,20 @@ pub fn Repair.apply(edit self, guide: Guide, step: Step) {
     }
   }
 
+  // A set keeps its compartment for as long as it has one, and that's the one that is named.
+  claim @trays.has_moved_nothing_since(old @trays)
+  claim if succeeds {
+    match step {
+      :unfasten(on) => result == @trays.place((on.part, on.fastener))
+      :fasten(on) | :lose(on) =>
+        result is not none and result == (old @trays).place((on.part, on.fastener))
+      else => result is none
+    }
+  }
+
   if @status is not :open { fail Refusal.closed }
 
+  earlier_place = @place_for(step)
   match step {
     :add_target(on) => @add_target(guide, on.part)
     :drop_target(on) => @drop_target(on.part)
@@ -101,13 +123,8 @@ pub fn Repair.apply(edit self, guide: Guide, step: Step) {
     :finish => @finish()
     :abandon => @status = :abandoned
   }
-}
 
-// Applies a step, and returns the compartment that its fasteners went into or came out of.
-pub fn Repair.apply_with_place(edit self, guide: Guide, step: Step) -> Place? {
-  earlier = @place_for(step)
-  @apply(guide, step)
-  earlier else @place_for(step)
+  earlier_place else @place_for(step)
 }
 
 fn Repair.place_for(self, step: Step) -> Place? { @trays.place(try step.tray_label()) }
@@ -132,6 +149,8 @@ fn Repair.drop_target(edit self, id: Id) {
 
 fn Repair.move_fasteners(edit self, guide: Guide, move: Move, on: OnFasteners) {
   proved require @status is :open
+
+  claim @trays.has_moved_nothing_since(old @trays)
 
   part = find_part(guide, on.part)
   tally = @appliance.move_fasteners(on.part, part, on.fastener, move, on.count)
@@ -161,6 +180,24 @@ fn Repair.replace(edit self, guide: Guide, id: Id) {
 
 fn Repair.refit(edit self, guide: Guide, id: Id) {
   proved require @status is :open
+
+  claim if fails { identical(self, old self) }
+  claim identical(self, Repair { ..old self, appliance: @appliance })
+  claim every other: Id {
+    @appliance.is_off(other) == ((old @appliance).is_off(other) and (fails or other != id))
+  }
+
+  claim every other: Id {
+    every name: Id {
+      @appliance.tally(other, name) == (old @appliance).tally(other, name)
+    }
+  }
+
+  claim if succeeds {
+    not @targets.has(id)
+      and guide.parts.get(id) is some(part)
+      and every seal in part.seals { not @checklist.broken_seals.has(seal) }
+  }
 
   part = find_part(guide, id)
   if not @appliance.is_off(id) { fail Refusal.part_is_on(id) }

@@ -63,7 +63,7 @@ fn start(caller: SignedIn<Text>, request: Request, new: NewRepair) -> Response {
     }
 
     for part in new.targets {
-      job.repair.apply(guide, :add_target(OnPart { part })) catch e { return refused(e) }
+      _ = job.repair.apply(guide, :add_target(OnPart { part })) catch e { return refused(e) }
     }
 
     id = tx.new_id()
@@ -110,7 +110,7 @@ fn take_step(caller: SignedIn<Text>, request: Request, id: Str, step: Step) -> R
   database.write(request, caller, (state, tx) => {
     viewer = access.writer_for(tx)
     var job = access.job(state, viewer, id)
-    place = job.repair.apply_with_place(state.guide_for(job), step) catch e { return refused(e) }
+    place = job.repair.apply(state.guide_for(job), step) catch e { return refused(e) }
     receipt = Receipt { status: job.repair.status, place }
     state.jobs.put(viewer.key(id), Private(tx.user_id, job))
     http.json_of(200, receipt)

@@ -57,7 +57,7 @@ fn step_of(words: Str) -> Step {
 // Returns a new repair, once it has taken these steps.
 pub fn after(guide: Guide, script: Str) -> Repair {
   var repair = Repair(12)
-  for step in steps(script) { repair.apply(guide, step) }
+  for step in steps(script) { _ = repair.apply(guide, step) }
   repair
 }
 

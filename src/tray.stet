@@ -26,12 +26,27 @@ pub Trays is store.Row
 pub fn Trays.new(size: TraySize) -> Trays { Trays { size } }
 
 pub fn Trays.place(self, label: Label) -> Place? {
+  claim (result is not none) == @slots.has(label)
+  claim if result is some(place) { place.tray >= 1 and 1 <= place.compartment <= @size }
+
   slot = try @slots.get(label)
   Place { tray: slot / @size + 1, compartment: slot % @size + 1 }
 }
 
 pub proof fn sets_are_kept_apart(trays: Trays, a: Label, b: Label) {
   claim if a != b and trays.place(a) is some(place) { trays.place(b) != place }
+}
+
+// A set that has a place in both has the same one.
+pub spec fn Trays.has_moved_nothing_since(self, before: Trays) -> Bool {
+  @size == before.size
+    and every label, slot in before.slots { not @slots.has(label) or @slots[label] == slot }
+}
+
+pub proof fn sets_stay_put(before: Trays, after: Trays, label: Label) {
+  require after.has_moved_nothing_since(before)
+
+  claim if before.place(label) is some(was) and after.place(label) is some(now) { now == was }
 }
 
 // Gives a set the first empty compartment, unless it has one already.

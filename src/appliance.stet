@@ -1,6 +1,6 @@
 // Which parts and fasteners are off an appliance, and the order in which they may come and go.
 import server/store
-import ./guide { Count, Id, Part, Way }
+import ./guide { Count, Guide, Id, Part, Way }
 import ./refusal { Refusal }
 import ./tally { Move, Tally }
 
@@ -14,6 +14,21 @@ pub data Work {
 
 pub fn Work.is_unfinished(self) -> Bool {
   @is_off or any _, tally in @tallies { not tally.are_all_in() }
+}
+
+// The way and the fasteners are this part's own. If it's off, as many are out as its guide lists.
+pub spec fn Work.follows(self, part: Part) -> Bool {
+  part.ways.has(@way)
+    and (every name, tally in @tallies {
+      part.fasteners.get(name) is some(fastener)
+        and tally.count == fastener.count
+        and tally.single_use == fastener.single_use
+    })
+    and if @is_off {
+      every name, fastener in part.fasteners {
+        @tallies.get(name) is some(tally) and tally.in_tray + tally.gone == fastener.count
+      }
+    }
 }
 
 pub type Appliance { pub readonly work: Map<Id, Work> = Map(), changes: Int = 0 }
@@ -31,6 +46,19 @@ pub type Appliance { pub readonly work: Map<Id, Work> = Map(), changes: Int = 0 
 pub Appliance is store.Row
 
 pub fn Appliance.new() -> Appliance { Appliance {} }
+
+pub spec fn Appliance.follows(self, guide: Guide) -> Bool {
+  every id, work in @work { guide.parts.get(id) is some(part) and work.follows(part) }
+}
+
+// Only the work on this part has changed, and it hasn't strayed from the part's guide.
+pub spec fn Appliance.keeps_to(self, before: Appliance, id: Id, part: Part) -> Bool {
+  (every other, work in @work {
+    other == id or (before.work.get(other) is some(was) and identical(work, was))
+  })
+    and @work.get(id) is some(work)
+    and (work.follows(part) or (before.work.get(id) is some(was) and not was.follows(part)))
+}
 
 pub fn Appliance.is_off(self, id: Str) -> Bool { @work.get(id) is some(work) and work.is_off }
 
@@ -94,6 +122,12 @@ pub fn Appliance.move_fasteners(
     @tally(id, name) == result and @keeps_true_way(old self, id, part)
   }
 
+  claim if succeeds { @keeps_to(old self, id, part) }
+  claim if succeeds {
+    part.fasteners.get(name) is some(fastener)
+      and result.is_after((old self).tally(id, name) else Tally(fastener), move, count)
+  }
+
   claim every other: Text { @is_off(other) == (old self).is_off(other) }
   claim every other: Id {
     every set: Id {
@@ -117,7 +151,10 @@ pub fn Appliance.move_fasteners(
 
 pub fn Appliance.remove(edit self, id: Id, part: Part) {
   claim succeeds == (old self).is_free(id, part)
-  claim if succeeds { @keeps_true_way(old self, id, part) }
+  claim if succeeds {
+    @keeps_true_way(old self, id, part) and @keeps_to(old self, id, part)
+  }
+
   claim every other: Id {
     every name: Id { @tally(other, name) == (old self).tally(other, name) }
   }
@@ -155,6 +192,10 @@ pub fn Appliance.refit(edit self, id: Id) {
       and every _, work in old @work { not (work.is_unfinished() and work.way.blocked_by.has(id)) })
   claim every other: Id {
     every name: Id { @tally(other, name) == (old self).tally(other, name) }
+  }
+
+  claim every guide: Guide {
+    if (old self).follows(guide) { @follows(guide) }
   }
 
   claim if succeeds { not @is_off(id) } else { identical(self, old self) }

@@ -5,7 +5,7 @@ import ./checklist { Checklist, Outcome }
 import ./guide { Guide, Id, Part }
 import ./refusal { Refusal }
 import ./step { OnFasteners, Step }
-import ./tally { Move }
+import ./tally { Move, Tally }
 import ./tray { Place, Trays, TraySize }
 
 pub type Status = open | finished | abandoned
@@ -43,13 +43,35 @@ pub type Repair {
 
 pub Repair is store.Row
 
-pub fn Repair.new(tray_size: TraySize) -> Repair { Repair { trays: Trays(tray_size) } }
+pub fn Repair.new(tray_size: TraySize) -> Repair {
+  claim every guide: Guide { result.follows(guide) }
+
+  Repair { trays: Trays(tray_size) }
+}
+
+// Its targets, its ways in and its counts are this guide's.
+pub spec fn Repair.follows(self, guide: Guide) -> Bool {
+  @appliance.follows(guide) and every target in @targets { guide.parts.has(target) }
+}
+
+// Just the reported number have moved. A set that was never touched starts as its guide says.
+spec fn Repair.has_moved(self, before: Repair, guide: Guide, move: Move, on: OnFasteners) -> Bool {
+  guide.parts.get(on.part) is some(part)
+    and part.fasteners.get(on.fastener) is some(fastener)
+    and @appliance.tally(on.part, on.fastener) is some(tally)
+    and tally.is_after(
+      before.appliance.tally(on.part, on.fastener) else Tally(fastener),
+      move,
+      on.count,
+    )
+}
 
 // Takes a step, and returns the compartment that its fasteners went into or came out of. A repair
 // has to be given the same guide at every step.
 pub fn Repair.apply(edit self, guide: Guide, step: Step) -> Place? {
   claim if fails { identical(self, old self) }
   claim if old @status is not :open { fails }
+  claim if (old self).follows(guide) { @follows(guide) }
 
   // A part comes off only when it's free, and that adds each of its seals and their tests.
   claim every id: Id {
@@ -82,7 +104,9 @@ pub fn Repair.apply(edit self, guide: Guide, step: Step) -> Place? {
     }
   }
 
-  // The counts of a set of fasteners change only by a step that names it.
+  // The counts of a set of fasteners change only by a step that names it, and by the number that
+  // it reports.
+  claim if succeeds and step.report() is some((move, on)) { @has_moved(old self, guide, move, on) }
   claim every part: Id {
     every fastener: Id {
       step.names(part, fastener)
@@ -151,6 +175,8 @@ fn Repair.move_fasteners(edit self, guide: Guide, move: Move, on: OnFasteners) {
   proved require @status is :open
 
   claim @trays.has_moved_nothing_since(old @trays)
+  claim if (old self).follows(guide) { @follows(guide) }
+  claim if succeeds { @has_moved(old self, guide, move, on) }
 
   part = find_part(guide, on.part)
   tally = @appliance.move_fasteners(on.part, part, on.fastener, move, on.count)
@@ -161,6 +187,8 @@ fn Repair.move_fasteners(edit self, guide: Guide, move: Move, on: OnFasteners) {
 
 fn Repair.remove(edit self, guide: Guide, id: Id) {
   proved require @status is :open
+
+  claim if (old self).follows(guide) { @follows(guide) }
 
   part = find_part(guide, id)
   @appliance.remove(id, part)
@@ -183,6 +211,7 @@ fn Repair.refit(edit self, guide: Guide, id: Id) {
 
   claim if fails { identical(self, old self) }
   claim identical(self, Repair { ..old self, appliance: @appliance })
+  claim if (old self).follows(guide) { @follows(guide) }
   claim every other: Id {
     @appliance.is_off(other) == ((old @appliance).is_off(other) and (fails or other != id))
   }

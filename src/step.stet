@@ -1,6 +1,7 @@
 // What a technician reports, and what a plan asks for. In JSON, "action" names the case.
 import json { Json }
 import ./guide { Count, Id }
+import ./tally { Move }
 import ./tray { Label }
 
 pub type Step =
@@ -34,14 +35,20 @@ pub fn Step.tray_label(self) -> Label? {
   if self is :unfasten(on) | :lose(on) | :fasten(on) { (on.part, on.fastener) } else { none }
 }
 
+// What this step says was done, and to which fasteners.
+pub spec fn Step.report(self) -> (Move, OnFasteners)? {
+  match self {
+    :unfasten(on) => (Move.unfasten, on)
+    :seize(on) => (Move.seize, on)
+    :free(on) => (Move.free, on)
+    :drill_out(on) => (Move.drill_out, on)
+    :lose(on) => (Move.lose, on)
+    :fasten(on) => (Move.fasten, on)
+    :fasten_new(on) => (Move.fasten_new, on)
+    else => none
+  }
+}
+
 pub spec fn Step.names(self, part: Id, fastener: Id) -> Bool {
-  self is :unfasten(on)
-      | :seize(on)
-      | :free(on)
-      | :drill_out(on)
-      | :lose(on)
-      | :fasten(on)
-      | :fasten_new(on)
-    and on.part == part
-    and on.fastener == fastener
+  @report() is some((_, on)) and on.part == part and on.fastener == fastener
 }

@@ -64,14 +64,35 @@ pub fn Tally.available(self, move: Move) -> Int {
   }
 }
 
+// The same set, after just `count` of it have made this move.
+pub spec fn Tally.is_after(self, before: Tally, move: Move, count: Int) -> Bool {
+  change = (
+    @fastened - before.fastened,
+    @seized - before.seized,
+    @in_tray - before.in_tray,
+    @gone - before.gone,
+  )
+  expected = match move {
+    :unfasten => if before.single_use { (-count, 0, 0, count) } else { (-count, 0, count, 0) }
+    :seize => (-count, count, 0, 0)
+    :free => (count, -count, 0, 0)
+    :drill_out => (0, -count, 0, count)
+    :lose => (0, 0, -count, count)
+    :fasten => (count, 0, -count, 0)
+    :fasten_new => (count, 0, 0, -count)
+  }
+
+  change == expected
+    and @count == before.count
+    and @single_use == before.single_use
+    and @removed == before.removed + (if move is :unfasten | :drill_out { count } else { 0 })
+    and @counted_back == before.counted_back + (if move is :fasten { count } else { 0 })
+    and @replaced == before.replaced + (if move is :fasten_new { count } else { 0 })
+}
+
 pub fn Tally.apply(edit self, move: Move, count: Count) {
   claim fails == (count > (old self).available(move))
-  claim if fails { self == old self }
-  claim if succeeds {
-    @removed == old @removed + (if move is :unfasten | :drill_out { count } else { 0 })
-      and @counted_back == old @counted_back + (if move is :fasten { count } else { 0 })
-      and @replaced == old @replaced + (if move is :fasten_new { count } else { 0 })
-  }
+  claim if fails { self == old self } else { @is_after(old self, move, count) }
 
   available = @available(move)
   if count > available { fail TooFew { available } }

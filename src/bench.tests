@@ -17,7 +17,7 @@ data Observer {
   loose: List<(Place, Id, Id)> = [],  // Each screw in the trays.
   torn: Set<Id> = Set(),
   spoiled: Map<Text, Int> = Map(),  // What can't be used again, by part number.
-  seal_tests: Set<Id> = Set(),
+  tests: Set<Id> = Set(),
   passed: Set<Id> = Set(),
 }
 
@@ -75,7 +75,11 @@ fn Observer.watch(edit self, step: Step, place: Place?) {
   @count_spoiled(step)
   match step {
     :add_target(on) => @bad.add(on.part)
-    :drop_target(on) | :replace(on) => @bad.swap_remove(on.part)
+    :drop_target(on) => @bad.swap_remove(on.part)
+    :replace(on) => {
+      @bad.swap_remove(on.part)
+      @tests.extend(@guide.parts[on.part].tests)
+    }
     :unfasten(on) => {
       @open_holes(on, on.count)
       expect (place is none) == @guide.parts[on.part].fasteners[on.fastener].single_use
@@ -98,7 +102,7 @@ fn Observer.watch(edit self, step: Step, place: Place?) {
       expect part.fasteners.all((name, fastener) => @holes(on.part, name) == fastener.count)
       @off.add(on.part)
       @torn.extend(part.seals)
-      for seal in part.seals { @seal_tests.add(@guide.seals[seal].test) }
+      for seal in part.seals { @tests.add(@guide.seals[seal].test) }
       @passed.clear()
     }
     :fit_seal(on) => @torn.swap_remove(on.seal)
@@ -114,7 +118,7 @@ fn Observer.watch(edit self, step: Step, place: Place?) {
     :finish => {
       expect not @guide.parts.any((id, _) => @is_apart(id))
       expect @bad.is_empty() and @loose.is_empty() and @torn.is_empty()
-      expect @passed.has_all(@seal_tests)
+      expect @passed == @tests
     }
     :seize(_) | :free(_) | :abandon => {}
   }

@@ -22,6 +22,10 @@ pub spec fn Checklist.owes(self, guide: Guide, seal: Id) -> Bool {
     and @tests.get(it.test) == Outcome.due
 }
 
+pub spec fn Checklist.are_all_due(self) -> Bool {
+  every _, outcome in @tests { outcome is :due }
+}
+
 pub fn Checklist.tests_to_run(self) -> List<Id> {
   @tests.keys().filter(test => @tests[test] is not :passed)
 }
@@ -76,7 +80,7 @@ pub fn Checklist.record(edit self, test: Id, passed: Bool) {
 
 // A final test says nothing about an appliance that has been opened since.
 pub fn Checklist.forget_outcomes(edit self) {
-  claim every _, outcome in @tests { outcome is :due }
+  claim @are_all_due()
   claim every test: Id { @tests.has(test) == (old @tests).has(test) }
   claim identical(@broken_seals, old @broken_seals) and identical(@new_seals, old @new_seals)
 

@@ -66,6 +66,16 @@ spec fn Repair.has_moved(self, before: Repair, guide: Guide, move: Move, on: OnF
     )
 }
 
+spec fn Repair.has_replaced(self, before: Repair, guide: Guide, id: Id) -> Bool {
+  @appliance.is_off(id)
+    and before.targets.has(id)
+    and not @targets.has(id)
+    and @new_parts.get(id) is some(times)
+    and times == min((before.new_parts.get(id) else 0) + 1, Int.max_value())
+    and guide.parts.get(id) is some(part)
+    and every test in part.tests { @checklist.tests.get(test) == Outcome.due }
+}
+
 // Takes a step, and returns the compartment that its fasteners went into or came out of. A repair
 // has to be given the same guide at every step.
 pub fn Repair.apply(edit self, guide: Guide, step: Step) -> Place? {
@@ -90,6 +100,22 @@ pub fn Repair.apply(edit self, guide: Guide, step: Step) -> Place? {
         and every seal in part.seals { not @checklist.broken_seals.has(seal) }
     }
   }
+
+  // A target leaves the list only when it's dropped, or replaced while it's off. A new part adds
+  // its tests.
+  claim if succeeds and step is :add_target(on) { @targets.has(on.part) }
+  claim every target in old @targets {
+    @targets.has(target) or (step is :drop_target(on) | :replace(on) and on.part == target)
+  }
+
+  claim if succeeds and step is :replace(on) { @has_replaced(old self, guide, on.part) }
+
+  // Opening the appliance makes every test due again, and none passes until it's together.
+  claim if succeeds and step is :unfasten(_) | :drill_out(_) | :remove(_) {
+    @checklist.are_all_due()
+  }
+
+  claim if succeeds and step is :pass_test(_) { @appliance.is_together() }
 
   // A seal is owed until a new one is fitted, and a test until it's reported to have passed.
   claim every seal in old @checklist.broken_seals {
@@ -177,6 +203,8 @@ fn Repair.move_fasteners(edit self, guide: Guide, move: Move, on: OnFasteners) {
   claim @trays.has_moved_nothing_since(old @trays)
   claim if (old self).follows(guide) { @follows(guide) }
   claim if succeeds { @has_moved(old self, guide, move, on) }
+  claim if succeeds and move is :unfasten | :drill_out { @checklist.are_all_due() }
+  claim @checklist.only_adds_to(old @checklist)
 
   part = find_part(guide, on.part)
   tally = @appliance.move_fasteners(on.part, part, on.fastener, move, on.count)
@@ -189,6 +217,8 @@ fn Repair.remove(edit self, guide: Guide, id: Id) {
   proved require @status is :open
 
   claim if (old self).follows(guide) { @follows(guide) }
+  claim if succeeds { @checklist.are_all_due() }
+  claim @checklist.only_adds_to(old @checklist)
 
   part = find_part(guide, id)
   @appliance.remove(id, part)
@@ -198,6 +228,9 @@ fn Repair.remove(edit self, guide: Guide, id: Id) {
 
 fn Repair.replace(edit self, guide: Guide, id: Id) {
   proved require @status is :open
+
+  claim if succeeds { @has_replaced(old self, guide, id) }
+  claim @checklist.only_adds_to(old @checklist)
 
   part = find_part(guide, id)
   if not @appliance.is_off(id) { fail Refusal.part_is_on(id) }

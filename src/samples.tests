@@ -83,10 +83,11 @@ pub data Sketch {
   screws: Few,
   has_clip: Bool,
   seal: Few,
+  test: Few,
 }
 
 // A part's first way is behind earlier parts alone, so all can be reached. The others may form
-// circles, and parts may share seals.
+// circles, and parts may share seals. A part's own test may be a seal's too.
 pub fn drawn(sketches: [Sketch; 6]) -> Guide {
   var parts = List<(Id, Part)>()
   for at, sketch in sketches {
@@ -102,14 +103,16 @@ pub fn drawn(sketches: [Sketch; 6]) -> Guide {
     }
 
     if sketch.seal > 0 { part.seals = ["seal-{sketch.seal}"] }
+    if sketch.test > 0 { part.tests = ["test-{sketch.test + 2}"] }
     parts.push(("p{at}", part))
   }
 
   var guide = guide_of(parts)
   for number in 1..=3 {
     guide.seals["seal-{number}"] = Seal { part_number: "G{number}", test: "test-{number}" }
-    guide.tests["test-{number}"] = "Look for drips."
   }
+
+  for number in 1..=5 { guide.tests["test-{number}"] = "Look for drips." }
 
   guide
 }

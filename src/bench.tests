@@ -1,12 +1,13 @@
 // A technician who strays from the plan at random, and an observer who holds each step that's
-// accepted or planned to SPEC.md's words. The observer calls none of the program's rules.
+// accepted, refused or planned to the words of SPEC.md and NOTES.md. The observer calls none of the
+// program's rules.
 import random
-import ./guide { Guide, Id }
+import ./guide { Guide, Id, Way }
 import ./plan { Plan }
 import ./repair { Repair }
 import ./replacements
-import ./samples { Sketch, drawn, steps, washer }
-import ./step { OnFasteners, Step }
+import ./samples { Sketch, behind, drawn, guide_of, steps, washer }
+import ./step { OnFasteners, OnPart, Step }
 import ./tray { Place }
 
 data Observer {
@@ -14,6 +15,8 @@ data Observer {
   off: Set<Id> = Set(),
   bad: Set<Id> = Set(),
   empty_holes: Map<(Id, Id), Int> = Map(),
+  seized: Map<(Id, Id), Int> = Map(),
+  ways_in: Map<Id, Way> = Map(),      // The way by which the latest work on each part began.
   loose: List<(Place, Id, Id)> = [],  // Each screw in the trays.
   torn: Set<Id> = Set(),
   spoiled: Map<Text, Int> = Map(),  // What can't be used again, by part number.
@@ -40,6 +43,83 @@ fn Observer.in_reach(self) -> List<Id> {
   }
 }
 
+fn Observer.is_together(self) -> Bool { not @guide.parts.any((id, _) => @is_apart(id)) }
+
+// The parts that can be got to, by taking off whatever it takes, once `cover` is on for good.
+fn Observer.reachable_past(self, cover: Id) -> List<Id> {
+  var found = List<Id>()
+  for _ in @guide.parts.keys() {
+    found = @guide.parts.keys().filter(id => {
+      id != cover and @guide.parts[id].ways.any(way => way.blocked_by.all(it => found.has(it)))
+    })
+  }
+
+  found
+}
+
+// The parts that `cover` is in front of, at any depth, and that would have no clear way in.
+fn Observer.shut_in_by(self, cover: Id) -> List<Id> {
+  hidden = @guide.parts.keys().filter(id => {
+    @guide.parts[id].ways.all(way => way.blocked_by.any(it => it == cover or not @off.has(it)))
+  })
+
+  var found = List<Id>()
+  for _ in hidden {
+    found = hidden.filter(id => {
+      @guide.parts[id].ways.any(way => way.blocked_by.any(it => it == cover or found.has(it)))
+    })
+  }
+
+  found
+}
+
+fn Observer.allows_refit(self, id: Id) -> Bool {
+  @off.has(id)
+    and not @bad.has(id)
+    and not @guide.parts[id].seals.any(seal => @torn.has(seal))
+    and not @ways_in.any((other, way) => @is_apart(other) and way.blocked_by.has(id))
+    and not @shut_in_by(id).any(other => @bad.has(other))
+}
+
+fn Observer.stuck(self, on: OnFasteners) -> Int { @seized.get((on.part, on.fastener)) else 0 }
+
+fn Observer.in_tray(self, part: Id, fastener: Id) -> Int {
+  @loose.count(screw => screw.1 == part and screw.2 == fastener)
+}
+
+fn Observer.can_work_on(self, id: Id) -> Bool { not @off.has(id) and @in_reach().has(id) }
+
+// Whether the step has to be taken. Any other has to be refused.
+fn Observer.allows(self, step: Step) -> Bool {
+  match step {
+    :add_target(_) | :abandon => true
+    :drop_target(on) => @bad.has(on.part)
+    :unfasten(on) | :seize(on) => {
+      count = @guide.parts[on.part].fasteners[on.fastener].count
+      on.count <= count - @holes(on.part, on.fastener) - @stuck(on) and @can_work_on(on.part)
+    }
+    :free(on) | :drill_out(on) => on.count <= @stuck(on) and @can_work_on(on.part)
+    :lose(on) => on.count <= @in_tray(on.part, on.fastener)
+    :fasten(on) => on.count <= @in_tray(on.part, on.fastener) and @can_work_on(on.part)
+    :fasten_new(on) => on.count <= @holes(on.part, on.fastener) - @in_tray(on.part, on.fastener)
+      and @can_work_on(on.part)
+    :remove(on) => @guide.parts[on.part].fasteners.all(
+      (name, it) => @holes(on.part, name) == it.count
+    ) and @can_work_on(on.part)
+    :replace(on) => @off.has(on.part) and @bad.has(on.part)
+    :fit_seal(on) => @torn.has(on.seal)
+    :refit(on) => @allows_refit(on.part)
+    :pass_test(on) | :fail_test(on) => @tests.has(on.test) and @is_together()
+    :finish => @is_together() and @bad.is_empty() and @torn.is_empty() and @passed == @tests
+  }
+}
+
+fn Observer.begin_work(edit self, id: Id) {
+  if @is_apart(id) { return }
+  @ways_in[id] = @guide.parts[id].ways.first_where(way => way.blocked_by.all(it => @off.has(it)))
+    else panic("the part is blocked")
+}
+
 fn Observer.take_from_tray(edit self, on: OnFasteners, place: Place?) {
   screw = (place else panic("no compartment was named"), on.part, on.fastener)
   for _ in 0..on.count {
@@ -49,6 +129,7 @@ fn Observer.take_from_tray(edit self, on: OnFasteners, place: Place?) {
 
 fn Observer.open_holes(edit self, on: OnFasteners, change: Int) {
   expect @in_reach().has(on.part) and not @off.has(on.part)
+  @begin_work(on.part)
   holes = @holes(on.part, on.fastener) + change
   expect 0 <= holes <= @guide.parts[on.part].fasteners[on.fastener].count
   @empty_holes[(on.part, on.fastener)] = holes
@@ -89,7 +170,12 @@ fn Observer.watch(edit self, step: Step, place: Place?) {
         for _ in 0..on.count { @loose.push(screw) }
       }
     }
-    :drill_out(on) => @open_holes(on, on.count)
+    :seize(on) => @seized[(on.part, on.fastener)] = @stuck(on) + on.count
+    :free(on) => @seized[(on.part, on.fastener)] = @stuck(on) - on.count
+    :drill_out(on) => {
+      @open_holes(on, on.count)
+      @seized[(on.part, on.fastener)] = @stuck(on) - on.count
+    }
     :lose(on) => @take_from_tray(on, place)
     :fasten(on) => {
       @take_from_tray(on, place)
@@ -100,6 +186,7 @@ fn Observer.watch(edit self, step: Step, place: Place?) {
       part = @guide.parts[on.part]
       expect @in_reach().has(on.part) and not @off.has(on.part)
       expect part.fasteners.all((name, fastener) => @holes(on.part, name) == fastener.count)
+      @begin_work(on.part)
       @off.add(on.part)
       @torn.extend(part.seals)
       for seal in part.seals { @tests.add(@guide.seals[seal].test) }
@@ -109,6 +196,7 @@ fn Observer.watch(edit self, step: Step, place: Place?) {
     :refit(on) => {
       expect @off.has(on.part) and not @bad.has(on.part)
       expect not @guide.parts[on.part].seals.any(seal => @torn.has(seal))
+      expect Set.of(@reachable_past(on.part)).has_all(@bad)  // It needn't come off again.
       work = @in_reach().filter(id => @is_apart(id) or @bad.has(id))
       @off.swap_remove(on.part)
       expect Set.of(@in_reach()).has_all(Set.of(work))
@@ -116,11 +204,11 @@ fn Observer.watch(edit self, step: Step, place: Place?) {
     :pass_test(on) => @passed.add(on.test)
     :fail_test(on) => @passed.swap_remove(on.test)
     :finish => {
-      expect not @guide.parts.any((id, _) => @is_apart(id))
+      expect @is_together()
       expect @bad.is_empty() and @loose.is_empty() and @torn.is_empty()
       expect @passed == @tests
     }
-    :seize(_) | :free(_) | :abandon => {}
+    :abandon => {}
   }
 }
 
@@ -132,9 +220,10 @@ fn stray_steps(guide: Guide) -> List<Step> {
       lines.push("{action} {id}")
     }
 
-    for name, _ in part.fasteners {
+    for name, fastener in part.fasteners {
       for action in ["unfasten", "seize", "free", "drill_out", "lose", "fasten", "fasten_new"] {
         lines.push("{action} {id} {name} 1")
+        if fastener.count > 1 { lines.push("{action} {id} {name} 2") }
       }
     }
   }
@@ -154,6 +243,15 @@ fn expect_plan_to_finish(repair: Repair, take observer: Observer) {
   expect listed.all(line => observer.spoiled.get(line.part_number) == line.needed)
 }
 
+// Few strays are refits, so this tries each one.
+fn expect_right_refits(repair: Repair, observer: Observer) {
+  for part in observer.off {
+    var trial = copy repair
+    _ = trial.apply(observer.guide, :refit(OnPart { part })) catch _ { none }
+    expect trial.appliance.is_off(part) != observer.allows_refit(part)
+  }
+}
+
 fn wander(guide: Guide, seed: u64) {
   strays = stray_steps(guide)
   var rng = random.new(seed), repair = Repair(2), observer = Observer { guide }
@@ -166,18 +264,34 @@ fn wander(guide: Guide, seed: u64) {
 
     before = copy repair
     place = repair.apply(guide, step) catch _ {
-      expect repair == before
+      expect repair == before and not observer.allows(step)
       continue
     }
 
+    expect observer.allows(step)
     observer.watch(step, place)
     if step is :finish { repair = before }  // Go on, to try reopening it.
+    expect_right_refits(repair, observer)
     expect_plan_to_finish(repair, observer)
   }
 }
 
 test "any repair of the washer keeps the rules, and can be finished" {
   wander(washer(), u64(each(0..30)))
+}
+
+// A drawn guide seldom has a part that's many layers deep.
+test "any repair of a deep appliance keeps the rules, and can be finished" {
+  layers = guide_of([
+    ("a", behind("")),
+    ("b", behind("a")),
+    ("c", behind("b")),
+    ("d", behind("c|side e")),
+    ("e", behind("d")),
+    ("f", behind("e")),
+    ("side", behind("")),
+  ])
+  wander(layers, u64(each(0..30)))
 }
 
 test "any repair of any appliance keeps the rules, and can be finished" (

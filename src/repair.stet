@@ -2,6 +2,7 @@
 import server/store
 import ./appliance { Appliance }
 import ./checklist { Checklist, Outcome }
+import ./covering
 import ./guide { Guide, Id, Part }
 import ./refusal { Refusal }
 import ./step { OnFasteners, Step }
@@ -92,10 +93,11 @@ pub fn Repair.apply(edit self, guide: Guide, step: Step) -> Place? {
     }
   }
 
-  // A part goes back only if it's good and its seals are new.
+  // A part goes back only if it's good, its seals are new, and it buries no target.
   claim every id: Id {
     if (old @appliance).is_off(id) and not @appliance.is_off(id) {
       not @targets.has(id)
+        and covering.buries_none(guide, old @appliance, @targets, id)
         and guide.parts.get(id) is some(part)
         and every seal in part.seals { not @checklist.broken_seals.has(seal) }
     }
@@ -257,6 +259,7 @@ fn Repair.refit(edit self, guide: Guide, id: Id) {
 
   claim if succeeds {
     not @targets.has(id)
+      and covering.buries_none(guide, old @appliance, @targets, id)
       and guide.parts.get(id) is some(part)
       and every seal in part.seals { not @checklist.broken_seals.has(seal) }
   }
@@ -268,26 +271,11 @@ fn Repair.refit(edit self, guide: Guide, id: Id) {
     if @checklist.broken_seals.has(seal) { fail Refusal.needs_seal(seal) }
   }
 
-  if @target_behind(guide, id) is some(target) { fail Refusal.would_cover(id, target) }
-  @appliance.refit(id)
-}
-
-// Finds a target that refitting `cover` would bury. A target counts even if nobody has touched it,
-// and even if other parts lie between the two.
-fn Repair.target_behind(self, guide: Guide, cover: Id) -> Id? {
-  var seen = Set<Id>()
-  for target in @targets {
-    var pending: List<Id> = [target]
-    while pending.pop() is some(id) {
-      if not seen.add(id) { continue }
-      ways = guide.parts[id].ways
-      if ways.any(way => @appliance.is_clear(way) and not way.blocked_by.has(cover)) { continue }
-      if ways.any(way => way.blocked_by.has(cover)) { return target }
-      for way in ways { pending.extend(way.blocked_by) }
-    }
+  if covering.target_behind(guide, @appliance, @targets, id) is some(target) {
+    fail Refusal.would_cover(id, target)
   }
 
-  none
+  @appliance.refit(id)
 }
 
 fn Repair.record_test(edit self, test: Id, passed: Bool) {

@@ -1,5 +1,5 @@
 // Finds the mistakes in a guide that would leave a technician stranded.
-import ./guide { Guide, Id }
+import ./guide { Guide, Id, Part }
 
 pub type Flaw =
   | unknown_part(Id)
@@ -19,22 +19,36 @@ pub fn Flaw.message(self) -> Text {
   }
 }
 
+// It defines each name that it uses, and each of its parts can be reached.
+pub spec fn is_sound(guide: Guide) -> Bool {
+  (every _, part in guide.parts { is_well_named(guide, part) })
+    and (every _, seal in guide.seals { guide.tests.has(seal.test) })
+    and every stuck: Set<Id> { stuck.is_empty() or not is_deadlock(guide, stuck) }
+}
+
+spec fn is_well_named(guide: Guide, part: Part) -> Bool {
+  (every way in part.ways {
+    part.ways.count(other => other.name == way.name) <= 1
+      and every blocker in way.blocked_by { guide.parts.has(blocker) }
+  })
+    and (every seal in part.seals { guide.seals.has(seal) })
+    and every test in part.tests { guide.tests.has(test) }
+}
+
+// None of these parts can come off first, since each way in to each is blocked by one of them.
+spec fn is_deadlock(guide: Guide, stuck: Set<Id>) -> Bool {
+  every id in stuck {
+    guide.parts.get(id) is some(part) and every way in part.ways {
+      any blocker in way.blocked_by { stuck.has(blocker) }
+    }
+  }
+}
+
 pub fn first_flaw(guide: Guide) -> Flaw? {
+  claim if result is none { is_sound(guide) }
+
   for id, part in guide.parts {
-    for way in part.ways {
-      if part.ways.count(other => other.name == way.name) > 1 { return :repeated_way(id) }
-      for blocker in way.blocked_by {
-        if not guide.parts.has(blocker) { return :unknown_part(blocker) }
-      }
-    }
-
-    for seal in part.seals {
-      if not guide.seals.has(seal) { return :unknown_seal(seal) }
-    }
-
-    for test in part.tests {
-      if not guide.tests.has(test) { return :unknown_test(test) }
-    }
+    if naming_flaw(guide, id, part) is some(flaw) { return flaw }
   }
 
   for _, seal in guide.seals {
@@ -49,9 +63,36 @@ pub fn first_flaw(guide: Guide) -> Flaw? {
   none
 }
 
+fn naming_flaw(guide: Guide, id: Id, part: Part) -> Flaw? {
+  claim (result is none) == is_well_named(guide, part)
+
+  for way in part.ways {
+    if part.ways.count(other => other.name == way.name) > 1 { return :repeated_way(id) }
+    for blocker in way.blocked_by {
+      if not guide.parts.has(blocker) { return :unknown_part(blocker) }
+    }
+  }
+
+  for seal in part.seals {
+    if not guide.seals.has(seal) { return :unknown_seal(seal) }
+  }
+
+  for test in part.tests {
+    if not guide.tests.has(test) { return :unknown_test(test) }
+  }
+
+  none
+}
+
 // Strips the appliance of all that will come off. A circle is fine if something leads into it, as
 // when either of two parts can be reached from its own side or past the other.
 fn reachable_parts(guide: Guide) -> Set<Id> {
+  claim every stuck: Set<Id> {
+    if is_deadlock(guide, stuck) {
+      every id in stuck { not result.has(id) }
+    }
+  }
+
   var off = Set<Id>()
   loop {
     size_before = off.size

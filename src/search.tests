@@ -1,4 +1,10 @@
-import ./samples { Mask, Sketch, after, behind, drawn, guide_of, lid_off, named, washer }
+import ./guide { Fastener, Part }
+import ./plan { Plan }
+import ./repair { Repair }
+import ./samples {
+  Few, Mask, Sketch, after, behind, drawn, guide_of, lid_off, named, steps, washer,
+}
+import ./step { OnPart }
 
 fn washer_route(script: Str) -> Text {
   repair = after(washer(), script)
@@ -34,9 +40,12 @@ fn is_exposed(guide: Guide, id: Id, off: [Id]) -> Bool {
   guide.parts[id].ways.any(way => way.blocked_by.all(blocker => off.has(blocker)))
 }
 
-fn can_all_come_off(guide: Guide, ids: [Id]) -> Bool {
+fn can_all_come_off(guide: Guide, ids: [Id], already_off: [Id] = []) -> Bool {
   var off = List<Id>()
-  for _ in ids { off = ids.filter(id => is_exposed(guide, id, off)) }
+  for _ in ids {
+    off = ids.filter(id => is_exposed(guide, id, already_off + off))
+  }
+
   off.size == ids.size
 }
 
@@ -59,4 +68,127 @@ test "no set of parts is quicker than the route" (sketches: [Sketch; 6], wanted:
         <= rival.sum(id => guide.parts[id].minutes)
     }
   }
+}
+
+// What has happened to a part before the plan is asked for.
+data History { seized: Few, is_opened: Bool }
+
+// A drawn appliance that's part of the way through a repair.
+data Bench {
+  guide: Guide,
+  repair: Repair = Repair(12),
+  off: List<Id> = [],
+  seized: Map<Id, Int> = Map(),
+}
+
+fn Bench.report(edit self, script: Str) {
+  for step in steps(script) { _ = @repair.apply(@guide, step) }
+}
+
+fn Bench.stuck(self, id: Id) -> Int { @seized.get(id) else 0 }
+
+fn Bench.take_off(edit self, id: Id) {
+  for name, fastener in copy @guide.parts[id].fasteners {
+    stuck = if name == "screws" { @stuck(id) } else { 0 }
+    if stuck > 0 { @report("drill_out {id} {name} {stuck}") }
+    if stuck < fastener.count { @report("unfasten {id} {name} {fastener.count - stuck}") }
+  }
+
+  @report("remove {id}")
+  @off.push(id)
+}
+
+// Strips the appliance and rebuilds it, so that screws can seize however deep they are. Then takes
+// off the opened parts that can be reached.
+fn half_open(guide: Guide, histories: [History; 6]) -> Bench {
+  var bench = Bench { guide }
+  for id, _ in guide.parts { bench.take_off(id) }
+  for seal in bench.repair.checklist.broken_seals.keys() { bench.report("fit_seal {seal}") }
+  for at, history in reverse histories {
+    id = bench.off.pop() else panic("each part is off")
+    bench.report("refit {id}")
+    fasteners = guide.parts.value_at(at).fasteners
+    if fasteners.has("clip") { bench.report("fasten_new {id} clip 1") }
+    screws = fasteners.get("screws") else continue
+    bench.report("fasten {id} screws {screws.count}")
+    bench.seized[id] = min(history.seized, screws.count)
+    if history.seized > 0 { bench.report("seize {id} screws {bench.stuck(id)}") }
+  }
+
+  for at, history in histories {
+    id = guide.parts.key_at(at)
+    if history.is_opened and is_exposed(guide, id, bench.off) { bench.take_off(id) }
+  }
+
+  bench
+}
+
+// How many screws it takes drilling out, and how many minutes.
+type Cost = (Int, Int)
+
+fn Bench.cost_of_plan(self, targets: [Id]) -> Cost {
+  var repair = copy @repair
+  for part in targets { _ = repair.apply(@guide, :add_target(OnPart { part })) }
+
+  plan = Plan(@guide, repair)
+  expect plan.is_best
+
+  var drilled = 0, minutes = 0
+  for it in plan.steps {
+    if it.step is :drill_out(on) { drilled += on.count }
+    if it.step is :remove(on) { minutes += @guide.parts[on.part].minutes }
+  }
+
+  (drilled, minutes)
+}
+
+test "from a half-open state, no set of parts takes less drilling, or as little and less time" (
+  sketches: [Sketch; 6],
+  histories: [History; 6],
+  wanted: Mask,
+) {
+  guide = drawn(sketches)
+  bench = half_open(guide, histories)
+  rivals = List
+    .filled_by(64, mask => named(mask).filter(id => not bench.off.has(id)))
+    .filter(ids => can_all_come_off(guide, ids, bench.off))
+
+  // A lone target leaves the most choice.
+  for targets in List.filled_by(6, at => named(1 << at)) + [named(wanted)] {
+    costs = rivals
+      .filter(ids => targets.all(id => ids.has(id) or bench.off.has(id)))
+      .map(ids => (ids.sum(id => bench.stuck(id)), ids.sum(id => Int(guide.parts[id].minutes))))
+    expect costs.min() == bench.cost_of_plan(targets)
+  }
+}
+
+test "of two ways that need drilling, the one with fewer seized screws wins, and then the quicker" {
+  (left_seized, right_seized) = (each(0..=3), each(0..=3))
+  var left = behind("", 1), right = behind("", 2)
+  left.fasteners["screws"] = Fastener { part_number: "S", count: 3 }
+  right.fasteners = left.fasteners
+
+  var bench = Bench {
+    guide: guide_of([("right", right), ("left", left), ("core", behind("right|left"))]),
+  }
+
+  for _ in 0..left_seized { bench.report("seize left screws 1") }
+  for _ in 0..right_seized { bench.report("seize right screws 1") }
+  expect bench.cost_of_plan(["core"])
+    == if left_seized <= right_seized { (left_seized, 2) } else { (right_seized, 3) }
+}
+
+test "the longest way round that a guide can have is still taken before one screw is drilled" {
+  var hatch = behind("")
+  hatch.fasteners["screws"] = Fastener { part_number: "S", count: 1 }
+  var parts: List<(Id, Part)> = [
+    ("hatch", hatch),
+    ("core", behind("hatch|497")),
+    ("0", behind("", 1_000)),
+  ]
+  for at in 1..498 { parts.push(("{at}", behind("{at - 1}", 1_000))) }
+
+  guide = guide_of(parts)
+  route = best_route(guide, after(guide, "seize hatch screws 1").appliance, ["core"])
+  expect route.is_best and route.parts.size == 499
 }

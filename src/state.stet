@@ -2,7 +2,7 @@
 import server/private_rows { Private }
 import server/saved_state { Tx }
 import server/store
-import ./access { Role }
+import ./access { Role, Viewer }
 import ./guide { Guide, Id }
 import ./repair { Repair }
 
@@ -38,6 +38,22 @@ pub fn State.remove_member(edit self, edit tx: Tx, _member_id: Str) {
   _ = @jobs.remove_range(:under(tx.user_id))
 }
 
+// Tests each repair that a change adds or edits, along with what it was before, if anything. The
+// viewer can read them all, since nobody may change another's.
+inline fn all_job_changes(
+  viewer: Viewer,
+  before: State,
+  after: State,
+  rule: fn(read Job?, Job) -> Bool,
+) -> Bool {
+  after.jobs.all_changes(before.jobs, (_, old_row, new_row) => {
+    stored = new_row else return true
+    job = access.read_job(viewer, stored) else return false
+    earlier = old_row else return rule(none, job)
+    rule(access.read_job(viewer, earlier) else return false, job)
+  })
+}
+
 pub State is saved_state.Stored {
   keeps_members = true
 
@@ -56,6 +72,29 @@ pub State is saved_state.Stored {
     kept_only_own_jobs =
       tx.keeps_rule("a technician can change only their own repairs", only_own_jobs)
     proved require kept_only_own_jobs
+
+    viewer = access.writer_for(tx)
+    begins_on_latest = all_job_changes(viewer, before, after, (was, job) => {
+      was is not none
+        or (job.revision == after.latest_revision(job.model)
+          and guides.has((job.model, job.revision)))
+    })
+
+    kept_begins_on_latest =
+      tx.keeps_rule("a repair begins on its model's latest guide", begins_on_latest)
+    proved require kept_begins_on_latest
+
+    same_guide = all_job_changes(viewer, before, after, (was, job) => {
+      was is none or (was?.model == job.model and was?.revision == job.revision)
+    })
+
+    kept_same_guide = tx.keeps_rule("a repair keeps its model and revision", same_guide)
+    proved require kept_same_guide
+
+    only_open =
+      all_job_changes(viewer, before, after, (was, _) => was?.repair.status is none | some(:open))
+    kept_only_open = tx.keeps_rule("a closed repair is never edited", only_open)
+    proved require kept_only_open
 
     tx.guard_rule(
       "a technician's repairs are within their quota",

@@ -3,18 +3,23 @@
 import ./samples { washer }
 
 // Starts from a State with one guide, in which Ann has one repair.
-fn is_allowed(user_id: Str, role: Role, make_edit: fn(edit State)) -> Bool {
+fn is_allowed(
+  user_id: Str,
+  role: Role,
+  make_edit: fn(edit State),
+  repair: Repair = Repair(12),
+) -> Bool {
   var before = State {}
   before.guides.put(("wm-200", 1), washer())
-  add_job(edit before, "ann", 0)
+  before.jobs.put(("ann", "0"), job_of("ann", repair))
   var after = copy before, tx = saved_state.fake_tx(user_id, Moment.epoch(), role.rank)
   make_edit(edit after)
   saved_state.run_rules(before, after, edit tx)
   tx.broken_rule is none
 }
 
-fn job_of(owner: Str) -> Private<Job> {
-  Private(owner, Job { model: "wm-200", revision: 1, reference: "", repair: Repair(12) })
+fn job_of(owner: Str, take repair: Repair = Repair(12)) -> Private<Job> {
+  Private(owner, Job { model: "wm-200", revision: 1, reference: "", repair })
 }
 
 fn add_job(edit state: State, owner: Str, number: Int) {
@@ -31,6 +36,45 @@ test "a technician can change only their own repairs" {
   expect is_allowed("ann", :technician, state => state.jobs.remove(("ann", "0")))
   expect not is_allowed("boss", :admin, state => state.jobs.remove(("ann", "0")))
   expect not is_allowed("bo", :technician, state => state.jobs.put(("bo", "1"), job_of("ann")))
+}
+
+// Gives Ann's repair this model and revision, or starts another one with them.
+fn put_job(edit state: State, id: Str, model: Id, revision: Int) {
+  state.jobs.put(("ann", id), Private("ann", Job {
+    model,
+    revision,
+    reference: "new",
+    repair: Repair(12),
+  }))
+}
+
+fn add_guides(edit state: State) {
+  for key in [("wm-200", 2), ("wm-300", 1)] { state.guides.put(key, washer()) }
+}
+
+test "a repair begins on its model's latest guide, and keeps to it" {
+  (id, model, revision) = (each("0", "1"), each("wm-200", "wm-300", "wm-400"), each(0..=3))
+  allowed: List<(Text, Int)> = if id == "0" {
+    [("wm-200", 1)]
+  } else {
+    [("wm-200", 2), ("wm-300", 1)]
+  }
+
+  expect allowed.has((model, revision)) == is_allowed("ann", :engineer, state => {
+    add_guides(edit state)
+    put_job(edit state, id, model, revision)
+  })
+}
+
+test "a closed repair can be deleted, but not started over" {
+  closed = samples.after(washer(), each("finish", "abandon"))
+  expect is_allowed("ann", :technician, state => state.jobs.remove(("ann", "0")), repair: closed)
+  expect not is_allowed(
+    "ann",
+    :technician,
+    state => put_job(edit state, "0", "wm-200", 1),
+    repair: closed,
+  )
 }
 
 test "a technician has at most 10,000 repairs" {

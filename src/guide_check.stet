@@ -44,7 +44,23 @@ spec fn is_deadlock(guide: Guide, stuck: Set<Id>) -> Bool {
   }
 }
 
-pub fn first_flaw(guide: Guide) -> Flaw? {
+// Lets a proof know, inside a change to the store, that the guide was checked before it.
+pub type Checked { sound: Guide }
+  claim is_sound(@sound)
+
+pub fn Checked.guide(self) -> read Guide {
+  claim is_sound(result)
+
+  @sound
+}
+
+pub type Verdict = sound(Checked) | flawed(Flaw)
+
+pub fn judge(guide: Guide) -> Verdict {
+  if first_flaw(guide) is some(flaw) { :flawed(flaw) } else { :sound(Checked { sound: guide }) }
+}
+
+fn first_flaw(guide: Guide) -> Flaw? {
   claim if result is none { is_sound(guide) }
 
   for id, part in guide.parts {

@@ -20,13 +20,14 @@ pub fn add_routes(edit router: http.Router<Text>) {
 data Edition is Json { model: Text, revision: Int }
 
 fn publish(caller: Engineer, request: Request, guide: Guide) -> Response {
-  if request.compute(() => guide_check.first_flaw(guide)) is some(flaw) {
-    return replies.refused(400, "flawed_guide", flaw.message())
+  checked = match request.compute(() => guide_check.judge(guide)) {
+    :sound(it) => it
+    :flawed(flaw) => return replies.refused(400, "flawed_guide", flaw.message())
   }
 
   database.write(request, caller, (state, _) => {
     revision = state.latest_revision(guide.model) + 1
-    state.guides.insert((guide.model, revision), guide)
+    state.guides.insert((guide.model, revision), checked.guide())
     Created(Edition { model: guide.model, revision }).respond()
   })
 }

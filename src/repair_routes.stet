@@ -63,6 +63,8 @@ fn start(caller: SignedIn<Text>, request: Request, new: NewRepair) -> Response {
     }
 
     for part in new.targets {
+      invariant job.repair.follows(guide)
+
       _ = job.repair.apply(guide, :add_target(OnPart { part })) catch e { return refused(e) }
     }
 

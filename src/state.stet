@@ -1,9 +1,10 @@
 // The stored data, and the rules that every change to it has to pass.
-import server/private_rows { Private }
+import server/private_rows { Private, Reader }
 import server/saved_state { Tx }
 import server/store
 import ./access { Role, Viewer }
 import ./guide { Guide, Id }
+import ./guide_check
 import ./repair { Repair }
 
 // The technician's own words for a job, such as a serial number or a work order.
@@ -30,6 +31,28 @@ pub fn State.latest_revision(self, model: Str) -> Int { @guides.count_under(mode
 
 pub fn State.guide_for(self, job: Job) -> Guide {
   @guides.get((job.model, job.revision)) else panic("a published guide is never removed")
+}
+
+// The planner relies on this, and would panic without it.
+spec fn State.has_sound_guides(self) -> Bool {
+  every key: (Text, Int) {
+    if @guides.row(key) is some(guide) { guide_check.is_sound(guide) }
+  }
+}
+
+// Each repair's guide is there, and its targets, ways in and counts are that guide's.
+spec fn State.repairs_follow_guides(self) -> Bool {
+  every key: (Text, Text) {
+    every reader: Reader {
+      if @jobs.row(key) is some(stored) and stored.read(reader) is some(job) {
+        @guides.row((job.model, job.revision)) is some(guide) and job.repair.follows(guide)
+      }
+    }
+  }
+}
+
+pub proof fn new_state_is_valid() {
+  claim State {}.has_sound_guides() and State {}.repairs_follow_guides()
 }
 
 // Deletes a removed member's repairs. The library calls it as that member.
@@ -101,5 +124,11 @@ pub State is saved_state.Stored {
       jobs.count_under(tx.user_id) <= max(max_jobs, before.jobs.count_under(tx.user_id)),
       message: "You have too many repairs. Delete some that are closed.",
     )
+
+    // These would be too slow to check while other writers wait, so they're only proved.
+    if not tx.skips_proof {
+      proved require if before.has_sound_guides() { after.has_sound_guides() }
+      proved require if before.repairs_follow_guides() { after.repairs_follow_guides() }
+    }
   }
 }

@@ -13,6 +13,7 @@ import server/saved_state
 import ./access { Role }
 import ./accounts
 import ./guide_routes
+import ./privacy
 import ./repair_routes
 import ./state { database }
 

@@ -1,16 +1,17 @@
-// The routes for each technician's repairs.
+// The routes for each technician's repairs. A handler for one repair only calls a public function
+// here, which privacy.stet's proof covers, so put any new logic in that.
 import error
 import format { Flat }
 import json { Json }
 import server/http { Created, Reply, Request, Response, SignedIn }
 import server/private_rows { Private }
 import server/verbs { Verbs }
-import ./access
+import ./access { Viewer }
 import ./guide { Id, Ids }
 import ./refusal { Refusal }
 import ./repair { Repair, Status }
 import ./replies { Paging }
-import ./state { database, Job, Reference }
+import ./state { database, Job, Reference, State }
 import ./step { OnPart, Step }
 import ./tray { Place, TraySize }
 import ./views { Outlook, Progress }
@@ -24,7 +25,13 @@ pub fn add_routes(edit router: http.Router<Text>) {
   router.write("DELETE /repairs/:id", delete)
 }
 
-data Summary is Json { id: Text, model: Id, revision: Int, reference: Reference, status: Status }
+pub data Summary is Json {
+  id: Text,
+  model: Id,
+  revision: Int,
+  reference: Reference,
+  status: Status,
+}
 
 fn summary(id: Str, job: Job) -> Summary {
   Summary {
@@ -88,45 +95,55 @@ fn list(caller: SignedIn<Text>, request: Request, paging: Paging) -> Summaries {
   })
 }
 
-data Details is Json { summary: Flat<Summary>, progress: Flat<Progress> }
+pub data Details is Json { summary: Flat<Summary>, progress: Flat<Progress> }
 
 fn show(caller: SignedIn<Text>, request: Request, id: Str) -> Details {
-  database.read(request, state => {
-    job = access.job(state, access.viewer_for(caller), id)
-    progress = views.progress(state.guide_for(job), job.repair)
-    Details { summary: Flat(summary(id, job)), progress: Flat(progress) }
-  })
+  database.read(request, state => details(state, access.viewer_for(caller), id))
+}
+
+pub fn details(state: State, viewer: Viewer, id: Str) -> Details {
+  job = access.job(state, viewer, id)
+  progress = views.progress(state.guide_for(job), job.repair)
+  Details { summary: Flat(summary(id, job)), progress: Flat(progress) }
 }
 
 fn show_plan(caller: SignedIn<Text>, request: Request, id: Str) -> Outlook {
-  database.read(request, state => {
-    job = access.job(state, access.viewer_for(caller), id)
-    views.outlook(state.guide_for(job), job.repair)
-  })
+  database.read(request, state => outlook(state, access.viewer_for(caller), id))
+}
+
+pub fn outlook(state: State, viewer: Viewer, id: Str) -> Outlook {
+  job = access.job(state, viewer, id)
+  views.outlook(state.guide_for(job), job.repair)
 }
 
 // The new plan isn't in here, because other writers would have to wait for its search.
 data Receipt is Json { status: Status, place: Place? }
 
 fn take_step(caller: SignedIn<Text>, request: Request, id: Str, step: Step) -> Response {
-  database.write(request, caller, (state, tx) => {
-    viewer = access.writer_for(tx)
-    var job = access.job(state, viewer, id)
-    place = job.repair.apply(state.guide_for(job), step) catch e { return refused(e) }
-    receipt = Receipt { status: job.repair.status, place }
-    state.jobs.put(viewer.key(id), Private(tx.user_id, job))
-    http.json_of(200, receipt)
-  })
+  database.write(
+    request,
+    caller,
+    (state, tx) => record(edit state, access.writer_for(tx), id, step),
+  )
+}
+
+pub fn record(edit state: State, viewer: Viewer, id: Str, step: Step) -> Response {
+  var job = access.job(state, viewer, id)
+  place = job.repair.apply(state.guide_for(job), step) catch e { return refused(e) }
+  receipt = Receipt { status: job.repair.status, place }
+  state.jobs.put(viewer.key(id), Private(viewer.technician(), job))
+  http.json_of(200, receipt)
 }
 
 fn delete(caller: SignedIn<Text>, request: Request, id: Str) -> Response {
-  database.write(request, caller, (state, tx) => {
-    viewer = access.writer_for(tx)
-    if access.job(state, viewer, id).repair.status is :open {
-      fail error.conflict("Finish or abandon this repair first.", code: "still_open")
-    }
+  database.write(request, caller, (state, tx) => discard(edit state, access.writer_for(tx), id))
+}
 
-    state.jobs.remove(viewer.key(id))
-    http.empty(204)
-  })
+pub fn discard(edit state: State, viewer: Viewer, id: Str) -> Response {
+  if access.job(state, viewer, id).repair.status is :open {
+    fail error.conflict("Finish or abandon this repair first.", code: "still_open")
+  }
+
+  state.jobs.remove(viewer.key(id))
+  http.empty(204)
 }

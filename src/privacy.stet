@@ -1,0 +1,49 @@
+// Proves that a request about one repair reveals nothing of anyone else's, not even by a refusal.
+// Nothing calls this code.
+import error
+import server/http { Response }
+import server/private_rows { Private }
+import ./access { Viewer }
+import ./repair_routes { Details }
+import ./state { Job, State }
+import ./step { Step }
+import ./views { Outlook }
+
+// Each route under /repairs/:id. Add a case for each new one.
+pub type Ask = show | show_plan | take_step(Step) | delete
+
+type Outcome = details(Details) | outlook(Outlook) | response(Response) | refused(error.Error)
+
+// allow(lost-edit): Both outcomes start from the same rows, so a write is a dry run.
+fn outcome_of(state: State, viewer: Viewer, id: Str, ask: Ask) -> Outcome {
+  var scratch = copy state
+  {
+    match ask {
+      :show => Outcome.details(repair_routes.details(scratch, viewer, id))
+      :show_plan => :outlook(repair_routes.outlook(scratch, viewer, id))
+      :take_step(step) => :response(repair_routes.record(edit scratch, viewer, id, step))
+      :delete => :response(repair_routes.discard(edit scratch, viewer, id))
+    }
+  } catch refusal {
+    :refused(refusal)
+  }
+}
+
+// Starting, changing or deleting someone else's repair makes no difference to the reply.
+pub fn others_repairs_change_no_reply(
+  edit state: State,
+  viewer: Viewer,
+  id: Str,
+  ask: Ask,
+  other_key: (Text, Text),
+  other_job: Private<Job>?,
+) -> ProofOnly<Bool> fails nothing {
+  claim result
+
+  if other_key.0 == viewer.technician() { return proof_only(true) }
+
+  before = outcome_of(state, viewer, id, ask)
+  if other_job is some(job) { state.jobs.put(other_key, job) } else { state.jobs.remove(other_key) }
+  after = outcome_of(state, viewer, id, ask)
+  proof_only(identical(before, after))
+}

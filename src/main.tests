@@ -246,7 +246,41 @@ test "whatever fails, an acknowledged screw is counted, and a retry doesn't coun
   })
 }
 
-// The next two tests find each route by themselves, and copy these requests where they need to.
+// A plan shows only a guide's words, so for a leak of one to be noticed, they name the customer.
+fn start_own_model(technician: TestClient) -> Text {
+  model = "wm-{technician.name.size}{technician.name.bytes.sum(byte => Int(byte))}"
+  guide = washer_json().replace("wm-200", model).replace("Drain the sump", "Ask {technician.name}")
+  expect log_in("boss").post("/guides", guide).status() == 201
+
+  body = json.object().put("model", model).put("targets", ["pump"])
+  "/repairs/{technician.post("/repairs", body.finish()).text_at("id")}"
+}
+
+const each_kind_of_step = """
+  drop_target pump, add_target lid, seize lid screws 2, free lid screws 1, drill_out lid screws 1,
+  unfasten lid screws 1, remove lid, replace lid, unfasten rear-panel screws 4, remove rear-panel,
+  unfasten heater nut 1, remove heater, lose heater nut 1, fit_seal heater-gasket, refit heater,
+  fasten_new heater nut 1, refit rear-panel, fasten rear-panel screws 4, refit lid,
+  fasten lid screws 1, fasten_new lid screws 1, fail_test leak, pass_test leak, finish
+  """
+
+test "each kind of step is refused to others, just when its technician could take it"
+    with scenarios {
+  with_server(() => {
+    (ann, others) = (sign_up("ann"), [sign_up("bo"), log_in("boss")])
+    path = start_repair(ann)
+    for step in each_kind_of_step.split(',') {
+      before = ann.get(path).body
+      for other in others { expect report(other, path, step).status() == 404 }
+      expect ann.get(path).body == before and report(ann, path, step).status() == 200
+    }
+
+    for other in others { expect other.delete(path).status() == 404 }
+    expect ann.delete(path).status() == 204
+  })
+}
+
+// The tests below find each route by themselves, and copy these requests where they need to.
 fn set_up_customer(name: Str) -> Customer {
   (owner, spare) = (sign_up(name), log_in(name))
   (open, closed, deleted) = (start_repair(owner), start_repair(owner), start_repair(owner))
@@ -254,6 +288,8 @@ fn set_up_customer(name: Str) -> Customer {
   _ = report(owner, open, "{lid_off}, seize rear-panel screws 1, add_target heater")
   for path in [closed, deleted] { _ = report(owner, path, "abandon") }
   _ = owner.delete(deleted)
+  _ = owner.get("{start_own_model(owner)}/plan")
+  expect report(owner, start_repair(owner), each_kind_of_step).text_at("status") == "finished"
 
   Customer {
     people: [owner],
@@ -272,14 +308,43 @@ test "no sequence of requests breaks a rule" (seed: request_search.Seed) with sc
   request_search.run(with_server, seed, set_up_customer)
 }
 
+fn try_each_route(client: TestClient, path: Str) {
+  _ = client.get(path)
+  _ = client.get("{path}/plan")
+  _ = client.delete(path)
+  for step in ["unfasten lid screws 2", "abandon"] { _ = report(client, path, step) }
+  _ = client.delete(path)
+}
+
 test "nobody else can tell that Ann has started a repair" with scenarios {
+  set_time_limit(5m)
   two_worlds.run(with_server, worlds => {
-    (ann, bo) = (sign_up("ann"), sign_up("bo"))
-    _ = start_repair(bo)
-    _ = worlds.secretly(
+    (ann, bo, boss) = (sign_up("ann"), sign_up("bo"), log_in("boss"))
+    own = start_repair(bo)
+    started = worlds.secretly(
       owner: ann,
-      outsiders: [bo, anonymous()],
+      outsiders: [bo, boss, anonymous()],
       () => ann.post("/repairs", `{"model":"wm-200","targets":["heater"]}`),
     )
+
+    for other in [bo, boss] { try_each_route(other, "/repairs/{started.text_at("id")}") }
+    try_each_route(bo, own)
+  })
+}
+
+test "nobody else can tell whether Ann's repair is closed" with scenarios {
+  set_time_limit(5m)
+  two_worlds.run(with_server, worlds => {
+    (ann, bo, boss) = (sign_up("ann"), sign_up("bo"), log_in("boss"))
+    (path, own) = (start_repair(ann), start_repair(bo))
+    _ = worlds.secretly_either(
+      owner: ann,
+      outsiders: [bo, boss, anonymous()],
+      () => report(ann, path, "abandon"),
+      () => report(ann, path, "unfasten lid screws 1"),
+    )
+
+    for other in [bo, boss] { try_each_route(other, path) }
+    try_each_route(bo, own)
   })
 }

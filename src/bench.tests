@@ -5,10 +5,10 @@ import random
 import ./guide { Guide, Id, Way }
 import ./plan { Plan }
 import ./repair { Repair }
-import ./replacements
 import ./samples { Sketch, behind, drawn, guide_of, steps, washer }
 import ./step { OnFasteners, OnPart, Step }
 import ./tray { Place }
+import ./views
 
 data Observer {
   guide: Guide,
@@ -16,6 +16,8 @@ data Observer {
   bad: Set<Id> = Set(),
   empty_holes: Map<(Id, Id), Int> = Map(),
   seized: Map<(Id, Id), Int> = Map(),
+  counted_back: Map<(Id, Id), Int> = Map(),
+  replaced: Map<(Id, Id), Int> = Map(),
   ways_in: Map<Id, Way> = Map(),      // The way by which the latest work on each part began.
   loose: List<(Place, Id, Id)> = [],  // Each screw in the trays.
   torn: Set<Id> = Set(),
@@ -180,8 +182,12 @@ fn Observer.watch(edit self, step: Step, place: Place?) {
     :fasten(on) => {
       @take_from_tray(on, place)
       @open_holes(on, -on.count)
+      @counted_back.get_or_insert((on.part, on.fastener), 0) += on.count
     }
-    :fasten_new(on) => @open_holes(on, -on.count)
+    :fasten_new(on) => {
+      @open_holes(on, -on.count)
+      @replaced.get_or_insert((on.part, on.fastener), 0) += on.count
+    }
     :remove(on) => {
       part = @guide.parts[on.part]
       expect @in_reach().has(on.part) and not @off.has(on.part)
@@ -233,14 +239,39 @@ fn stray_steps(guide: Guide) -> List<Step> {
   steps(lines.join(","))
 }
 
-fn expect_plan_to_finish(repair: Repair, take observer: Observer) {
-  plan = Plan(observer.guide, repair)
-  for planned in plan.steps { observer.watch(planned.step, planned.place) }
-  expect plan.steps.last()?.step == Step.finish
+fn expect_plan_to_finish(repair: Repair, now: Observer) {
+  shown = views.outlook(now.guide, repair)
+  var end = copy now
+  for planned in shown.steps { end.watch(planned.step, planned.place) }
+  expect shown.steps.last()?.step == Step.finish
 
-  listed = replacements.list(observer.guide, repair, plan.end)
-  expect listed.size == observer.spoiled.size
-  expect listed.all(line => observer.spoiled.get(line.part_number) == line.needed)
+  expect shown.replacements.size == end.spoiled.size
+  expect shown.replacements.all(line => end.spoiled.get(line.part_number) == line.needed)
+  expect Set.of(shown.tests.map(it => it.test)) == end.tests
+  expect shown.tests.all(it => (it.outcome is :passed) == now.passed.has(it.test))
+}
+
+// What the technician is shown has to be what's on the bench.
+fn expect_true_progress(repair: Repair, observer: Observer) {
+  shown = views.progress(observer.guide, repair)
+  expect Set.of(shown.targets) == observer.bad and Set.of(shown.parts_off) == observer.off
+  expect Set.of(shown.seals_to_replace) == observer.torn
+  expect Set.of(shown.tests.keys()) == observer.tests
+  expect shown.tests.all((test, outcome) => (outcome is :passed) == observer.passed.has(test))
+
+  expect shown.fasteners.sum(it => it.in_tray + it.to_replace)
+    == observer.empty_holes.values().sum()
+  for it in shown.fasteners {
+    label = (it.part, it.fastener)
+    expect it.part_number == observer.guide.parts[it.part].fasteners[it.fastener].part_number
+    expect it.in_tray == observer.in_tray(it.part, it.fastener)
+    expect it.in_tray + it.to_replace == observer.holes(it.part, it.fastener)
+    expect it.seized == (observer.seized.get(label) else 0)
+    expect it.counted_back == (observer.counted_back.get(label) else 0)
+    expect it.removed == it.counted_back + it.replaced + it.in_tray + it.to_replace
+    expect it.replaced == (observer.replaced.get(label) else 0)
+    expect it.place == observer.loose.first_where(screw => (screw.1, screw.2) == label)?.0
+  }
 }
 
 // Few strays are refits, so this tries each one.
@@ -271,6 +302,7 @@ fn wander(guide: Guide, seed: u64) {
     expect observer.allows(step)
     observer.watch(step, place)
     if step is :finish { repair = before }  // Go on, to try reopening it.
+    expect_true_progress(repair, observer)
     expect_right_refits(repair, observer)
     expect_plan_to_finish(repair, observer)
   }

@@ -187,6 +187,21 @@ test "of two steps at once, where one would cover the other, only one is taken" 
   })
 }
 
+test "two sets that come out at once get a compartment each" with scenarios {
+  with_server(() => {
+    ann = sign_up("ann")
+    path = start_repair(ann)
+    rivals = ["unfasten lid screws 2", "unfasten door hinge-bolts 2"]
+    told = simulate(only: [], () => {
+      tasks.map_index(2, i => report(ann, path, rivals[i]).int_at("place.compartment"))
+    })
+
+    expect told.sorted() == [1, 2]
+    expect report(ann, path, "fasten lid screws 2").int_at("place.compartment") == told[0]
+    expect report(ann, path, "fasten door hinge-bolts 2").int_at("place.compartment") == told[1]
+  })
+}
+
 test "the plan and the counts follow a seized screw, and outlast a crash" with scenarios {
   with_server(() => {
     ann = sign_up("ann")

@@ -13,6 +13,9 @@ pub data Work {
 }
 
 pub fn Work.is_unfinished(self) -> Bool {
+  claim result
+    == (@is_off or any _, tally in @tallies { tally.removed > tally.counted_back + tally.replaced })
+
   @is_off or any _, tally in @tallies { not tally.are_all_in() }
 }
 
@@ -105,6 +108,12 @@ pub spec fn Appliance.keeps_true_way(self, before: Appliance, id: Id, part: Part
     }
 }
 
+pub spec fn Appliance.keeps_ways_of(self, before: Appliance) -> Bool {
+  every id, was in before.work {
+    if was.is_unfinished() { @work.get(id) is some(work) and work.way == was.way }
+  }
+}
+
 // Returns the fasteners' new tally.
 pub fn Appliance.move_fasteners(
   edit self,
@@ -122,7 +131,7 @@ pub fn Appliance.move_fasteners(
     @tally(id, name) == result and @keeps_true_way(old self, id, part)
   }
 
-  claim if succeeds { @keeps_to(old self, id, part) }
+  claim if succeeds { @keeps_to(old self, id, part) and @keeps_ways_of(old self) }
   claim if succeeds {
     part.fasteners.get(name) is some(fastener)
       and result.is_after((old self).tally(id, name) else Tally(fastener), move, count)
@@ -151,6 +160,7 @@ pub fn Appliance.move_fasteners(
 
 pub fn Appliance.remove(edit self, id: Id, part: Part) {
   claim succeeds == (old self).is_free(id, part)
+  claim @keeps_ways_of(old self)
   claim if succeeds {
     @keeps_true_way(old self, id, part) and @keeps_to(old self, id, part)
   }
@@ -194,6 +204,7 @@ pub fn Appliance.refit(edit self, id: Id) {
     every name: Id { @tally(other, name) == (old self).tally(other, name) }
   }
 
+  claim @keeps_ways_of(old self)
   claim every guide: Guide {
     if (old self).follows(guide) { @follows(guide) }
   }

@@ -15,6 +15,11 @@ pub type Plan {
 }
 
 pub fn Plan.new(guide: Guide, repair: Repair) -> Plan {
+  // It panics sooner than return a plan that stops short. That it never has to is only tested.
+  claim if repair.status is :open {
+    result.end.status is :finished and result.steps.last()?.step == Step.finish
+  }
+
   if repair.status is not :open { return Plan { end: repair, is_best: true } }
 
   route = search.best_route(guide, repair.appliance, repair.targets)

@@ -83,8 +83,22 @@ pub fn Repair.apply(edit self, guide: Guide, step: Step) -> Place? {
   claim if fails { identical(self, old self) }
   claim if old @status is not :open { fails }
   claim if (old self).follows(guide) { @follows(guide) }
+  claim if succeeds {
+    match step {
+      :finish => @status is :finished
+      :abandon => @status is :abandoned
+      else => @status is :open
+    }
+  }
+
+  // The way to unfinished work, which Appliance keeps clear, isn't swapped for another.
+  claim @appliance.keeps_ways_of(old @appliance)
 
   // A part comes off only when it's free, and that adds each of its seals and their tests.
+  claim if old @status is :open and step is :remove(on) and guide.parts.get(on.part) is some(part) {
+    if (old @appliance).is_free(on.part, part) { succeeds and @appliance.is_off(on.part) }
+  }
+
   claim every id: Id {
     if @appliance.is_off(id) and not (old @appliance).is_off(id) {
       guide.parts.get(id) is some(part)
@@ -246,6 +260,7 @@ fn Repair.refit(edit self, guide: Guide, id: Id) {
 
   claim if fails { identical(self, old self) }
   claim identical(self, Repair { ..old self, appliance: @appliance })
+  claim @appliance.keeps_ways_of(old @appliance)
   claim if (old self).follows(guide) { @follows(guide) }
   claim every other: Id {
     @appliance.is_off(other) == ((old @appliance).is_off(other) and (fails or other != id))

@@ -61,20 +61,16 @@ pub fn State.remove_member(edit self, edit tx: Tx, _member_id: Str) {
   _ = @jobs.remove_range(:under(tx.user_id))
 }
 
-// Tests each repair that a change adds or edits, along with what it was before, if anything. The
-// viewer can read them all, since nobody may change another's.
-inline fn all_job_changes(
-  viewer: Viewer,
-  before: State,
-  after: State,
-  rule: fn(read Job?, Job) -> Bool,
-) -> Bool {
-  after.jobs.all_changes(before.jobs, (_, old_row, new_row) => {
-    stored = new_row else return true
-    job = access.read_job(viewer, stored) else return false
-    earlier = old_row else return rule(none, job)
-    rule(access.read_job(viewer, earlier) else return false, job)
-  })
+// A new repair begins on its model's latest guide. A saved one keeps its model and revision, and
+// isn't edited once it's closed.
+fn State.may_save(self, viewer: Viewer, old_row: Private<Job>?, new_row: Private<Job>) -> Bool {
+  job = access.read_job(viewer, new_row) else return false
+  if old_row is some(row) {
+    was = access.read_job(viewer, row) else return false
+    was.model == job.model and was.revision == job.revision and was.repair.status is :open
+  } else {
+    job.revision == @latest_revision(job.model) and @guides.has((job.model, job.revision))
+  }
 }
 
 pub State is saved_state.Stored {
@@ -90,34 +86,25 @@ pub State is saved_state.Stored {
     by_engineer = guides.all_changes(before.guides, (_, _, _) => tx.role >= Role.engineer.rank)
     tx.guard_rule("only an engineer publishes a guide", by_engineer)
 
-    only_own_jobs = jobs.all_changes(before.jobs, ((owner, _), _, _) => owner == tx.user_id)
-      and jobs.all_new_values(before.jobs, row => row.owner, id => id == tx.user_id)
+    // Each pass over `jobs` costs a step more the larger its repair is, so there are just two.
+    only_own_jobs = jobs.all_changes(before.jobs, ((owner, _), _, row) => {
+      owner == tx.user_id and (row is none or row?.owner == tx.user_id)
+    })
+
     kept_only_own_jobs =
       tx.keeps_rule("a technician can change only their own repairs", only_own_jobs)
     proved require kept_only_own_jobs
 
     viewer = access.writer_for(tx)
-    begins_on_latest = all_job_changes(viewer, before, after, (was, job) => {
-      was is not none
-        or (job.revision == after.latest_revision(job.model)
-          and guides.has((job.model, job.revision)))
+    jobs_stay_true = jobs.all_changes(before.jobs, (_, old_row, new_row) => {
+      after.may_save(viewer, old_row, new_row else return true)
     })
 
-    kept_begins_on_latest =
-      tx.keeps_rule("a repair begins on its model's latest guide", begins_on_latest)
-    proved require kept_begins_on_latest
-
-    same_guide = all_job_changes(viewer, before, after, (was, job) => {
-      was is none or (was?.model == job.model and was?.revision == job.revision)
-    })
-
-    kept_same_guide = tx.keeps_rule("a repair keeps its model and revision", same_guide)
-    proved require kept_same_guide
-
-    only_open =
-      all_job_changes(viewer, before, after, (was, _) => was?.repair.status is none | some(:open))
-    kept_only_open = tx.keeps_rule("a closed repair is never edited", only_open)
-    proved require kept_only_open
+    kept_jobs_stay_true = tx.keeps_rule(
+      "a repair keeps the guide that was latest when it began, and stays closed",
+      jobs_stay_true,
+    )
+    proved require kept_jobs_stay_true
 
     tx.guard_rule(
       "a technician's repairs are within their quota",

@@ -67,17 +67,31 @@ A list takes `?limit=`, and `?from=` with the last page's `next`. A step that br
 ## What's proved, and what's tested
 
 Proved, for any guide and any sequence of steps:
-- A part comes off only when one of its ways in is clear and all its fasteners are out.
+- A part comes off only when one of its ways in is clear, and as many of its fasteners are out as the guide lists. In an open repair, such a part is never refused.
 - While a part is off or lacks a fastener, the way by which it was reached stays clear. A part doesn't go back while it's a target or has a broken seal.
-- In a finished repair, every part is on, and every removed fastener was counted back in or replaced. A single-use one is never counted back.
-- Taking a part off adds each of its seals and their tests. A seal is owed until a new one is reported, a test is never dropped, and a finished repair owes no seal and has passed every test.
-- Two sets of fasteners never share a compartment.
-- No route changes a published guide, or reads or changes a repair for anyone but its technician. This trusts the library's sign-in and store.
+- Nothing goes back in front of a target, touched or not and however deep, unless the target or a part in between would still have a clear way in.
+- A step moves just the number of fasteners that it reports, of just the set that it names. One that the guide calls single-use is never counted back. In a finished repair, every part is on, and every removed fastener was counted back in or replaced.
+- A set of fasteners has a compartment exactly while some of it is loose. It keeps that one, shares it with no other, and a step that puts some in or takes some out returns it.
+- A target leaves the list only when it's dropped, or replaced while it's off. Replacing a part adds its tests.
+- Taking a part off adds each of its seals and their tests. A seal is owed until a new one is reported, and a test is never dropped.
+- A test passes only when that's reported with the appliance together, and taking out a part or a fastener makes them all due again. A finished repair owes no part or seal, and has passed every test.
+- A refused step changes nothing.
 
-Checked on every call: each plan is rehearsed to its end under those rules before it's offered, and only an engineer or an admin can save a guide.
+Proved of the stored data, trusting the library's sign-in and store:
+- No route changes a published guide, or saves one that uses a name it doesn't define or has a part that can't be reached.
+- A repair begins on its model's latest guide, keeps that model and revision, and isn't edited once it's closed. Its targets, ways in and counts are always that guide's.
+- No route reads or changes a repair for anyone but its technician. The replies to the four routes under `/repairs/:id`, including their refusals, don't depend on anyone else's repairs.
+
+Where those proofs stop:
+- They're about calls that return, so they don't rule out a panic, which ends its request with a 500.
+- That guides are sound and that repairs follow them is proved from an empty store, and isn't checked as the server runs.
+- The proof about replies trusts each handler to pass on its real caller, and says nothing of timing.
+
+Checked on every call: each plan is rehearsed to a finished repair under those rules before it's offered, only an engineer or an admin can save a guide, and a technician stays within their quota.
 
 Only tested:
-- That there's always a plan, and that it's the quickest (against trying every set of parts, on small guides).
-- That nothing goes back over a bad part that hasn't been touched yet.
-- That fasteners are in the compartment that's named, and that the list of replacements adds up. Random repairs are compared with an observer that was written from the spec.
-- The checks on a new guide, the HTTP replies, and what survives crashes, retries and simultaneous steps.
+- That there's always a plan, and that it drills least and is then the quickest. It's compared with trying every set of parts, on six-part guides that are untouched, half open or have seized screws.
+- That every other step that the rules allow is taken, that the counts and compartments that are shown are the real ones, and that the lists of replacements and tests are right. Random repairs are compared with an observer that was written from the spec.
+- That a guide with no flaw is accepted.
+- That the list of repairs gives nothing away about anyone else's.
+- The HTTP replies and the plan's wording, and what survives crashes, retries and simultaneous steps.

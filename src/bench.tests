@@ -239,8 +239,31 @@ fn stray_steps(guide: Guide) -> List<Step> {
   steps(lines.join(","))
 }
 
+// The technician reads each step and then does it. They mustn't start on a part that's to come off,
+// or run a test, without having read what the maker says about it.
+fn expect_timely_instructions(guide: Guide, plan: [views.Instruction]) {
+  for it in plan {
+    if it.step is :pass_test(on) { expect it.text.contains(guide.tests[on.test]) }
+    :remove(removed) = it.step else continue
+    first = plan.first_where(other => part_worked_on(other.step) == removed.part) else it
+    for text in [first.text, it.text] {
+      expect text.contains(guide.parts[removed.part].instructions)
+    }
+  }
+}
+
+fn part_worked_on(step: Step) -> Id? {
+  match step {
+    :unfasten(on) | :drill_out(on) | :free(on) | :fasten(on) | :fasten_new(on) => on.part
+    :remove(on) | :replace(on) | :refit(on) => on.part
+    :add_target(_) | :drop_target(_) | :seize(_) | :lose(_) | :fit_seal(_) => none
+    :pass_test(_) | :fail_test(_) | :finish | :abandon => none
+  }
+}
+
 fn expect_plan_to_finish(repair: Repair, now: Observer) {
   shown = views.outlook(now.guide, repair)
+  expect_timely_instructions(now.guide, shown.steps)
   var end = copy now
   for planned in shown.steps { end.watch(planned.step, planned.place) }
   expect shown.steps.last()?.step == Step.finish

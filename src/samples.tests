@@ -94,6 +94,7 @@ pub fn drawn(sketches: [Sketch; 6]) -> Guide {
     masks = [sketch.first_way % (1 << at)] + sketch.other_ways.filter_map(mask => mask)
     var part =
       behind(masks.reversed().map(mask => named(mask).join(" ")).join("|"), sketch.minutes + 1)
+    part.instructions = "Make p{at} safe."
     if sketch.screws > 0 {
       part.fasteners["screws"] = Fastener { part_number: "S", count: sketch.screws }
     }
@@ -112,7 +113,7 @@ pub fn drawn(sketches: [Sketch; 6]) -> Guide {
     guide.seals["seal-{number}"] = Seal { part_number: "G{number}", test: "test-{number}" }
   }
 
-  for number in 1..=5 { guide.tests["test-{number}"] = "Look for drips." }
+  for number in 1..=5 { guide.tests["test-{number}"] = "Look for drips at {number}." }
 
   guide
 }

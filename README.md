@@ -48,7 +48,7 @@ curl -s $repair/plan -H "$ann"
 
 A list takes `?limit=`, and `?from=` with the last page's `next`. A step that breaks a rule gets 409, with an `error` code and a `message`. Send an `idempotency-key` header with each step, so that a retry isn't counted twice.
 
-**A guide** is like [examples/washer.json](examples/washer.json). A part can be reached when all of any one of its `ways`' `blocked_by` are off, and one that lists no `ways` is on the outside. Taking it off disturbs its `seals`, and replacing it calls for its `tests`.
+**A guide** is like [examples/washer.json](examples/washer.json). A part can be reached when all of any one of its `ways`' `blocked_by` are off, and one that lists no `ways` is on the outside. Taking it off disturbs its `seals`, and replacing it calls for its `tests`. The plan gives its `instructions` before it loosens the part, and again when it takes it off.
 
 **A step** needn't be the plan's next, as long as the rules allow it. Each planned step has `text` to read, and a `step` to send back once it's done.
 

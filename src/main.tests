@@ -206,8 +206,10 @@ test "the plan and the counts follow a seized screw, and outlast a crash" with s
   with_server(() => {
     ann = sign_up("ann")
     path = start_repair(ann)
-    expect ann.get("{path}/plan").text_at("steps.0.text")
-      == "Move the screws (2 x T20-12) from lid to tray 1, compartment 1."
+    expect ann.get("{path}/plan").text_at("steps.0.text") == """
+      Read this before you loosen lid: Unplug the machine. Slide the lid back, then lift it.
+      Move the screws (2 x T20-12) from lid to tray 1, compartment 1.
+      """
 
     _ = report(ann, path, "{lid_off}, unfasten rear-panel screws 3, seize rear-panel screws 1")
     kill()

@@ -82,14 +82,11 @@ pub data FinalTest { test: Id, instructions: Text, outcome: Outcome }
 
 pub fn outlook(guide: Guide, repair: Repair) -> Outlook {
   plan = Plan(guide, repair)
+  texts = wording.texts(guide, plan.steps)
   Outlook {
     is_best: plan.is_best,
-    steps: plan.steps.map(it => {
-      Instruction {
-        text: wording.instruction(guide, it.step, it.place),
-        step: it.step,
-        place: it.place,
-      }
+    steps: List.filled_by(texts.size, at => {
+      Instruction { text: texts[at], step: plan.steps[at].step, place: plan.steps[at].place }
     }),
     replacements: replacements.list(guide, repair, plan.end),
     tests: plan.end.checklist.tests.map((test, _) => {

@@ -1,9 +1,31 @@
 // Each step of a plan, in words for a technician.
-import ./guide { Guide }
+import ./guide { Guide, Id }
+import ./plan { Planned }
 import ./step { OnFasteners, Step }
 import ./tray { Place }
 
-pub fn instruction(guide: Guide, step: Step, place: Place?) -> Text {
+// A part's instructions may say what to do first, such as draining it. So they come before any of
+// its fasteners is loosened, as well as when it's taken off.
+pub fn texts(guide: Guide, steps: [Planned]) -> List<Text> {
+  var started = Set<Id>(), lines = List<Text>()
+  for planned in steps {
+    line = instruction(guide, planned.step, planned.place)
+    if planned.step is :unfasten(on) | :drill_out(on) and started.add(on.part) {
+      lines.push(briefing(guide, on.part) + line)
+    } else {
+      lines.push(line)
+    }
+  }
+
+  lines
+}
+
+fn briefing(guide: Guide, part: Id) -> Text {
+  words = guide.parts[part].instructions.trim()
+  if words.is_empty() { "" } else { "Read this before you loosen {part}: {words}\n" }
+}
+
+fn instruction(guide: Guide, step: Step, place: Place?) -> Text {
   holder = if place is some(it) {
     "tray {it.tray}, compartment {it.compartment}"
   } else {

@@ -67,6 +67,7 @@ A list takes `?limit=`, and `?from=` with the last page's `next`. A step that br
 ## What's proved, and what's tested
 
 Proved, for any guide and any sequence of steps:
+- A part counts as off, or as back on, only by a step that reports that of that part.
 - A part comes off only when one of its ways in is clear, and as many of its fasteners are out as the guide lists. In an open repair, such a part is never refused.
 - While a part is off or lacks a fastener, the way by which it was reached stays clear. A part doesn't go back while it's a target or has a broken seal.
 - Nothing goes back in front of a target, touched or not and however deep, unless the target or a part in between would still have a clear way in.
@@ -74,7 +75,7 @@ Proved, for any guide and any sequence of steps:
 - A set of fasteners has a compartment exactly while some of it is loose. It keeps that one, shares it with no other, and a step that puts some in or takes some out returns it.
 - A target leaves the list only when it's dropped, or replaced while it's off. Replacing a part adds its tests.
 - Taking a part off adds each of its seals and their tests. A seal is owed until a new one is reported, and a test is never dropped.
-- A test passes only when that's reported with the appliance together, and taking out a part or a fastener makes them all due again. A finished repair owes no part or seal, and has passed every test.
+- A test passes only when that's reported with the appliance together, and taking out a part or a fastener makes them all due again. A reported failure undoes a pass. A finished repair owes no part or seal, and has passed every test.
 - A refused step changes nothing.
 
 Proved of the stored data, trusting the library's sign-in and store:

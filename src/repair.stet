@@ -94,6 +94,17 @@ pub fn Repair.apply(edit self, guide: Guide, step: Step) -> Place? {
   // The way to unfinished work, which Appliance keeps clear, isn't swapped for another.
   claim @appliance.keeps_ways_of(old @appliance)
 
+  // No part is taken to have come off or gone back, unless this step reports just that.
+  claim every id: Id {
+    if @appliance.is_off(id) != (old @appliance).is_off(id) {
+      match step {
+        :remove(on) => on.part == id and @appliance.is_off(id)
+        :refit(on) => on.part == id and not @appliance.is_off(id)
+        else => false
+      }
+    }
+  }
+
   // A part comes off only when it's free, and that adds each of its seals and their tests.
   claim if old @status is :open and step is :remove(on) and guide.parts.get(on.part) is some(part) {
     if (old @appliance).is_free(on.part, part) { succeeds and @appliance.is_off(on.part) }
@@ -132,6 +143,9 @@ pub fn Repair.apply(edit self, guide: Guide, step: Step) -> Place? {
   }
 
   claim if succeeds and step is :pass_test(_) { @appliance.is_together() }
+
+  // A failure that's reported undoes an earlier pass.
+  claim if succeeds and step is :fail_test(on) { @checklist.tests.get(on.test) == Outcome.failed }
 
   // A seal is owed until a new one is fitted, and a test until it's reported to have passed.
   claim every seal in old @checklist.broken_seals {

@@ -1,10 +1,13 @@
 # Notes
 
 ## Open questions about the spec
+- **Should strangers be able to sign up?** We say yes, but then they can read every guide, and can fill the server's memory, after which no technician can record a step (507). One account can store about 30 MB of repairs in seconds, and one address may open 600 accounts an hour. The alternatives are for an admin to add each technician, or to keep the service on a private network.
 - **When a part has several ways in, what covers it?** We take it to be the way by which the work on it began, or the first in its guide if several were clear. That way stays open until the part is back and fastened, even if another has been opened since.
 - **Is a bad part that nobody has touched yet "unfinished work"?** We say yes. Nothing in front of it goes back on, unless it would still have a clear way in, or it's dropped as a target.
 - **Can any seal be reused?** We say no, since each disturbed seal adds its replacement. A fastener can, unless its guide says `single_use`.
-- **Who may see what?** We assume one maker. Anyone may sign up as a technician and read its guides, an admin appoints the engineers, and a repair is seen only by its technician.
+- **Who may see what?** We assume one maker. Every technician may read its guides, an admin appoints the engineers, and a repair is seen only by its technician.
+- **Should an admin be able to dismiss another?** We say no, so making someone an admin can't be undone through the API.
+- **Can a step that was reported by mistake be taken back?** We say no. A part that's wrongly reported off still needs a new seal, a screw that's reported lost has to be replaced even if it turns up, and an abandoned repair stays closed.
 
 ## Rules that must always hold
 1. I'm never told, or allowed, to take a part off while another part blocks it or a fastener holds it.
@@ -17,16 +20,18 @@
 
 ## Other rules
 - A plan drills out as few seized fasteners as it can, and then takes the fewest `minutes`. So it goes a long way round before it drills.
-- On a very tangled guide the search stops early. The plan is still safe and complete, but may drill or take more than it has to, and says `"is_best": false`.
+- The search stops early if there are too many choices of way, as on a very tangled guide, or with some two dozen targets that each have two ways in. The plan is still safe and complete, but may drill or take more than it has to, and says `"is_best": false`.
 - Reassembly is planned in the reverse of the order in which work began.
 - A seized fastener that never came out may stay in a finished repair, whose counts still show it.
 - A set of fasteners gets the first empty compartment. When a tray is full, the next tray is used.
 - A seal that several parts share is replaced before the first of them goes back. Taking a part off again breaks its new seal.
 - Final tests are recorded only when the appliance is together. Taking anything off again makes them all due again.
+- A plan's `tests` show each one's outcome so far. So one that has passed says so, even if the plan's steps will open the appliance and run it again.
 - A failed test stays in the plan until it passes. It's for the technician to add the part at fault as a target.
 - A closed repair takes no more steps. An abandoned one keeps its counts, and may be left apart.
 - A repair follows the revision that was its model's latest when it began.
 - A guide is refused if it uses a name that it doesn't define, gives two of a part's ways one name, or has a part that can never be reached.
 - Names have 1 to 64 lower-case letters, digits, hyphens or underscores.
 - A guide may have 1 MiB, and 500 each of parts, seals and tests. A part may have 8 ways, 16 sets of up to 1,000 fasteners, and 1,000 minutes. A list of names may have 50, and instructions 2,000 bytes.
+- A part number may have 64 bytes, a repair's `reference` 200, and a tray 1,000 compartments.
 - A technician may keep 10,000 repairs.

@@ -35,7 +35,7 @@ curl -s $repair/plan -H "$ann"
 |-|-|-|
 | `POST /join`, `POST /login` | anyone | Takes a `name` and a `password`, and returns an `id` and a bearer `token` |
 | `POST /logout`, `DELETE /me` | a member | Ends the session, or deletes the account and its repairs (send the `password`) |
-| `PUT /members/:id/role` | an admin | Sets the `role` to `technician`, `engineer` or `admin` |
+| `PUT /members/:id/role` | an admin | Sets the `role` of anyone but an admin to `technician`, `engineer` or `admin` |
 | `POST /guides` | an engineer or admin | Publishes a model's next revision |
 | `GET /guides`, `GET /guides/:model/:revision` | a member | Lists the guides, or shows one |
 | `POST /repairs` | a member | Starts one, from a `model`, `targets`, and optionally a `tray_size` (12) and a `reference` |
@@ -46,9 +46,9 @@ curl -s $repair/plan -H "$ann"
 | `DELETE /repairs/:id` | its technician | Deletes a repair that's finished or abandoned |
 | `GET /healthz` | anyone | Says that the server is up |
 
-A list takes `?limit=`, and `?from=` with the last page's `next`. A step that breaks a rule gets 409, with an `error` code and a `message`. Send an `idempotency-key` header with each step, so that a retry isn't counted twice.
+A list takes `?limit=`, and `?from=` with the last page's `next`. A step that breaks a rule gets 409, with an `error` code and a `message`. Send an `idempotency-key` header with each step, so that a retry within a day isn't counted twice.
 
-**A guide** is like [examples/washer.json](examples/washer.json). A part can be reached when all of any one of its `ways`' `blocked_by` are off, and one that lists no `ways` is on the outside. Taking it off disturbs its `seals`, and replacing it calls for its `tests`. The plan gives its `instructions` before it loosens the part, and again when it takes it off.
+**A guide** is like [examples/washer.json](examples/washer.json). A part can be reached when all of any one of its `ways`' `blocked_by` are off, and one that leaves out `ways` is on the outside. Taking it off disturbs its `seals`, and replacing it calls for its `tests`. The plan gives its `instructions` before it loosens the part, and again when it takes it off.
 
 **A step** needn't be the plan's next, as long as the rules allow it. Each planned step has `text` to read, and a `step` to send back once it's done.
 
@@ -86,6 +86,7 @@ Proved of the stored data, trusting the library's sign-in and store:
 Where those proofs stop:
 - They're about calls that return, so they don't rule out a panic, which ends its request with a 500.
 - That guides are sound and that repairs follow them is proved from an empty store, and isn't checked as the server runs.
+- They don't show that a route saves each step that it accepts, and nothing else. That's only tested.
 - The proof about replies trusts each handler to pass on its real caller, and says nothing of timing.
 
 Checked on every call: each plan is rehearsed to a finished repair under those rules before it's offered, only an engineer or an admin can save a guide, and a technician stays within their quota.
@@ -95,4 +96,5 @@ Only tested:
 - That every other step that the rules allow is taken, that the counts and compartments that are shown are the real ones, and that the lists of replacements and tests are right. Random repairs are compared with an observer that was written from the spec.
 - That a guide with no flaw is accepted.
 - That the list of repairs gives nothing away about anyone else's.
+- That the plan gives a part's instructions before any work on it.
 - The HTTP replies and the plan's wording, and what survives crashes, retries and simultaneous steps.

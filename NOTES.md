@@ -2,12 +2,6 @@
 
 ## Open questions about the spec
 - **Should strangers be able to sign up?** We say yes, but then they can read every guide, and can fill the server's memory, after which no technician can record a step (507). One account can store about 30 MB of repairs in seconds, and one address may open 600 accounts an hour. The alternatives are for an admin to add each technician, or to keep the service on a private network.
-- **When a part has several ways in, what covers it?** We take it to be the way by which the work on it began, or the first in its guide if several were clear. That way stays open until the part is back and fastened, even if another has been opened since.
-- **Is a bad part that nobody has touched yet "unfinished work"?** We say yes. Nothing in front of it goes back on, unless it would still have a clear way in, or it's dropped as a target.
-- **Can any seal be reused?** We say no, since each disturbed seal adds its replacement. A fastener can, unless its guide says `single_use`.
-- **Who may see what?** We assume one maker. Every technician may read its guides, an admin appoints the engineers, and a repair is seen only by its technician.
-- **Should an admin be able to dismiss another?** We say no, so making someone an admin can't be undone through the API.
-- **Can a step that was reported by mistake be taken back?** We say no. A part that's wrongly reported off still needs a new seal, a screw that's reported lost has to be replaced even if it turns up, and an abandoned repair stays closed.
 
 ## Rules that must always hold
 1. I'm never told, or allowed, to take a part off while another part blocks it or a fastener holds it.
@@ -19,8 +13,14 @@
 7. Nobody else sees or changes my repair, and its guide never changes under me.
 
 ## Other rules
+- A part with several ways in is covered along the way by which the work on it began, or the first in its guide if several were clear. That way stays open until the part is back and fastened, even if another has been opened since.
+- A target that nobody has touched yet is unfinished work. Nothing in front of it goes back on, unless it would still have a clear way in, or it's dropped as a target. So a door that came off needlessly may have to wait.
+- No seal is reused. A fastener is, unless its guide says `single_use`.
+- There's one maker. Every member may read its guides, an admin appoints the engineers, and a repair is seen only by its technician.
+- An admin can't dismiss another admin, so making someone an admin can't be undone through the API.
+- A step can't be taken back. A part that's wrongly reported off still needs a new seal, a screw that's reported lost has to be replaced even if it turns up, and an abandoned repair stays closed.
 - A plan drills out as few seized fasteners as it can, and then takes the fewest `minutes`. So it goes a long way round before it drills.
-- The search stops early if there are too many choices of way, as on a very tangled guide, or with some two dozen targets that each have two ways in. The plan is still safe and complete, but may drill or take more than it has to, and says `"is_best": false`.
+- The search stops early if there are too many choices of way, as on a very tangled guide, or with some two dozen targets that each have two ways in. The plan is still safe and complete, but may drill or take more than it has to. That's acceptable so long as it says so, by `"is_best": false`.
 - Reassembly is planned in the reverse of the order in which work began.
 - A seized fastener that never came out may stay in a finished repair, whose counts still show it.
 - A set of fasteners gets the first empty compartment. When a tray is full, the next tray is used.

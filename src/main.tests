@@ -239,6 +239,44 @@ test "sending back each plan's first step finishes the repair" with scenarios {
   })
 }
 
+// The plan's tests, as in "leak passed, drain due".
+fn planned_tests(technician: TestClient, path: Str) -> Text {
+  plan = technician.get("{path}/plan")
+  List
+    .filled_by(plan.int_at("tests.size"), at => {
+      "{plan.text_at("tests.{at}.test")} {plan.text_at("tests.{at}.outcome")}"
+    })
+    .join(", ")
+}
+
+test "a plan shows a test as passed only while it won't run it again" with scenarios {
+  with_server(() => {
+    ann = sign_up("ann")
+    path = start_repair(ann)
+    plan = ann.get("{path}/plan")
+    for at in 0..plan.int_at("steps.size") - 1 {
+      expect ann.post("{path}/steps", plan.json_at("steps.{at}.step")).status() == 200
+    }
+
+    expect planned_tests(ann, path) == "leak passed, drain passed"
+    _ = report(ann, path, "add_target heater")
+    expect planned_tests(ann, path) == "leak due, drain due, insulation due"
+    expect ann.get(path).json_at("tests") == `{"leak":"passed","drain":"passed"}`
+    _ = report(ann, path, "drop_target heater")
+    expect planned_tests(ann, path) == "leak passed, drain passed"
+    expect ann.get("{path}/plan").int_at("steps.size") == 1
+    expect ann.get("{path}/plan").text_at("steps.0.step.action") == "finish"
+
+    _ = report(ann, path, "fail_test leak")
+    expect planned_tests(ann, path) == "leak failed, drain passed"
+    _ = report(ann, path, "add_target heater")
+    expect planned_tests(ann, path) == "leak failed, drain due, insulation due"
+    _ = report(ann, path, "abandon")
+    expect planned_tests(ann, path) == "leak failed, drain passed"
+    expect ann.get("{path}/plan").int_at("steps.size") == 0
+  })
+}
+
 fn take_out_one_screw(technician: TestClient, path: Str, key: Int) -> Reply {
   report(
     technician.with_header("idempotency-key", "key-{key}"),

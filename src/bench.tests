@@ -24,6 +24,7 @@ data Observer {
   spoiled: Map<Text, Int> = Map(),  // What can't be used again, by part number.
   tests: Set<Id> = Set(),
   passed: Set<Id> = Set(),
+  failed: Set<Id> = Set(),
 }
 
 fn Observer.holes(self, part: Id, fastener: Id) -> Int { @empty_holes.get((part, fastener)) else 0 }
@@ -135,7 +136,12 @@ fn Observer.open_holes(edit self, on: OnFasteners, change: Int) {
   holes = @holes(on.part, on.fastener) + change
   expect 0 <= holes <= @guide.parts[on.part].fasteners[on.fastener].count
   @empty_holes[(on.part, on.fastener)] = holes
+  @forget_outcomes()
+}
+
+fn Observer.forget_outcomes(edit self) {
   @passed.clear()
+  @failed.clear()
 }
 
 fn Observer.count_spoiled(edit self, step: Step) {
@@ -196,7 +202,7 @@ fn Observer.watch(edit self, step: Step, place: Place?) {
       @off.add(on.part)
       @torn.extend(part.seals)
       for seal in part.seals { @tests.add(@guide.seals[seal].test) }
-      @passed.clear()
+      @forget_outcomes()
     }
     :fit_seal(on) => @torn.swap_remove(on.seal)
     :refit(on) => {
@@ -207,8 +213,14 @@ fn Observer.watch(edit self, step: Step, place: Place?) {
       @off.swap_remove(on.part)
       expect Set.of(@in_reach()).has_all(Set.of(work))
     }
-    :pass_test(on) => @passed.add(on.test)
-    :fail_test(on) => @passed.swap_remove(on.test)
+    :pass_test(on) => {
+      @passed.add(on.test)
+      @failed.swap_remove(on.test)
+    }
+    :fail_test(on) => {
+      @failed.add(on.test)
+      @passed.swap_remove(on.test)
+    }
     :finish => {
       expect @is_together()
       expect @bad.is_empty() and @loose.is_empty() and @torn.is_empty()
@@ -271,7 +283,22 @@ fn expect_plan_to_finish(repair: Repair, now: Observer) {
   expect shown.replacements.size == end.spoiled.size
   expect shown.replacements.all(line => end.spoiled.get(line.part_number) == line.needed)
   expect Set.of(shown.tests.map(it => it.test)) == end.tests
-  expect shown.tests.all(it => (it.outcome is :passed) == now.passed.has(it.test))
+  for it in shown.tests {
+    is_run = shown.steps.any(next => next.step is :pass_test(on) and on.test == it.test)
+    expect (it.outcome is :passed) == (now.passed.has(it.test) and not is_run)
+    expect (it.outcome is :failed) == now.failed.has(it.test)
+  }
+}
+
+// Its plan has nothing left to run, so it shows the outcomes so far.
+fn expect_outcomes_if_abandoned(take repair: Repair, now: Observer) {
+  _ = repair.apply(now.guide, :abandon)
+  shown = views.outlook(now.guide, repair)
+  expect shown.steps.is_empty() and Set.of(shown.tests.map(it => it.test)) == now.tests
+  for it in shown.tests {
+    expect (it.outcome is :passed) == now.passed.has(it.test)
+    expect (it.outcome is :failed) == now.failed.has(it.test)
+  }
 }
 
 // What the technician is shown has to be what's on the bench.
@@ -328,6 +355,7 @@ fn wander(guide: Guide, seed: u64) {
     expect_true_progress(repair, observer)
     expect_right_refits(repair, observer)
     expect_plan_to_finish(repair, observer)
+    expect_outcomes_if_abandoned(repair, observer)
   }
 }
 

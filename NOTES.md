@@ -11,6 +11,7 @@
 5. A compartment of my tray holds one set of fasteners, and they stay there until I take them out.
 6. Whatever has happened so far, the plan leads from there to a finished repair.
 7. Nobody else sees or changes my repair, and its guide never changes under me.
+8. My plan never shows a test as passed while it still has me run that test.
 
 ## Other rules
 - A part with several ways in is covered along the way by which the work on it began, or the first in its guide if several were clear. That way stays open until the part is back and fastened, even if another has been opened since.
@@ -26,7 +27,7 @@
 - A set of fasteners gets the first empty compartment. When a tray is full, the next tray is used.
 - A seal that several parts share is replaced before the first of them goes back. Taking a part off again breaks its new seal.
 - Final tests are recorded only when the appliance is together. Taking anything off again makes them all due again.
-- A plan's `tests` show each one's outcome so far. So one that has passed says so, even if the plan's steps will open the appliance and run it again.
+- In an open repair's plan, a test that has passed is `due` if one of the plan's steps runs it again, and one whose latest outcome is a failure is `failed`. `GET /repairs/:id` shows the outcomes so far, and so does a closed repair's plan.
 - A failed test stays in the plan until it passes. It's for the technician to add the part at fault as a target.
 - A closed repair takes no more steps. An abandoned one keeps its counts, and may be left apart.
 - A repair follows the revision that was its model's latest when it began.

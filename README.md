@@ -76,6 +76,7 @@ Proved, for any guide and any sequence of steps:
 - A target leaves the list only when it's dropped, or replaced while it's off. Replacing a part adds its tests.
 - Taking a part off adds each of its seals and their tests. A seal is owed until a new one is reported, and a test is never dropped.
 - A test passes only when that's reported with the appliance together, and taking out a part or a fastener makes them all due again. A reported failure undoes a pass. A finished repair owes no part or seal, and has passed every test.
+- A plan never shows a test as passed if one of its steps runs that test.
 - A refused step changes nothing.
 
 Proved of the stored data, trusting the library's sign-in and store:
@@ -93,7 +94,7 @@ Checked on every call: each plan is rehearsed to a finished repair under those r
 
 Only tested:
 - That there's always a plan, and that it drills least and is then the quickest. It's compared with trying every set of parts, on six-part guides that are untouched, half open or have seized screws.
-- That every other step that the rules allow is taken, that the counts and compartments that are shown are the real ones, and that the lists of replacements and tests are right. Random repairs are compared with an observer that was written from the spec.
+- That every other step that the rules allow is taken, that the counts and compartments that are shown are the real ones, and that the lists of replacements and tests are otherwise right. Random repairs are compared with an observer that was written from the spec.
 - That a guide with no flaw is accepted.
 - That the list of repairs gives nothing away about anyone else's.
 - That the plan gives a part's instructions before any work on it.

@@ -32,6 +32,11 @@ pub fn Plan.new(guide: Guide, repair: Repair) -> Plan {
   plan
 }
 
+// The tests that its steps run.
+pub fn Plan.tests_run(self) -> List<Id> {
+  @steps.filter_map(it => if it.step is :pass_test(on) { on.test } else { none })
+}
+
 // Rehearses each step under the rules that a real one has to pass, so that a mistake in planning
 // can't reach a technician.
 fn Plan.add(edit self, guide: Guide, take step: Step) {

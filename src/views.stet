@@ -78,6 +78,7 @@ pub Outlook is Json
 // `step` is the body to send once it's done.
 pub data Instruction { text: Text, step: Step, place: Place? }
 
+// A test that has passed is due again if one of the steps runs it.
 pub data FinalTest { test: Id, instructions: Text, outcome: Outcome }
 
 pub fn outlook(guide: Guide, repair: Repair) -> Outlook {
@@ -90,6 +91,7 @@ pub fn outlook(guide: Guide, repair: Repair) -> Outlook {
 
   plan = Plan(guide, repair)
   texts = wording.texts(guide, plan.steps)
+  to_run = plan.tests_run()
   Outlook {
     is_best: plan.is_best,
     steps: List.filled_by(texts.size, at => {
@@ -97,11 +99,9 @@ pub fn outlook(guide: Guide, repair: Repair) -> Outlook {
     }),
     replacements: replacements.list(guide, repair, plan.end),
     tests: plan.end.checklist.tests.map((test, _) => {
-      FinalTest {
-        test,
-        instructions: guide.tests[test],
-        outcome: repair.checklist.tests.get(test) else :due,
-      }
+      so_far = repair.checklist.tests.get(test) else :due
+      outcome = if so_far is :passed and to_run.has(test) { Outcome.due } else { so_far }
+      FinalTest { test, instructions: guide.tests[test], outcome }
     }),
   }
 }

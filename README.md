@@ -35,6 +35,7 @@ curl -s $repair/plan -H "$ann"
 |-|-|-|
 | `POST /join`, `POST /login` | anyone | Takes a `name` and a `password`, and returns an `id` and a bearer `token` |
 | `POST /logout`, `DELETE /me` | a member | Ends the session, or deletes the account and its repairs (send the `password`) |
+| `POST /invitations` | an admin | Returns a `code` for one person to join with |
 | `PUT /members/:id/role` | an admin | Sets the `role` of anyone but an admin to `technician`, `engineer` or `admin` |
 | `POST /guides` | an engineer or admin | Publishes a model's next revision |
 | `GET /guides`, `GET /guides/:model/:revision` | a member | Lists the guides, or shows one |

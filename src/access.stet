@@ -20,6 +20,10 @@ pub fn permission_to_set_roles(caller: Engineer) -> members.Permission {
   members.as_staff(caller)
 }
 
+pub fn check_may_invite(caller: Engineer) {
+  if caller.role < Role.admin.rank { fail error.forbidden("Only an admin can invite someone.") }
+}
+
 // Who is asking. The field is private, so that handlers can't read a row by themselves.
 pub check Viewer { reader: Reader }
 

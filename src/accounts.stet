@@ -1,14 +1,16 @@
-// Signing up, logging in, leaving, and appointing engineers.
+// Inviting, signing up, logging in, leaving, and appointing engineers.
 import json { Json }
 import server/account
+import server/auth
 import server/http { Anyone, NoLimit, Request, Response, SignedIn }
 import server/members
 import server/verbs { Verbs }
 import ./access { Engineer, Role }
-import ./state { database, State }
+import ./state { database, Invitation, State }
 
 pub fn add_routes(edit router: http.Router<Text>) {
   router.write("POST /logout", log_out)
+  router.write("POST /invitations", invite)
   router.write("PUT /members/:id/role", set_role)
 
   // These hash a password, so they get a longer time limit.
@@ -19,6 +21,16 @@ pub fn add_routes(edit router: http.Router<Text>) {
   })
 
   members.on_removed(edit router, database, State.remove_member)
+}
+
+// Only the code's hash is saved, so this reply is the one place where it's shown.
+fn invite(caller: Engineer, request: Request) -> Response {
+  access.check_may_invite(caller)
+  code = auth.new_token()
+  database.write(request, caller, (state, tx) => {
+    state.invitations.insert(code.hash, Invitation { made_at: tx.now })
+    http.empty(201).with_token("code", code)
+  })
 }
 
 // server/members limits these two itself.

@@ -3,7 +3,9 @@ import json
 import tasks
 import server/access_test { Customer }
 import server/request_search
-import server/scenarios { Reply, TestClient, anonymous, as_user, day, kill, start, wait }
+import server/scenarios {
+  Reply, TestClient, anonymous, as_user, day, kill, start, stored_rows, wait,
+}
 import server/two_worlds
 import ./samples { lid_off, steps, washer_json }
 
@@ -11,8 +13,16 @@ const admin_settings: List<Text> = ["ADMIN_NAME=boss", "ADMIN_PASSWORD=boss pass
 
 fn with_server(scenario: fn()) { scenarios.run(main, settings: admin_settings, scenario) }
 
-fn sign_up(name: Str) -> TestClient {
-  as_user(name).with_login(anonymous().post("/join", "name={name}&password={name}+password", :form))
+fn new_code(admin: TestClient? = none) -> Text {
+  (admin else log_in("boss")).post("/invitations", "").text_at("code")
+}
+
+fn join(name: Str, code: Str) -> Reply {
+  anonymous().post("/join", "name={name}&password={name}+password&invitation={code}", :form)
+}
+
+fn sign_up(name: Str, admin: TestClient? = none) -> TestClient {
+  as_user(name).with_login(join(name, new_code(admin)))
 }
 
 fn log_in(name: Str) -> TestClient {
@@ -83,10 +93,7 @@ test "a technician can list the guides and read each revision" with scenarios {
 
 test "only an admin appoints and dismisses engineers" with scenarios {
   with_server(() => {
-    [eve_id, bo_id] = ["eve", "bo"].map(name => {
-      anonymous().post("/join", "name={name}&password={name}+password", :form).text_at("id")
-    }) else panic("two names")
-
+    (eve_id, bo_id) = (join("eve", new_code()).text_at("id"), join("bo", new_code()).text_at("id"))
     (boss, eve) = (log_in("boss"), log_in("eve"))
 
     expect eve.put("/members/{eve_id}/role", `{"role":"engineer"}`).status() == 403
@@ -99,9 +106,36 @@ test "only an admin appoints and dismisses engineers" with scenarios {
   })
 }
 
+test "only an admin gets an invitation's code" with scenarios {
+  with_server(() => {
+    joined = join("ann", new_code())
+    (boss, ann) = (log_in("boss"), as_user("ann").with_login(joined))
+    expect anonymous().post("/invitations", "").status() == 401
+    expect ann.post("/invitations", "").status() == 403
+
+    role_path = "/members/{joined.text_at("id")}/role"
+    expect boss.put(role_path, `{"role":"engineer"}`).status() == 204
+    expect ann.post("/invitations", "").status() == 403
+
+    expect boss.put(role_path, `{"role":"admin"}`).status() == 204
+    invited = ann.post("/invitations", "")
+    expect invited.status() == 201
+    expect invited.text_at("code").size >= 32 and invited.text_at("code") != new_code()
+  })
+}
+
+test "a retried invitation makes no second code" with scenarios {
+  with_server(() => {
+    boss = log_in("boss").with_header("idempotency-key", "key")
+    expect boss.post("/invitations", "").status() == 201
+    expect boss.post("/invitations", "").text_at("error") == "already_done"
+    expect stored_rows("invitations").size == 1
+  })
+}
+
 // Publishes the washer's guide, starts a repair of its pump, and returns the repair's path.
-fn start_repair(technician: TestClient) -> Text {
-  _ = log_in("boss").post("/guides", washer_json())
+fn start_repair(technician: TestClient, admin: TestClient? = none) -> Text {
+  _ = (admin else log_in("boss")).post("/guides", washer_json())
   body = json.object()
     .put("model", "wm-200")
     .put("targets", ["pump"])
@@ -350,7 +384,7 @@ fn set_up_customer(name: Str) -> Customer {
     people: [owner],
     leavers: [(spare, spare.new_request("POST", "/logout", ""))],
     staff: [log_in("boss")],
-    staff_only: ["POST /guides", "PUT /members/:id/role"],
+    staff_only: ["POST /guides", "POST /invitations", "PUT /members/:id/role"],
   }
 }
 
@@ -371,11 +405,14 @@ fn try_each_route(client: TestClient, path: Str) {
   _ = client.delete(path)
 }
 
+// two_worlds tries every word of a scene in every route, and gives up if that's too many requests.
+// So these two scenes log the admin in just once.
 test "nobody else can tell that Ann has started a repair" with scenarios {
   set_time_limit(5m)
   two_worlds.run(with_server, worlds => {
-    (ann, bo, boss) = (sign_up("ann"), sign_up("bo"), log_in("boss"))
-    own = start_repair(bo)
+    boss = log_in("boss")
+    (ann, bo) = (sign_up("ann", boss), sign_up("bo", boss))
+    own = start_repair(bo, boss)
     started = worlds.secretly(
       owner: ann,
       outsiders: [bo, boss, anonymous()],
@@ -390,8 +427,9 @@ test "nobody else can tell that Ann has started a repair" with scenarios {
 test "nobody else can tell whether Ann's repair is closed" with scenarios {
   set_time_limit(5m)
   two_worlds.run(with_server, worlds => {
-    (ann, bo, boss) = (sign_up("ann"), sign_up("bo"), log_in("boss"))
-    (path, own) = (start_repair(ann), start_repair(bo))
+    boss = log_in("boss")
+    (ann, bo) = (sign_up("ann", boss), sign_up("bo", boss))
+    (path, own) = (start_repair(ann, boss), start_repair(bo, boss))
     _ = worlds.secretly_either(
       owner: ann,
       outsiders: [bo, boss, anonymous()],

@@ -13,6 +13,8 @@ pub type Reference = Text where it.size <= 200
 // A repair, and the guide that it follows.
 pub data Job { model: Id, revision: Int, reference: Reference, repair: Repair }
 
+pub data Invitation { made_at: Moment }
+
 const max_jobs = 10_000
 
 pub type State {
@@ -20,6 +22,8 @@ pub type State {
   pub guides: store.Table<(Text, Int), Guide> = store.Table(),
   // By technician and id.
   pub jobs: store.Table<(Text, Text), Private<Job>> = store.Table(),
+  // Those that haven't been used, by the hash of their code.
+  pub invitations: store.Table<[u8; 32], Invitation> = store.Table(),
 }
 
 pub State is store.Tables
@@ -57,7 +61,8 @@ pub proof fn new_state_is_valid() {
 
 // Deletes a removed member's repairs. The library calls it as that member.
 pub fn State.remove_member(edit self, edit tx: Tx, _member_id: Str) {
-  State { guides: _, jobs: _ } = self  // A new table won't compile until it's listed here.
+  // A new table won't compile until it's listed here.
+  State { guides: _, jobs: _, invitations: _ } = self
   _ = @jobs.remove_range(:under(tx.user_id))
 }
 
@@ -77,7 +82,8 @@ pub State is saved_state.Stored {
   keeps_members = true
 
   fn rules(before: State, after: State, edit tx: Tx) {
-    State { guides, jobs } = after  // A new table won't compile until it's listed here.
+    // A new table won't compile until it's listed here.
+    State { guides, jobs, invitations } = after
 
     guides_are_fixed = guides.all_old_rows(before.guides, _ => false)
     kept_guides_are_fixed = tx.keeps_rule("a published guide never changes", guides_are_fixed)
@@ -85,6 +91,13 @@ pub State is saved_state.Stored {
 
     by_engineer = guides.all_changes(before.guides, (_, _, _) => tx.role >= Role.engineer.rank)
     tx.guard_rule("only an engineer publishes a guide", by_engineer)
+
+    invited_by_admin = invitations.all_changes(before.invitations, (_, old_row, new_row) => {
+      new_row is none
+        or (old_row is none and new_row?.made_at == tx.now and tx.role >= Role.admin.rank)
+    })
+
+    tx.guard_rule("only an admin makes an invitation, and nobody extends one", invited_by_admin)
 
     // Each pass over `jobs` costs a step more the larger its repair is, so there are just two.
     only_own_jobs = jobs.all_changes(before.jobs, ((owner, _), _, row) => {

@@ -2,7 +2,7 @@
 // would notice if a rule were weakened or removed.
 import ./samples { washer }
 
-// Starts from a State with one guide, in which Ann has one repair.
+// Starts from a State with one guide and a day-old invitation, in which Ann has one repair.
 fn is_allowed(
   user_id: Str,
   role: Role,
@@ -12,6 +12,7 @@ fn is_allowed(
   var before = State {}
   before.guides.put(("wm-200", 1), washer())
   before.jobs.put(("ann", "0"), job_of("ann", repair))
+  before.invitations.put([0; 32], Invitation { made_at: Moment.epoch() - 24h })
   var after = copy before, tx = saved_state.fake_tx(user_id, Moment.epoch(), role.rank)
   make_edit(edit after)
   saved_state.run_rules(before, after, edit tx)
@@ -30,6 +31,18 @@ test "only an engineer adds a guide, and nobody changes one" {
   expect is_allowed("eve", :engineer, state => state.guides.put(("wm-200", 2), washer()))
   expect not is_allowed("ann", :technician, state => state.guides.put(("wm-200", 2), washer()))
   expect not is_allowed("boss", :admin, state => state.guides.remove(("wm-200", 1)))
+}
+
+fn put_invitation(edit state: State, hash_byte: u8, made_at: Moment = Moment.epoch()) {
+  state.invitations.put([hash_byte; 32], Invitation { made_at })
+}
+
+test "only an admin makes an invitation, and nobody extends one" {
+  role = each(Role.all)
+  expect is_allowed("eve", role, state => put_invitation(edit state, 1)) == (role is :admin)
+  expect not is_allowed("eve", role, state => put_invitation(edit state, 0))
+  expect not is_allowed("eve", role, state => put_invitation(edit state, 1, Moment.epoch() + 1s))
+  expect is_allowed("eve", role, state => state.invitations.remove([0; 32]))
 }
 
 test "a technician can change only their own repairs" {

@@ -124,6 +124,37 @@ test "only an admin gets an invitation's code" with scenarios {
   })
 }
 
+fn is_bad_invitation(reply: Reply) -> Bool {
+  reply.status() == 403 and reply.text_at("error") == "bad_invitation"
+}
+
+fn can_log_in(name: Str) -> Bool {
+  anonymous().post("/login", "name={name}&password={name}+password", :form).status() == 200
+}
+
+test "a stranger gets no account, and doesn't learn which names are taken" with scenarios {
+  with_server(() => {
+    refusal = anonymous().post("/join", `{"name":"eve","password":"eve password"}`)
+    expect is_bad_invitation(refusal)
+    for body in [
+      `{"name":"eve","password":"eve password","invitation":"made-up"}`,
+      `{"name":"boss","password":"eve password","invitation":"made-up"}`,
+      `{"name":"boss","password":"eve password"}`,
+      `{"name":"eve","password":"x","invitation":""}`,
+      `{"name":"eve","password":"eve password","invitation":null}`,
+      `{"name":"eve","password":"eve password","invitation":7}`,
+      `{"name":"eve","password":"eve password","invitation":"\u0000"}`,
+      `{}`,
+      "",
+    ] {
+      reply = anonymous().post("/join", body)
+      expect reply.status() == 403 and reply.body == refusal.body
+    }
+
+    expect not can_log_in("eve")
+  })
+}
+
 test "a retried invitation makes no second code" with scenarios {
   with_server(() => {
     boss = log_in("boss").with_header("idempotency-key", "key")

@@ -35,6 +35,8 @@ fn invite(caller: Engineer, request: Request) -> Response {
 
 // server/members limits these two itself.
 fn join(_: Anyone<NoLimit>, request: Request) -> Response {
+  claim if succeeds { State.use_invitation returned _ }
+
   members.sign_up_by_name(request, database)
 }
 

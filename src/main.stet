@@ -4,6 +4,7 @@
 import cores
 import settings
 import system
+import server/account
 import server/auth
 import server/config
 import server/http
@@ -19,6 +20,10 @@ import ./state { database }
 
 // With the claims in access.stet, this means that a saved repair is only read for its technician.
 claim never uses private_rows.read_as except [access.viewer_for, access.writer_for]
+
+// With the claim on `join`, this means that any account but the first admin's takes an invitation.
+claim never uses account.sign_up_with_rules except [accounts.join]
+claim never uses members.add_account except [members.add_admin_from_env]
 
 fn add_routes(edit router: http.Router<Text>) {
   accounts.add_routes(edit router)

@@ -7,7 +7,7 @@ import server/scenarios {
   Reply, TestClient, anonymous, as_user, day, kill, start, stored_rows, wait,
 }
 import server/two_worlds
-import ./samples { lid_off, steps, washer_json }
+import ./samples { Few, lid_off, steps, washer_json }
 
 const admin_settings: List<Text> = ["ADMIN_NAME=boss", "ADMIN_PASSWORD=boss password"]
 
@@ -152,6 +152,76 @@ test "a stranger gets no account, and doesn't learn which names are taken" with 
     }
 
     expect not can_log_in("eve")
+  })
+}
+
+type Newcomer = ann | bo | boss
+
+// `code` counts back from the latest that was made. One that's too far back is made up.
+data Attempt { who: Newcomer, code: Few, has_good_password: Bool }
+
+type Happening = invite | join(Attempt) | leave(Newcomer) | days_pass(Few) | restart
+
+// Who should have an account, by the ticket's words.
+data Doorkeeper {
+  names: Set<Text> = Set.of(["boss"]),
+  codes: List<Text> = [],
+  days_left: Map<Text, Int> = Map(),  // For each code that hasn't been used.
+}
+
+fn Doorkeeper.invite(edit self) {
+  code = new_code()
+  @codes.push(code)
+  @days_left[code] = 7
+}
+
+fn Doorkeeper.expect_answer(edit self, attempt: Attempt) {
+  (name, code) = (attempt.who.name, @codes.reversed().get(attempt.code) else "made-up")
+  password = if attempt.has_good_password { "{name}+password" } else { "x" }
+  reply = anonymous().post("/join", "name={name}&password={password}&invitation={code}", :form)
+  if (@days_left.get(code) else 0) <= 0 {
+    expect is_bad_invitation(reply)
+  } else if not attempt.has_good_password {
+    expect reply.status() == 400
+  } else if @names.has(name) {
+    expect reply.status() == 409
+  } else {
+    expect reply.status() == 200 and reply.int_at("role") == 0
+    @names.add(name)
+    _ = @days_left.swap_remove(code)
+  }
+}
+
+test "whatever happens, only a fresh code makes an account, and only one" (
+  happenings: [Happening; 12],
+) with scenarios {
+  set_time_limit(120s)
+  with_server(() => {
+    var keeper = Doorkeeper {}
+    keeper.invite()
+    for happening in happenings {
+      match happening {
+        :invite => keeper.invite()
+        :join(attempt) => keeper.expect_answer(attempt)
+        :leave(who) => if who is not :boss and keeper.names.has(who.name) {
+          expect log_in(who.name).delete("/me").status() == 204
+          keeper.names.swap_remove(who.name)
+        }
+        :days_pass(days) => {
+          wait(day * days * 2)  // An even number, so that no code is just seven days old.
+          for _, edit left in keeper.days_left { left -= days * 2 }
+        }
+        :restart => {
+          kill()
+          start([])
+        }
+      }
+    }
+
+    for who in Newcomer.all { expect can_log_in(who.name) == keeper.names.has(who.name) }
+    for at in 0..=3 {
+      keeper.expect_answer(Attempt { who: :boss, code: at, has_good_password: true })
+    }
   })
 }
 

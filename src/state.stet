@@ -1,4 +1,5 @@
 // The stored data, and the rules that every change to it has to pass.
+import error
 import server/private_rows { Private, Reader }
 import server/saved_state { Tx }
 import server/store
@@ -14,6 +15,8 @@ pub type Reference = Text where it.size <= 200
 pub data Job { model: Id, revision: Int, reference: Reference, repair: Repair }
 
 pub data Invitation { made_at: Moment }
+
+const invitation_lifetime = 24h * 7
 
 const max_jobs = 10_000
 
@@ -35,6 +38,24 @@ pub fn State.latest_revision(self, model: Str) -> Int { @guides.count_under(mode
 
 pub fn State.guide_for(self, job: Job) -> Guide {
   @guides.get((job.model, job.revision)) else panic("a published guide is never removed")
+}
+
+// The refusal is the same whether the code is unknown, used or too old.
+pub fn State.check_invitation(self, hash: [u8; 32], now: Moment) {
+  if not (@invitations.get(hash) is some(it) and now - it.made_at <= invitation_lifetime) {
+    fail error.forbidden("Ask an admin for a new invitation.", code: "bad_invitation")
+  }
+}
+
+pub fn State.use_invitation(edit self, hash: [u8; 32], now: Moment) {
+  claim succeeds == ((old @invitations).row(hash) is some(it) and now <= it.made_at + 168h)
+
+  // It can't admit a second person, and nobody else's is touched.
+  claim if succeeds { @invitations.row(hash) is none }
+  claim @invitations.differs_only_at(old @invitations, hash)
+
+  @check_invitation(hash, now)
+  @invitations.remove(hash)
 }
 
 // The planner relies on this, and would panic without it.

@@ -1,7 +1,7 @@
 # Notes
 
 ## Open questions about the spec
-- **Should strangers be able to sign up?** We say yes, but then they can read every guide, and can fill the server's memory, after which no technician can record a step (507). One account can store about 30 MB of repairs in seconds, and one address may open 600 accounts an hour. The alternatives are for an admin to add each technician, or to keep the service on a private network.
+- **Should a code still work once the admin who made it has deleted their account?** We say yes, for the rest of its seven days, since an admin only ever leaves by choice. So a departing admin could keep a code and come back as a technician. No route lists or withdraws a code.
 
 ## Rules that must always hold
 1. I'm never told, or allowed, to take a part off while another part blocks it or a fastener holds it.
@@ -12,12 +12,16 @@
 6. Whatever has happened so far, the plan leads from there to a finished repair.
 7. Nobody else sees or changes my repair, and its guide never changes under me.
 8. My plan never shows a test as passed while it still has me run that test.
+9. Apart from the admin that the server is started with, nobody gets an account without an admin's invitation, and one invitation admits one person at most.
 
 ## Other rules
 - A part with several ways in is covered along the way by which the work on it began, or the first in its guide if several were clear. That way stays open until the part is back and fastened, even if another has been opened since.
 - A target that nobody has touched yet is unfinished work. Nothing in front of it goes back on, unless it would still have a clear way in, or it's dropped as a target. So a door that came off needlessly may have to wait.
 - No seal is reused. A fastener is, unless its guide says `single_use`.
 - There's one maker. Every member may read its guides, an admin appoints the engineers, and a repair is seen only by its technician.
+- A join's code is checked before its name and password, so a bad code gets the same reply whatever else was sent.
+- A join that's refused for its name or password doesn't use up its code. A restart keeps a code, and neither that nor deleting the account brings a used one back.
+- A code is shown once, and is never logged or saved. A retry of `POST /invitations` under the same `idempotency-key` gets 409 `already_done`. A retry of a join that worked gets `bad_invitation`, so log in instead.
 - An admin can't dismiss another admin, so making someone an admin can't be undone through the API.
 - A step can't be taken back. A part that's wrongly reported off still needs a new seal, a screw that's reported lost has to be replaced even if it turns up, and an abandoned repair stays closed.
 - A plan drills out as few seized fasteners as it can, and then takes the fewest `minutes`. So it goes a long way round before it drills.

@@ -13,12 +13,13 @@ It listens on `HOST` (127.0.0.1) and `PORT` (8080), and keeps its data in the fo
 api=127.0.0.1:8080
 field() { python3 -c "import json, sys; print(json.load(sys.stdin)['$1'])"; }
 
-# The maker publishes a guide.
+# The maker publishes a guide, and invites a technician.
 boss="Authorization: Bearer $(curl -s $api/login --json '{"name":"boss","password":"a long password"}' | field token)"
 curl -s $api/guides -H "$boss" --json @examples/washer.json
+code=$(curl -s -X POST $api/invitations -H "$boss" | field code)
 
-# A technician sets out to replace the pump. The plan goes in by the rear panel.
-ann="Authorization: Bearer $(curl -s $api/join --json '{"name":"ann","password":"another password"}' | field token)"
+# She joins, and sets out to replace the pump. The plan goes in by the rear panel.
+ann="Authorization: Bearer $(curl -s $api/join --json '{"name":"ann","password":"another password","invitation":"'$code'"}' | field token)"
 repair=$api/repairs/$(curl -s $api/repairs -H "$ann" --json '{"model":"wm-200","targets":["pump"]}' | field id)
 curl -s $repair/plan -H "$ann"
 curl -s $repair/steps -H "$ann" --json '{"action":"unfasten","part":"lid","fastener":"screws","count":2}'
@@ -29,13 +30,16 @@ curl -s $repair/steps -H "$ann" --json '{"action":"seize","part":"rear-panel","f
 curl -s $repair/plan -H "$ann"
 ```
 
+Only invited people can join, so invite those you trust. An invited member can still fill the store, after which no technician can record a step (507).
+
 ## Routes
 
 | Route | Who | What it does |
 |-|-|-|
-| `POST /join`, `POST /login` | anyone | Takes a `name` and a `password`, and returns an `id` and a bearer `token` |
+| `POST /invitations` | an admin | Returns a `code`, which admits one person within seven days |
+| `POST /join` | anyone with a code | Takes it as `invitation`, with a `name` and a `password`, and logs in a new technician. A code that's missing, unknown, used or too old gets 403 `bad_invitation` |
+| `POST /login` | anyone | Takes a `name` and a `password`, and returns an `id` and a bearer `token` |
 | `POST /logout`, `DELETE /me` | a member | Ends the session, or deletes the account and its repairs (send the `password`) |
-| `POST /invitations` | an admin | Returns a `code` for one person to join with |
 | `PUT /members/:id/role` | an admin | Sets the `role` of anyone but an admin to `technician`, `engineer` or `admin` |
 | `POST /guides` | an engineer or admin | Publishes a model's next revision |
 | `GET /guides`, `GET /guides/:model/:revision` | a member | Lists the guides, or shows one |
@@ -81,6 +85,7 @@ Proved, for any guide and any sequence of steps:
 - A refused step changes nothing.
 
 Proved of the stored data, trusting the library's sign-in and store:
+- A join succeeds only by using up an invitation, and no other route signs anyone up with a password. An invitation can be used just when it's on file and at most seven days old, and that takes it off file.
 - No route changes a published guide, or saves one that uses a name it doesn't define or has a part that can't be reached.
 - A repair begins on its model's latest guide, keeps that model and revision, and isn't edited once it's closed. Its targets, ways in and counts are always that guide's.
 - No route reads or changes a repair for anyone but its technician. The replies to the four routes under `/repairs/:id`, including their refusals, don't depend on anyone else's repairs.
@@ -89,14 +94,16 @@ Where those proofs stop:
 - They're about calls that return, so they don't rule out a panic, which ends its request with a 500.
 - That guides are sound and that repairs follow them is proved from an empty store, and isn't checked as the server runs.
 - They don't show that a route saves each step that it accepts, and nothing else. That's only tested.
+- They don't show that a join looks up the code that was sent, at the right time, or that a join which fails leaves no account and keeps its code. That's only tested.
 - The proof about replies trusts each handler to pass on its real caller, and says nothing of timing.
 
-Checked on every call: each plan is rehearsed to a finished repair under those rules before it's offered, only an engineer or an admin can save a guide, and a technician stays within their quota.
+Checked on every call: each plan is rehearsed to a finished repair under those rules before it's offered, only an engineer or an admin can save a guide, only an admin can make an invitation, nobody can extend one, and a technician stays within their quota.
 
 Only tested:
 - That there's always a plan, and that it drills least and is then the quickest. It's compared with trying every set of parts, on six-part guides that are untouched, half open or have seized screws.
 - That every other step that the rules allow is taken, that the counts and compartments that are shown are the real ones, and that the lists of replacements and tests are otherwise right. Random repairs are compared with an observer that was written from the spec.
 - That a guide with no flaw is accepted.
 - That the list of repairs gives nothing away about anyone else's.
+- That a refused code gives away no name, and that no code is logged or saved.
 - That the plan gives a part's instructions before any work on it.
-- The HTTP replies and the plan's wording, and what survives crashes, retries and simultaneous steps.
+- The HTTP replies and the plan's wording, and what survives crashes, retries, and simultaneous steps or joins.

@@ -1,9 +1,12 @@
 // Inviting, signing up, logging in, leaving, and appointing engineers.
+import error
 import json { Json }
+import sha256
 import server/account
 import server/auth
 import server/http { Anyone, NoLimit, Request, Response, SignedIn }
 import server/members
+import server/saved_state { Draft }
 import server/verbs { Verbs }
 import ./access { Engineer, Role }
 import ./state { database, Invitation, State }
@@ -33,11 +36,21 @@ fn invite(caller: Engineer, request: Request) -> Response {
   })
 }
 
-// server/members limits these two itself.
+// server/members limits these two itself. A bad code is refused before that, but costs one lookup.
 fn join(_: Anyone<NoLimit>, request: Request) -> Response {
   claim if succeeds { State.use_invitation returned _ }
 
-  members.sign_up_by_name(request, database)
+  // A code that isn't text is as bad as any other.
+  code = account.text_in(request, "invitation") catch error.Error { status: 400, .. } { "" }
+  hash = sha256.sha256(code)
+
+  // Check it first too, or the sign-up's refusals would tell a stranger which names are taken.
+  database.state().check_invitation(hash, Clock.now())
+  login = members.login_in(request, "name")
+  members.sign_up_and_log_in(request, login, database, (Draft { state, tx }, member) => {
+    state.use_invitation(hash, tx.now)
+    member.to_member().to_response()
+  })
 }
 
 fn log_in(_: Anyone<NoLimit>, request: Request) -> Response {

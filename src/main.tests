@@ -4,7 +4,8 @@ import tasks
 import server/access_test { Customer }
 import server/request_search
 import server/scenarios {
-  Reply, TestClient, anonymous, as_user, day, kill, start, stored_rows, wait,
+  Reply, TestClient, anonymous, as_user, checkpoint, count_writes_containing, day, kill, minute,
+  power_loss, start, stored_rows, wait,
 }
 import server/two_worlds
 import ./samples { Few, lid_off, steps, washer_json }
@@ -152,6 +153,92 @@ test "a stranger gets no account, and doesn't learn which names are taken" with 
     }
 
     expect not can_log_in("eve")
+  })
+}
+
+test "a code outlasts a refused name or password, and then admits one technician" with scenarios {
+  with_server(() => {
+    code = new_code()
+    expect join("boss", code).status() == 409 and join("boss", code).text_at("error") == "taken"
+    expect join("", code).text_at("error") == "bad_name"
+
+    ann_with = json.object().put("name", "ann").put("invitation", code)
+    weak = anonymous().post("/join", (copy ann_with).put("password", "x").finish())
+    expect weak.status() == 400 and weak.text_at("error") == "bad_password"
+
+    joined = anonymous().post("/join", ann_with.put("password", "ann password").finish())
+    expect joined.status() == 200 and joined.text_at("name") == "ann" and joined.int_at("role") == 0
+    expect as_user("ann").with_login(joined).get("/guides").status() == 200
+    expect is_bad_invitation(join("bob", code))
+  })
+}
+
+test "a code outlasts a restart, and stays used even once its account is deleted" with scenarios {
+  with_server(() => {
+    (first, second) = (new_code(), new_code())
+    bob = as_user("bob").with_login(join("bob", first))
+    power_loss()
+    start([])
+
+    expect is_bad_invitation(join("cy", first))
+    expect join("cy", second).status() == 200
+    expect bob.delete("/me").status() == 204
+    expect is_bad_invitation(join("bob", first))
+  })
+}
+
+test "a code lasts seven days, and an old or used one is refused like any other" with scenarios {
+  with_server(() => {
+    (first, second) = (new_code(), new_code())
+    wait(day * 7 - minute)
+    expect join("ann", first).status() == 200
+
+    wait(minute * 2)
+    refusal = join("bo", second)
+    expect is_bad_invitation(refusal)
+    for code in [first, second, "made-up"] { expect join("boss", code).body == refusal.body }
+  })
+}
+
+test "a code outlasts the account of the admin who made it" with scenarios {
+  with_server(() => {
+    code = new_code()
+    expect log_in("boss").delete("/me").status() == 204
+    wait(minute)
+    expect join("ann", code).status() == 200
+  })
+}
+
+const joiners: List<Text> = ["ann", "bo"]
+
+test "of two joins with one code at once, one succeeds" with scenarios {
+  with_server(() => {
+    code = new_code()
+    replies = simulate(only: [], () => tasks.map_index(2, i => join(joiners[i], code)))
+    expect replies.count(reply => reply.status() == 200) == 1
+    for i, reply in replies { expect can_log_in(joiners[i]) != is_bad_invitation(reply) }
+  })
+}
+
+test "whatever fails, a code is used up just when it has admitted someone" with scenarios {
+  with_server(() => {
+    code = new_code()
+    _ = simulate(() => tasks.map_index(2, i => join(joiners[i], code)))
+    _ = join("cy", code)
+    expect ["ann", "bo", "cy"].count(name => can_log_in(name)) == 1
+  })
+}
+
+test "no code is logged or saved" with scenarios {
+  with_server(() => {
+    since = checkpoint()
+    code =
+      log_in("boss").with_header("idempotency-key", "key").post("/invitations", "").text_at("code")
+    for name in ["boss", "", "ann", "bo"] { _ = join(name, code) }
+    _ = anonymous().post("/join?invitation={code}", `{"invitation":"` + code)
+    wait(minute)
+    expect since.was_logged("POST /invitations") and since.was_logged("POST /join")
+    expect not since.was_logged(code) and count_writes_containing(code) == 0
   })
 }
 
@@ -491,7 +578,10 @@ fn set_up_customer(name: Str) -> Customer {
 
 test "each route keeps technicians apart" with scenarios {
   set_time_limit(5m)
-  access_test.run(with_server, set_up_customer, [:shared("GET /guides/*")])
+  access_test.run(with_server, set_up_customer, [
+    :shared("GET /guides/*"),
+    :shared_input("POST /join", "invitation"),  // A fresh code admits whoever holds it.
+  ])
 }
 
 test "no sequence of requests breaks a rule" (seed: request_search.Seed) with scenarios {

@@ -1,9 +1,11 @@
 # Notes
 
 ## Open questions about the spec
-- **Should a code still work once the admin who made it has deleted their account?** We say yes, for the rest of its seven days, since an admin only ever leaves by choice. So a departing admin could keep a code and come back as a technician. No route lists or withdraws a code.
+None.
 
 ## Rules that must always hold
+These speak of the steps that stand, which are those that I haven't taken back.
+
 1. I'm never told, or allowed, to take a part off while another part blocks it or a fastener holds it.
 2. I'm never told, or allowed, to put a part back over unfinished work.
 3. By the time my repair is finished, every fastener that came out was counted back in or recorded as replaced.
@@ -13,6 +15,9 @@
 7. Nobody else sees or changes my repair, and its guide never changes under me.
 8. My plan never shows a test as passed while it still has me run that test.
 9. Apart from the admin that the server is started with, nobody gets an account without an admin's invitation, and one invitation admits one person at most.
+10. Apart from its compartments, my repair is always exactly what its standing steps make it, and the rules allow each of those steps in its turn.
+11. A correction never moves screws that stay in my tray, and never puts two sets in one compartment.
+12. My history never loses or rewrites a step. It only marks one as taken back.
 
 ## Other rules
 - A part with several ways in is covered along the way by which the work on it began, or the first in its guide if several were clear. That way stays open until the part is back and fastened, even if another has been opened since.
@@ -22,8 +27,13 @@
 - A join's code is checked before its name and password, so a bad code gets the same reply whatever else was sent.
 - A join that's refused for its name or password doesn't use up its code. A restart keeps a code, and neither that nor deleting the account brings a used one back.
 - A code is shown once, and is never logged or saved. A retry of `POST /invitations` under the same `idempotency-key` gets 409 `already_done`. A retry of a join that worked gets `bad_invitation`, so log in instead.
+- A code outlives the admin who made it, for the rest of its seven days. No route lists or withdraws a code.
 - An admin can't dismiss another admin, so making someone an admin can't be undone through the API.
-- A step can't be taken back. A part that's wrongly reported off still needs a new seal, a screw that's reported lost has to be replaced even if it turns up, and an abandoned repair stays closed.
+- A correction takes back all of its steps or changes nothing. It has no number, and can't itself be taken back.
+- A set that a correction returns to the tray gets the compartment that it last had, if that's empty. That's where it last really lay, even if a correction or a step that was since taken back put it there.
+- A step's `place` in the history is the one that its reply gave, wherever the set is now.
+- A repair that was saved before there were histories starts with an empty one, and its earlier work can't be taken back.
+- A history may be any length. It outlasts its repair's closing, and is deleted with the repair or the account.
 - A plan drills out as few seized fasteners as it can, and then takes the fewest `minutes`. So it goes a long way round before it drills.
 - The search stops early if there are too many choices of way, as on a very tangled guide, or with some two dozen targets that each have two ways in. The plan is still safe and complete, but may drill or take more than it has to. That's acceptable so long as it says so, by `"is_best": false`.
 - Reassembly is planned in the reverse of the order in which work began.
@@ -33,7 +43,7 @@
 - Final tests are recorded only when the appliance is together. Taking anything off again makes them all due again.
 - In an open repair's plan, a test that has passed is `due` if one of the plan's steps runs it again, and one whose latest outcome is a failure is `failed`. `GET /repairs/:id` shows the outcomes so far, and so does a closed repair's plan.
 - A failed test stays in the plan until it passes. It's for the technician to add the part at fault as a target.
-- A closed repair takes no more steps. An abandoned one keeps its counts, and may be left apart.
+- A closed repair takes no more steps or corrections. An abandoned one keeps its counts, and may be left apart.
 - A repair follows the revision that was its model's latest when it began.
 - A guide is refused if it uses a name that it doesn't define, gives two of a part's ways one name, or has a part that can never be reached.
 - Names have 1 to 64 lower-case letters, digits, hyphens or underscores.

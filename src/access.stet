@@ -44,7 +44,11 @@ pub fn Viewer.technician(self) -> Str { @reader.owner }
 
 pub fn Viewer.key(self, id: Str) -> (Text, Text) { (@technician(), id) }
 
-pub fn read_job(viewer: Viewer, stored: Private<Job>) -> read Job? {
+pub fn Viewer.step_key(self, id: Str, number: Int) -> (Text, Text, Int) {
+  (@technician(), id, number)
+}
+
+pub fn read_row<T>(viewer: Viewer, stored: Private<T>) -> read T? {
   claim if result is not none { stored.owner == viewer.reader.owner }
 
   stored.read(viewer.reader)
@@ -53,5 +57,5 @@ pub fn read_job(viewer: Viewer, stored: Private<Job>) -> read Job? {
 // Someone else's repair gets 404, as if it didn't exist.
 pub fn job(state: State, viewer: Viewer, id: Str) -> Job {
   stored = error.found(state.jobs.get(viewer.key(id)))
-  error.found(read_job(viewer, stored))
+  error.found(read_row(viewer, stored))
 }

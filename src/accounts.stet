@@ -23,7 +23,11 @@ pub fn add_routes(edit router: http.Router<Text>) {
     group.write("DELETE /me", leave)
   })
 
-  members.on_removed(edit router, database, State.remove_member)
+  // A member may have too many steps to delete in one change, as `members.on_removed` would.
+  database.background(
+    edit router,
+    operator => members.clean_up_removed(operator, database, State.remove_member),
+  )
 }
 
 // Only the code's hash is saved, so this reply is the one place where it's shown.

@@ -378,6 +378,7 @@ test "a repair is hidden from other technicians and from the admin" with scenari
       replies = [
         other.get(path),
         other.get("{path}/plan"),
+        other.get("{path}/history"),
         report(other, path, "abandon"),
         other.delete(path),
       ]
@@ -520,6 +521,62 @@ test "whatever fails, an acknowledged screw is counted, and a retry doesn't coun
 
     for key in 0..2 { expect take_out_one_screw(ann, path, key).status() == 200 }
     expect ann.get(path).int_at("fasteners.1.in_tray") == 3
+    expect ann.get("{path}/history").int_at("steps.size") == 5
+  })
+}
+
+test "each accepted step gets a number, and the history lists them in pages" with scenarios {
+  with_server(() => {
+    ann = sign_up("ann")
+    (path, other) = (start_repair(ann), start_repair(ann))
+    expect report(ann, other, "add_target heater").int_at("number") == 1
+    expect ann.get("{path}/history").body == `{"steps":[]}`
+    expect report(ann, path, "remove lid").status() == 409
+
+    keyed = ann.with_header("idempotency-key", "key")
+    for _ in 0..2 {
+      expect report(keyed, path, "unfasten lid screws 2").int_at("number") == 1
+    }
+
+    wait(minute)
+    expect report(ann, path, "remove lid").int_at("number") == 2
+
+    listed = ann.get("{path}/history")
+    expect listed.int_at("steps.size") == 2 and not listed.contains("taken_back")
+    for at, step in steps(lid_off) {
+      expect listed.int_at("steps.{at}.number") == at + 1
+      expect listed.json_at("steps.{at}.step") == json.encode(step)
+      time = listed.text_at("steps.{at}.at")
+      expect time.starts_with("2027-03-01T09:0{at}:") and time.ends_with("Z")
+    }
+
+    expect listed.json_at("steps.0.place") == `{"tray":1,"compartment":1}`
+    expect not listed.json_at("steps.1").contains("place")
+
+    first = ann.get("{path}/history?limit=1")
+    second = ann.get("{path}/history?limit=1&from={first.text_at("next")}")
+    expect first.json_at("steps") == "[{listed.json_at("steps.0")}]"
+    expect second.json_at("steps") == "[{listed.json_at("steps.1")}]"
+      and not second.contains("next")
+  })
+}
+
+test "a history outlasts its repair's closing, and goes with the repair or the account"
+    with scenarios {
+  with_server(() => {
+    (ann, bo) = (sign_up("ann"), sign_up("bo"))
+    (path, other, bos) = (start_repair(ann), start_repair(ann), start_repair(bo))
+    _ = report(ann, path, "{lid_off}, abandon")
+    _ = report(ann, other, lid_off)
+    _ = report(bo, bos, "abandon")
+    expect ann.get("{path}/history").int_at("steps.size") == 3
+
+    expect ann.delete(path).status() == 204 and ann.get("{path}/history").status() == 404
+    expect stored_rows("steps").size == 3
+    expect ann.delete("/me").status() == 204
+    wait(minute)
+    expect stored_rows("steps").size == 1 and stored_rows("jobs").size == 1
+    expect bo.get("{bos}/history").int_at("steps.size") == 1
   })
 }
 
@@ -563,6 +620,7 @@ fn set_up_customer(name: Str) -> Customer {
   (open, closed, deleted) = (start_repair(owner), start_repair(owner), start_repair(owner))
   _ = owner.get("/guides/wm-200/1")
   _ = report(owner, open, "{lid_off}, seize rear-panel screws 1, add_target heater")
+  _ = owner.get("{open}/history")
   for path in [closed, deleted] { _ = report(owner, path, "abandon") }
   _ = owner.delete(deleted)
   _ = owner.get("{start_own_model(owner)}/plan")
@@ -591,6 +649,7 @@ test "no sequence of requests breaks a rule" (seed: request_search.Seed) with sc
 fn try_each_route(client: TestClient, path: Str) {
   _ = client.get(path)
   _ = client.get("{path}/plan")
+  _ = client.get("{path}/history")
   _ = client.delete(path)
   for step in ["unfasten lid screws 2", "abandon"] { _ = report(client, path, step) }
   _ = client.delete(path)

@@ -4,15 +4,21 @@ import error
 import server/http { Response }
 import server/private_rows { Private }
 import ./access { Viewer }
-import ./repair_routes { Details }
+import ./repair_routes { Details, HistoryPage }
+import ./replies { Paging }
 import ./state { Job, State }
 import ./step { Step }
 import ./views { Outlook }
 
 // Each route under /repairs/:id. Add a case for each new one.
-pub type Ask = show | show_plan | take_step(Step) | delete
+pub type Ask = show | show_plan | show_history(Paging) | take_step(step: Step, now: Moment) | delete
 
-type Outcome = details(Details) | outlook(Outlook) | response(Response) | refused(error.Error)
+type Outcome =
+  | details(Details)
+  | outlook(Outlook)
+  | history(HistoryPage)
+  | response(Response)
+  | refused(error.Error)
 
 // allow(lost-edit): Both outcomes start from the same rows, so a write is a dry run.
 fn outcome_of(state: State, viewer: Viewer, id: Str, ask: Ask) -> Outcome {
@@ -21,7 +27,8 @@ fn outcome_of(state: State, viewer: Viewer, id: Str, ask: Ask) -> Outcome {
     match ask {
       :show => Outcome.details(repair_routes.details(scratch, viewer, id))
       :show_plan => :outlook(repair_routes.outlook(scratch, viewer, id))
-      :take_step(step) => :response(repair_routes.record(edit scratch, viewer, id, step))
+      :show_history(paging) => :history(repair_routes.history_page(scratch, viewer, id, paging))
+      :take_step(step, now) => :response(repair_routes.record(edit scratch, viewer, id, step, now))
       :delete => :response(repair_routes.discard(edit scratch, viewer, id))
     }
   } catch refusal {

@@ -8,6 +8,7 @@ import server/private_rows { Private }
 import server/verbs { Verbs }
 import ./access { Viewer }
 import ./guide { Id, Ids }
+import ./history { Entry }
 import ./refusal { Refusal }
 import ./repair { Repair, Status }
 import ./replies { Paging }
@@ -21,6 +22,7 @@ pub fn add_routes(edit router: http.Router<Text>) {
   router.read("GET /repairs", list)
   router.read("GET /repairs/:id", show)
   router.read("GET /repairs/:id/plan", show_plan)
+  router.read("GET /repairs/:id/history", show_history)
   router.write("POST /repairs/:id/steps", take_step)
   router.write("DELETE /repairs/:id", delete)
 }
@@ -88,7 +90,7 @@ fn list(caller: SignedIn<Text>, request: Request, paging: Paging) -> Summaries {
     viewer = access.viewer_for(caller)
     newest_first = state.jobs.all().under(viewer.technician()).reversed()
     page = newest_first.page(paging.from, paging.limit, ((_, id), stored) => {
-      summary(id, try access.read_job(viewer, stored))
+      summary(id, try access.read_row(viewer, stored))
     })
 
     Summaries { repairs: page.items, next: page.next }
@@ -116,21 +118,41 @@ pub fn outlook(state: State, viewer: Viewer, id: Str) -> Outlook {
   views.outlook(state.guide_for(job), job.repair)
 }
 
+pub data Numbered is Json { number: Int, entry: Flat<Entry> }
+pub data HistoryPage is Json { steps: List<Numbered>, next: Text? }
+
+fn show_history(caller: SignedIn<Text>, request: Request, id: Str, paging: Paging) -> HistoryPage {
+  database.read(request, state => history_page(state, access.viewer_for(caller), id, paging))
+}
+
+pub fn history_page(state: State, viewer: Viewer, id: Str, paging: Paging) -> HistoryPage {
+  _ = access.job(state, viewer, id)
+  oldest_first = state.steps.all().under(viewer.key(id))
+  page = oldest_first.page(paging.from, paging.limit, ((_, _, number), stored) => {
+    Numbered { number, entry: Flat(try access.read_row(viewer, stored)) }
+  })
+
+  HistoryPage { steps: page.items, next: page.next }
+}
+
 // The new plan isn't in here, because other writers would have to wait for its search.
-data Receipt is Json { status: Status, place: Place? }
+data Receipt is Json { number: Int, status: Status, place: Place? }
 
 fn take_step(caller: SignedIn<Text>, request: Request, id: Str, step: Step) -> Response {
   database.write(
     request,
     caller,
-    (state, tx) => record(edit state, access.writer_for(tx), id, step),
+    (state, tx) => record(edit state, access.writer_for(tx), id, step, tx.now),
   )
 }
 
-pub fn record(edit state: State, viewer: Viewer, id: Str, step: Step) -> Response {
+pub fn record(edit state: State, viewer: Viewer, id: Str, step: Step, now: Moment) -> Response {
   var job = access.job(state, viewer, id)
   place = job.repair.apply(state.guide_for(job), step) catch e { return refused(e) }
-  receipt = Receipt { status: job.repair.status, place }
+  number = state.steps.count_under(viewer.key(id)) + 1
+  entry = Entry { step, place, at: now }
+  state.steps.insert(viewer.step_key(id, number), Private(viewer.technician(), entry))
+  receipt = Receipt { number, status: job.repair.status, place }
   state.jobs.put(viewer.key(id), Private(viewer.technician(), job))
   http.json_of(200, receipt)
 }
@@ -145,5 +167,6 @@ pub fn discard(edit state: State, viewer: Viewer, id: Str) -> Response {
   }
 
   state.jobs.remove(viewer.key(id))
+  _ = state.steps.remove_range(:under(viewer.key(id)))
   http.empty(204)
 }

@@ -6,6 +6,7 @@ import server/store
 import ./access { Role, Viewer }
 import ./guide { Guide, Id }
 import ./guide_check
+import ./history { Entry }
 import ./repair { Repair }
 
 // The technician's own words for a job, such as a serial number or a work order.
@@ -20,11 +21,16 @@ const invitation_lifetime = 24h * 7
 
 const max_jobs = 10_000
 
+const steps_per_batch = 1_000
+
 pub type State {
   // By model and revision. A model's revisions are numbered from 1.
   pub guides: store.Table<(Text, Int), Guide> = store.Table(),
   // By technician and id.
   pub jobs: store.Table<(Text, Text), Private<Job>> = store.Table(),
+  // Each repair's history, by its key and the step's number. It's kept apart from the repair, so
+  // that a step doesn't rewrite those before it.
+  pub steps: store.Table<(Text, Text, Int), Private<Entry>> = store.Table(),
   // Those that haven't been used, by the hash of their code.
   pub invitations: store.Table<[u8; 32], Invitation> = store.Table(),
 }
@@ -80,19 +86,21 @@ pub proof fn new_state_is_valid() {
   claim State {}.has_sound_guides() and State {}.repairs_follow_guides()
 }
 
-// Deletes a removed member's repairs. The library calls it as that member.
-pub fn State.remove_member(edit self, edit tx: Tx, _member_id: Str) {
+// Deletes a removed member's repairs and a batch of their steps, and returns whether there may be
+// more. The library calls it as that member.
+pub fn State.remove_member(edit self, edit tx: Tx, _member_id: Str) -> Bool {
   // A new table won't compile until it's listed here.
-  State { guides: _, jobs: _, invitations: _ } = self
+  State { guides: _, jobs: _, steps: _, invitations: _ } = self
   _ = @jobs.remove_range(:under(tx.user_id))
+  @steps.remove_range(:under(tx.user_id), steps_per_batch).size == steps_per_batch
 }
 
 // A new repair begins on its model's latest guide. A saved one keeps its model and revision, and
 // isn't edited once it's closed.
 fn State.may_save(self, viewer: Viewer, old_row: Private<Job>?, new_row: Private<Job>) -> Bool {
-  job = access.read_job(viewer, new_row) else return false
+  job = access.read_row(viewer, new_row) else return false
   if old_row is some(row) {
-    was = access.read_job(viewer, row) else return false
+    was = access.read_row(viewer, row) else return false
     was.model == job.model and was.revision == job.revision and was.repair.status is :open
   } else {
     job.revision == @latest_revision(job.model) and @guides.has((job.model, job.revision))
@@ -104,7 +112,7 @@ pub State is saved_state.Stored {
 
   fn rules(before: State, after: State, edit tx: Tx) {
     // A new table won't compile until it's listed here.
-    State { guides, jobs, invitations } = after
+    State { guides, jobs, steps, invitations } = after
 
     guides_are_fixed = guides.all_old_rows(before.guides, _ => false)
     kept_guides_are_fixed = tx.keeps_rule("a published guide never changes", guides_are_fixed)
@@ -145,6 +153,21 @@ pub State is saved_state.Stored {
       jobs.count_under(tx.user_id) <= max(max_jobs, before.jobs.count_under(tx.user_id)),
       message: "You have too many repairs. Delete some that are closed.",
     )
+
+    only_own_steps = steps.all_changes(before.steps, ((owner, _, _), _, row) => {
+      owner == tx.user_id and (row is none or row?.owner == tx.user_id)
+    })
+
+    kept_only_own_steps =
+      tx.keeps_rule("a technician can change only their own histories", only_own_steps)
+    proved require kept_only_own_steps
+
+    steps_are_kept = steps.all_changes(before.steps, ((owner, id, _), old_row, new_row) => {
+      old_row is none or (new_row is none and not jobs.has((owner, id)))
+    })
+
+    kept_steps_are_kept = tx.keeps_rule("a history never loses or rewrites a step", steps_are_kept)
+    proved require kept_steps_are_kept
 
     // These would be too slow to check while other writers wait, so they're only proved.
     if not tx.skips_proof {

@@ -2,7 +2,8 @@
 // would notice if a rule were weakened or removed.
 import ./samples { washer }
 
-// Starts from a State with one guide and a day-old invitation, in which Ann has one repair.
+// Starts from a State with one guide and a day-old invitation, in which Ann has one repair, with
+// one step.
 fn is_allowed(
   user_id: Str,
   role: Role,
@@ -12,6 +13,7 @@ fn is_allowed(
   var before = State {}
   before.guides.put(("wm-200", 1), washer())
   before.jobs.put(("ann", "0"), job_of("ann", repair))
+  put_step(edit before, "ann", 1)
   before.invitations.put([0; 32], Invitation { made_at: Moment.epoch() - 24h })
   var after = copy before, tx = saved_state.fake_tx(user_id, Moment.epoch(), role.rank)
   make_edit(edit after)
@@ -25,6 +27,19 @@ fn job_of(owner: Str, take repair: Repair = Repair(12)) -> Private<Job> {
 
 fn add_job(edit state: State, owner: Str, number: Int) {
   state.jobs.put((owner, "{number}"), job_of(owner))
+}
+
+fn put_step(
+  edit state: State,
+  owner: Str,
+  number: Int,
+  take entry: Entry = entry_of("remove lid"),
+) {
+  state.steps.put((owner, "0", number), Private(owner, entry))
+}
+
+fn entry_of(words: Str) -> Entry {
+  Entry { step: samples.steps(words)[0], place: none, at: Moment.epoch() }
 }
 
 test "only an engineer adds a guide, and nobody changes one" {
@@ -49,6 +64,27 @@ test "a technician can change only their own repairs" {
   expect is_allowed("ann", :technician, state => state.jobs.remove(("ann", "0")))
   expect not is_allowed("boss", :admin, state => state.jobs.remove(("ann", "0")))
   expect not is_allowed("bo", :technician, state => state.jobs.put(("bo", "1"), job_of("ann")))
+}
+
+test "a technician can change only their own histories" {
+  expect is_allowed("ann", :technician, state => put_step(edit state, "ann", 2))
+  expect not is_allowed("boss", :admin, state => put_step(edit state, "ann", 2))
+  expect not is_allowed("bo", :technician, state => {
+    state.steps.put(("bo", "0", 1), Private("ann", entry_of("finish")))
+  })
+}
+
+test "a step is never rewritten, and is deleted only with its repair" {
+  expect not is_allowed(
+    "ann",
+    :technician,
+    state => put_step(edit state, "ann", 1, entry_of("finish")),
+  )
+  expect not is_allowed("ann", :technician, state => state.steps.remove(("ann", "0", 1)))
+  expect is_allowed("ann", :technician, state => {
+    state.jobs.remove(("ann", "0"))
+    state.steps.remove(("ann", "0", 1))
+  })
 }
 
 // Gives Ann's repair this model and revision, or starts another one with them.
@@ -103,9 +139,14 @@ test "a technician has at most 10,000 repairs" {
   )
 }
 
-test "a removed member's repairs are deleted, and nobody else's are" {
+test "a removed member's repairs and histories are deleted, and nobody else's are" {
   var state = State {}, tx = saved_state.fake_tx("ann", Moment.epoch())
-  for owner in ["ann", "bo"] { add_job(edit state, owner, 0) }
-  state.remove_member(edit tx, "ann")
+  for owner in ["ann", "bo"] {
+    add_job(edit state, owner, 0)
+    for number in 1..=2_500 { put_step(edit state, owner, number) }
+  }
+
+  while state.remove_member(edit tx, "ann") {}
+  expect state.steps.size() == 2_500 and state.steps.count_under("bo") == 2_500
   expect state.jobs.size() == 1 and state.jobs.has(("bo", "0"))
 }

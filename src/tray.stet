@@ -17,6 +17,7 @@ pub type Trays {
   size: TraySize,
   pub readonly slots: Map<Label, Int> = Map(),
   contents: List<Label?> = [],
+  former_slots: Map<Label, Int> = Map(),  // Where each set that has left the trays last was.
 }
   // A slot has one label, so two sets never share it.
   claim every label, slot in @slots { 0 <= slot < @contents.size and @contents[slot] == label }
@@ -61,6 +62,7 @@ pub fn Trays.hold(edit self, label: Label) {
   slot = @contents.find_where(content => content is none) else @contents.size
   if slot == @contents.size { @contents.push(label) } else { @contents[slot] = label }
   @slots[label] = slot
+  _ = @former_slots.swap_remove(label)
 }
 
 pub fn Trays.release(edit self, label: Label) {
@@ -69,5 +71,28 @@ pub fn Trays.release(edit self, label: Label) {
     other == label or @slots.get(other) == (old @slots).get(other)
   }
 
-  if @slots.swap_remove(label) is some(slot) { @contents[slot] = none }
+  if @slots.swap_remove(label) is some(slot) {
+    @contents[slot] = none
+    @former_slots[label] = slot
+  }
+}
+
+// Leaves just these sets in the trays, and returns those that had to be put back, in order of name.
+pub fn Trays.hold_only(edit self, labels: Set<Label>) -> List<Label> {
+  for label in @slots.keys() {
+    if not labels.has(label) { @release(label) }
+  }
+
+  // It takes two rounds, or one set could be given the compartment that a later one last had.
+  returning = labels.keys().filter(label => not @slots.has(label)).sorted()
+  for label in returning { @try_former_slot(label) }
+  for label in returning { @hold(label) }
+  returning
+}
+
+fn Trays.try_former_slot(edit self, label: Label) {
+  if @former_slots.swap_remove(label) is some(slot) and @contents[slot] is none {
+    @contents[slot] = label
+    @slots[label] = slot
+  }
 }

@@ -3,11 +3,12 @@
 // program's rules.
 import random
 import ./guide { Guide, Id, Way }
+import ./history { Entry, Number }
 import ./plan { Plan }
 import ./repair { Repair }
 import ./samples { Sketch, behind, drawn, guide_of, steps, washer }
 import ./step { OnFasteners, OnPart, Step }
-import ./tray { Place }
+import ./tray { Label, Place }
 import ./views
 
 data Observer {
@@ -383,4 +384,141 @@ test "any repair of any appliance keeps the rules, and can be finished" (
 ) {
   set_time_limit(120s)
   wander(drawn(sketches), seed)
+}
+
+// What has been reported and taken back, and where each set has lain, in trays of two.
+data Diary {
+  entries: List<Entry> = [],
+  places: Map<Label, Place> = Map(),
+  last_places: Map<Label, Place> = Map(),
+}
+
+fn Diary.first_empty(self) -> Place {
+  for tray in 1..100 {
+    for compartment in 1..=2 {
+      place = Place { tray, compartment }
+      if not @places.values().has(place) { return place }
+    }
+  }
+
+  panic("no guide here has that many sets")
+}
+
+fn Diary.settle(edit self, label: Label, place: Place) {
+  @places[label] = place
+  @last_places[label] = place
+}
+
+// Has the observer watch a step, and returns the compartment that its reply has to give.
+fn Diary.note(edit self, edit observer: Observer, step: Step) -> Place? {
+  var place: Place? = none
+  if step is :unfasten(on) | :fasten(on) | :lose(on) {
+    label = (on.part, on.fastener)
+    is_kept = not observer.guide.parts[on.part].fasteners[on.fastener].single_use
+    if is_kept and not @places.has(label) { @settle(label, @first_empty()) }
+    place = @places.get(label)
+  }
+
+  observer.watch(step, place)
+  @places.retain(((part, fastener), _) => observer.in_tray(part, fastener) > 0)
+  @entries.push(Entry { step, place, at: Moment.epoch() })
+  place
+}
+
+// Returns the sets that return or else the error, in the words of `try_correction`.
+fn Diary.take_back(edit self, edit observer: Observer, numbers: [Number]) -> Text {
+  if numbers.any(number => number > @entries.size) { return "unknown_step" }
+  if numbers.any(number => @entries[number - 1].taken_back is not none) {
+    return "already_taken_back"
+  }
+
+  // A new observer sees only the steps that stand.
+  var entries = @entries, fresh = Observer { guide: observer.guide }, scratch = Diary {}
+  for number in numbers {
+    entries[number - 1].taken_back = history.TakenBack { at: Moment.epoch(), reason: "Wrong tap" }
+  }
+
+  for at, entry in entries {
+    if entry.taken_back is not none { continue }
+    if not fresh.allows(entry.step) { return "step_depends {at + 1}" }
+    _ = scratch.note(edit fresh, entry.step)
+  }
+
+  @entries = entries
+  @places.retain((label, _) => scratch.places.has(label))
+  returning = scratch.places.keys().filter(label => not @places.has(label)).sorted()
+  var homeless = List<Label>()
+  for label in returning {
+    last = @last_places[label]
+    if @places.values().has(last) { homeless.push(label) } else { @settle(label, last) }
+  }
+
+  for label in homeless { @settle(label, @first_empty()) }
+  for edit screw in fresh.loose { screw.0 = @places[(screw.1, screw.2)] }
+  observer = fresh
+  "{returning}"
+}
+
+fn try_correction(edit repair: Repair, guide: Guide, entries: [Entry], numbers: [Number]) -> Text {
+  before = copy repair
+  returning = history.take_back(edit repair, guide, Repair(2), entries, numbers) catch e {
+    expect repair == before
+    return if e is :step_depends(number, _) { "step_depends {number}" } else { e.explain().0 }
+  }
+
+  "{returning}"
+}
+
+// Most are recent, since later steps depend on most old ones. One may be just past the end.
+fn draw_numbers(edit rng: random.Rng, step_count: Int) -> List<Number> {
+  var numbers = List<Number>()
+  for _ in 0..=rng.below(3) {
+    reach = if rng.below(3) == 0 { step_count } else { min(step_count, 8) }
+    numbers.push_unique(step_count + 1 - rng.below(reach + 1))
+  }
+
+  numbers
+}
+
+fn wander_and_correct(guide: Guide, seed: u64) {
+  strays = stray_steps(guide)
+  tray_strays = strays.filter(step => step is :unfasten(_) | :fasten(_) | :lose(_))
+  var rng = random.new(seed), repair = Repair(2), observer = Observer { guide }, diary = Diary {}
+  for _ in 0..400 {
+    if rng.below(4) == 0 {
+      numbers = draw_numbers(edit rng, diary.entries.size)
+      answer = try_correction(edit repair, guide, diary.entries, numbers)
+      expect answer == diary.take_back(edit observer, numbers)
+      expect_true_progress(repair, observer)
+      expect_right_refits(repair, observer)
+      expect_plan_to_finish(repair, observer)
+      continue
+    }
+
+    step = match rng.below(6) {
+      0 => Plan(guide, repair).steps[0].step
+      1 | 2 => strays[rng.below(strays.size)]
+      else => rng.choice(tray_strays) else continue  // A guide may have no fasteners.
+    }
+
+    if step is :finish { continue }
+    place = repair.apply(guide, step) catch _ {
+      expect not observer.allows(step)
+      continue
+    }
+
+    expect observer.allows(step) and place == diary.note(edit observer, step)
+  }
+}
+
+test "whatever is taken back, a repair of the washer is what its standing steps make it" {
+  wander_and_correct(washer(), u64(each(0..100)))
+}
+
+test "whatever is taken back, a repair of any appliance is what its standing steps make it" (
+  sketches: [Sketch; 6],
+  seed: u64,
+) {
+  set_time_limit(120s)
+  wander_and_correct(drawn(sketches), seed)
 }

@@ -1,4 +1,4 @@
-// One repair. Every step goes through `Repair.apply`, whether it's reported or only planned.
+// One repair. Every step goes through `Repair.apply`, whether it's reported, replayed or planned.
 import server/store
 import ./appliance { Appliance }
 import ./checklist { Checklist, Outcome }
@@ -7,7 +7,7 @@ import ./guide { Guide, Id, Part }
 import ./refusal { Refusal }
 import ./step { OnFasteners, Step }
 import ./tally { Move, Tally }
-import ./tray { Place, Trays, TraySize }
+import ./tray { Label, Place, Trays, TraySize }
 
 pub type Status = open | finished | abandoned
 
@@ -205,6 +205,15 @@ pub fn Repair.apply(edit self, guide: Guide, step: Step) -> Place? {
   }
 
   earlier_place else @place_for(step)
+}
+
+// Becomes `corrected` in all but its compartments, where real screws lie. Returns the sets that
+// this puts back in the tray.
+pub fn Repair.correct_to(edit self, take corrected: Repair) -> List<Label> {
+  var trays = @trays
+  returning = trays.hold_only(Set.of(corrected.trays.slots.keys()))
+  self = Repair { ..corrected, trays }
+  returning
 }
 
 fn Repair.place_for(self, step: Step) -> Place? { @trays.place(try step.tray_label()) }

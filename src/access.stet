@@ -4,6 +4,8 @@ import server/http
 import server/members
 import server/private_rows { Private, Reader }
 import server/saved_state { Tx }
+import ./history { Entry }
+import ./repair { Repair }
 import ./state { Job, State }
 
 // A role includes those below it. The ranks are saved with the accounts.
@@ -58,4 +60,21 @@ pub fn read_row<T>(viewer: Viewer, stored: Private<T>) -> read T? {
 pub fn job(state: State, viewer: Viewer, id: Str) -> Job {
   stored = error.found(state.jobs.get(viewer.key(id)))
   error.found(read_row(viewer, stored))
+}
+
+// A repair's whole history, oldest first.
+pub fn entries(state: State, viewer: Viewer, id: Str) -> List<Entry> {
+  var found = List<Entry>()
+  for at in 0..state.steps.count_under(viewer.key(id)) {
+    stored = state.steps.get(viewer.step_key(id, at + 1)) else panic("a history has no gaps")
+    found.push(read_row(viewer, stored) else panic("a step is kept under its owner's id"))
+  }
+
+  found
+}
+
+// Returns none for a repair whose history is empty.
+pub fn origin(state: State, viewer: Viewer, id: Str) -> Repair? {
+  stored = try state.origins.get(viewer.key(id))
+  read_row(viewer, stored) else panic("an origin is kept under its owner's id")
 }

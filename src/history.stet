@@ -9,6 +9,10 @@ import ./tray { Label, Place }
 // A step's position in its repair's history, counted from 1.
 pub type Number = Int where it >= 1
 
+pub type Numbers = List<Number>
+  where 1 <= it.size <= 50 and it.all(number => it.count(other => other == number) == 1),
+    "must be 1 to 50 different numbers"
+
 pub type Reason = Text where 1 <= it.size <= 200
 
 pub data TakenBack { at: Moment, reason: Reason }
@@ -16,6 +20,11 @@ pub data TakenBack { at: Moment, reason: Reason }
 // `place` is the one that the step's reply gave.
 pub data Entry { step: Step, place: Place?, at: Moment, taken_back: TakenBack? = none }
 pub Entry is Json
+
+// Whether this is `before` with the one edit that an entry ever gets.
+pub fn Entry.only_marks(self, before: Entry) -> Bool {
+  Entry { ..self, taken_back: none } == before
+}
 
 // Why steps can't be taken back.
 pub type Objection =

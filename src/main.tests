@@ -8,7 +8,7 @@ import server/scenarios {
   power_loss, start, stored_rows, wait,
 }
 import server/two_worlds
-import ./samples { Few, lid_off, steps, washer_json }
+import ./samples { Few, lid_off, rear_off, steps, washer_json }
 
 const admin_settings: List<Text> = ["ADMIN_NAME=boss", "ADMIN_PASSWORD=boss password"]
 
@@ -321,12 +321,12 @@ test "a retried invitation makes no second code" with scenarios {
   })
 }
 
-// Publishes the washer's guide, starts a repair of its pump, and returns the repair's path.
-fn start_repair(technician: TestClient, admin: TestClient? = none) -> Text {
+// Publishes the washer's guide, starts a repair of one part, and returns the repair's path.
+fn start_repair(technician: TestClient, admin: TestClient? = none, target: Str = "pump") -> Text {
   _ = (admin else log_in("boss")).post("/guides", washer_json())
   body = json.object()
     .put("model", "wm-200")
-    .put("targets", ["pump"])
+    .put("targets", [target])
     .put("reference", "job of {technician.name}")
   "/repairs/{technician.post("/repairs", body.finish()).text_at("id")}"
 }
@@ -340,6 +340,16 @@ fn report(technician: TestClient, path: Str, script: Str) -> Reply {
   }
 
   panic("a script has a step")
+}
+
+fn take_back(
+  technician: TestClient,
+  path: Str,
+  numbers: List<Int>,
+  reason: Str = "Wrong tap",
+) -> Reply {
+  body = json.object().put("take_back", numbers).put("reason", reason)
+  technician.post("{path}/corrections", body.finish())
 }
 
 test "a step gets its compartment, or the reason that it's refused" with scenarios {
@@ -373,13 +383,16 @@ test "a repair keeps the revision that it began with" with scenarios {
 
 test "a repair is hidden from other technicians and from the admin" with scenarios {
   with_server(() => {
-    path = start_repair(sign_up("ann"))
+    ann = sign_up("ann")
+    path = start_repair(ann)
+    _ = report(ann, path, "add_target heater")
     for other in [sign_up("bo"), log_in("boss")] {
       replies = [
         other.get(path),
         other.get("{path}/plan"),
         other.get("{path}/history"),
         report(other, path, "abandon"),
+        take_back(other, path, [1]),
         other.delete(path),
       ]
       expect replies.all(reply => reply.status() == 404)
@@ -572,11 +585,213 @@ test "a history outlasts its repair's closing, and goes with the repair or the a
     expect ann.get("{path}/history").int_at("steps.size") == 3
 
     expect ann.delete(path).status() == 204 and ann.get("{path}/history").status() == 404
-    expect stored_rows("steps").size == 3
+    expect stored_rows("steps").size == 3 and stored_rows("origins").size == 2
     expect ann.delete("/me").status() == 204
     wait(minute)
-    expect stored_rows("steps").size == 1 and stored_rows("jobs").size == 1
+    for name in ["jobs", "steps", "origins"] { expect stored_rows(name).size == 1 }
     expect bo.get("{bos}/history").int_at("steps.size") == 1
+  })
+}
+
+// Takes steps back, and sums up the reply, as in "returned lid screws 1" or "step_depends 3".
+fn correct(technician: TestClient, path: Str, numbers: List<Int>) -> Text {
+  reply = take_back(technician, path, numbers)
+  if reply.status() == 409 {
+    code = reply.text_at("error")
+    return if code == "step_depends" { "{code} {reply.int_at("number")}" } else { code }
+  }
+
+  expect reply.status() == 200
+  var words = "returned"
+  for at in 0..reply.int_at("returned.size") {
+    for field in ["part", "fastener"] { words.add(" {reply.text_at("returned.{at}.{field}")}") }
+    words.add(" {reply.int_at("returned.{at}.place.compartment")}")
+  }
+
+  words
+}
+
+test "a correction needs 1 to 50 different steps and a reason, or it changes nothing"
+    with scenarios {
+  with_server(() => {
+    ann = sign_up("ann")
+    path = start_repair(ann)
+    _ = report(ann, path, lid_off)
+    bad_lists: List<List<Int>> = [[], [0], [-1], [2, 2], [2, 1, 2], List.filled_by(51, i => i + 1)]
+    for numbers in bad_lists { expect take_back(ann, path, numbers).status() == 400 }
+    for reason in ["", "é".repeat(100) + "."] {
+      expect take_back(ann, path, [2], reason).status() == 400
+    }
+
+    for body in [
+      `{"take_back":[2]}`,
+      `{"reason":"Wrong tap"}`,
+      `{"take_back":["2"],"reason":"a"}`,
+    ] {
+      expect ann.post("{path}/corrections", body).status() == 400
+    }
+
+    expect correct(ann, path, [2, 99]) == "unknown_step"
+    expect correct(ann, path, [Int.max_value()]) == "unknown_step"
+    expect correct(ann, path, List.filled_by(50, i => i + 1)) == "unknown_step"
+    expect ann.get(path).json_at("parts_off") == `["lid"]`
+    expect take_back(ann, path, [2], "é".repeat(100)).body == `{"returned":[]}`
+  })
+}
+
+test "a correction gets the first error that applies, whatever the order of its numbers"
+    with scenarios {
+  with_server(() => {
+    ann = sign_up("ann")
+    path = start_repair(ann)
+    _ = report(ann, path, "{lid_off}, add_target heater")
+    expect correct(ann, path, [3]) == "returned"
+    expect correct(ann, path, [1]) == "step_depends 2"
+    expect correct(ann, path, [1, 3]) == "already_taken_back"
+    expect correct(ann, path, [1, 3, 9]) == "unknown_step"
+    _ = report(ann, path, "abandon")
+    expect correct(ann, path, [1, 3, 9]) == "closed" and correct(ann, path, [4]) == "closed"
+  })
+}
+
+test "taking back a part's removal lets off its seal and test, and outlasts a crash"
+    with scenarios {
+  with_server(() => {
+    ann = sign_up("ann")
+    path = start_repair(ann)
+    _ = report(ann, path, "{lid_off}, unfasten door hinge-bolts 2, remove door")
+    _ = report(ann, path, "unfasten front-panel screws 4, remove front-panel")
+    for owed in ["BOOT-4", "door-leak"] { expect ann.get("{path}/plan").contains(owed) }
+
+    wait(minute)
+    expect correct(ann, path, [6]) == "returned"
+    shown = ann.get(path)
+    expect shown.json_at("parts_off") == `["lid","door"]`
+    expect shown.json_at("seals_to_replace") == "[]" and shown.json_at("tests") == `{}`
+    for owed in ["BOOT-4", "door-leak"] { expect not ann.get("{path}/plan").contains(owed) }
+    listed = ann.get("{path}/history")
+    expect listed.int_at("steps.size") == 6
+    expect listed.text_at("steps.5.at").starts_with("2027-03-01T09:00:")
+    expect listed.text_at("steps.5.taken_back.at").starts_with("2027-03-01T09:01:")
+    expect listed.text_at("steps.5.taken_back.reason") == "Wrong tap"
+
+    power_loss()
+    start([])
+    expect ann.get(path).body == shown.body and ann.get("{path}/history").body == listed.body
+    expect correct(ann, path, [6]) == "already_taken_back"
+    fastened = report(ann, path, "fasten front-panel screws 4")
+    expect fastened.int_at("number") == 7 and fastened.int_at("place.compartment") == 3
+  })
+}
+
+test "a step is taken back only along with those that depend on it" with scenarios {
+  with_server(() => {
+    ann = sign_up("ann")
+    path = start_repair(ann)
+    _ = report(ann, path, "{lid_off}, {rear_off}")
+    expect correct(ann, path, [2]) == "step_depends 3"
+    expect take_back(ann, path, [2]).text_at("message")
+      == "Step 3 would have been refused: rear-panel has no clear way in. lid is still on."
+    expect correct(ann, path, [1, 4]) == "step_depends 2"
+    expect ann.get(path).json_at("parts_off") == `["lid","rear-panel"]`
+    expect not ann.get("{path}/history").contains("taken_back")
+
+    expect correct(ann, path, [4, 2, 3]) == "returned"
+    expect ann.get(path).json_at("parts_off") == "[]"
+    expect ann.get(path).int_at("fasteners.0.place.compartment") == 1
+    expect ann.get("{path}/plan").json_at("steps.0.step") == `{"action":"remove","part":"lid"}`
+  })
+}
+
+test "a correction leaves screws where they lie, and frees an emptied compartment" with scenarios {
+  with_server(() => {
+    ann = sign_up("ann")
+    path = start_repair(ann)
+    _ = report(ann, path, "unfasten door hinge-bolts 2, {lid_off}")
+    expect correct(ann, path, [1]) == "returned"
+    expect ann.get(path).int_at("fasteners.0.place.compartment") == 2
+
+    plan = ann.get("{path}/plan")
+    before_tests = "steps.{plan.int_at("steps.size") - 4}"
+    expect plan.json_at("{before_tests}.step") == json.encode(steps("fasten lid screws 2")[0])
+    expect plan.int_at("{before_tests}.place.compartment") == 2
+    next = report(ann, path, "unfasten rear-panel screws 4")
+    expect next.int_at("number") == 4 and next.int_at("place.compartment") == 1
+  })
+}
+
+test "screws that weren't lost return to their compartment, unless it's taken" with scenarios {
+  with_server(() => {
+    ann = sign_up("ann")
+    path = start_repair(ann)
+    _ = report(ann, path, "unfasten lid screws 2, lose lid screws 2")
+    expect ann.get("{path}/plan").json_at("replacements").contains(`"T20-12","needed":2`)
+    expect take_back(ann, path, [2]).body
+      == `{"returned":[{"part":"lid","fastener":"screws","place":{"tray":1,"compartment":1}}]}`
+    expect not ann.get("{path}/plan").json_at("replacements").contains("T20-12")
+
+    _ = report(ann, path, "lose lid screws 2, unfasten door hinge-bolts 2")
+    expect correct(ann, path, [3]) == "returned lid screws 2"
+    expect report(ann, path, "fasten door hinge-bolts 2").int_at("place.compartment") == 1
+    expect ann.get("{path}/history").int_at("steps.0.place.compartment") == 1
+  })
+}
+
+test "tests pass again once the step that undid them is taken back" with scenarios {
+  with_server(() => {
+    ann = sign_up("ann")
+    path = start_repair(ann, target: "heater")
+    plan = ann.get("{path}/plan")
+    for at in 0..16 {
+      _ = ann.post("{path}/steps", plan.json_at("steps.{at}.step"))
+    }
+
+    _ = report(ann, path, "unfasten lid screws 1")
+    expect planned_tests(ann, path) == "leak due, insulation due"
+
+    expect correct(ann, path, [17]) == "returned"
+    expect planned_tests(ann, path) == "leak passed, insulation passed"
+    expect ann.get("{path}/plan").int_at("steps.size") == 1
+    expect correct(ann, path, [8]) == "step_depends 9"
+    expect correct(ann, path, [10]) == "step_depends 11"
+    expect report(ann, path, "finish").int_at("number") == 18
+    expect correct(ann, path, [18]) == "closed"
+    expect ann.get("{path}/history").int_at("steps.size") == 18
+  })
+}
+
+test "of a correction and a step that depends on what it takes back, only one is taken"
+    with scenarios {
+  with_server(() => {
+    ann = sign_up("ann")
+    path = start_repair(ann)
+    _ = report(ann, path, "unfasten lid screws 2")
+    statuses = simulate(only: [], () => tasks.map_index(3, i => {
+      (if i == 0 { report(ann, path, "remove lid") } else { take_back(ann, path, [1]) }).status()
+    }))
+
+    expect statuses.sorted() == [200, 409, 409]
+    expect ann.get(path).json_at("parts_off") == if statuses[0] == 200 { `["lid"]` } else { "[]" }
+    expect ann.get("{path}/history").contains("taken_back") == (statuses[0] == 409)
+  })
+}
+
+test "whatever fails, a correction is saved whole or not at all, and a retry counts once"
+    with scenarios {
+  with_server(() => {
+    ann = sign_up("ann")
+    (path, keyed) = (start_repair(ann), ann.with_header("idempotency-key", "key"))
+    _ = report(ann, path, "{lid_off}, lose lid screws 2")
+
+    reply = simulate(() => take_back(keyed, path, [2, 3]))
+    is_saved = ann.get(path).json_at("parts_off") == "[]"
+    expect is_saved or reply.end is not :status(200)
+    expect ann.get("{path}/history").body.count("taken_back") == if is_saved { 2 } else { 0 }
+    for _ in 0..2 {
+      expect correct(keyed, path, [2, 3]) == "returned lid screws 1"
+    }
+
+    expect ann.get(path).int_at("fasteners.0.in_tray") == 2
   })
 }
 
@@ -620,6 +835,8 @@ fn set_up_customer(name: Str) -> Customer {
   (open, closed, deleted) = (start_repair(owner), start_repair(owner), start_repair(owner))
   _ = owner.get("/guides/wm-200/1")
   _ = report(owner, open, "{lid_off}, seize rear-panel screws 1, add_target heater")
+  _ = report(owner, open, "lose lid screws 2")
+  expect take_back(owner, open, [5], "slip of {name}").status() == 200
   _ = owner.get("{open}/history")
   for path in [closed, deleted] { _ = report(owner, path, "abandon") }
   _ = owner.delete(deleted)
@@ -653,6 +870,7 @@ fn try_each_route(client: TestClient, path: Str) {
   _ = client.delete(path)
   for step in ["unfasten lid screws 2", "abandon"] { _ = report(client, path, step) }
   _ = client.delete(path)
+  _ = take_back(client, path, [1], reason: "lid")
 }
 
 // two_worlds tries every word of a scene in every route, and gives up if that's too many requests.
@@ -689,5 +907,36 @@ test "nobody else can tell whether Ann's repair is closed" with scenarios {
 
     for other in [bo, boss] { try_each_route(other, path) }
     try_each_route(bo, own)
+  })
+}
+
+// This scene has a guide of few words, for the same reason.
+test "nobody else can tell whether Ann took a step back or reported another" with scenarios {
+  set_time_limit(5m)
+  two_worlds.run(with_server, worlds => {
+    boss = log_in("boss")
+    (ann, bo) = (sign_up("ann", boss), sign_up("bo", boss))
+    _ = boss.post("/guides", `{"model":"box","parts":{"lid":{"part_number":"lid"}}}`)
+    paths = [ann, bo].map(technician => {
+      started = technician.post("/repairs", `{"model":"box","targets":["lid"]}`)
+      "/repairs/{started.text_at("id")}"
+    })
+
+    _ = report(ann, paths[0], "remove lid")
+    _ = worlds.secretly_either(
+      owner: ann,
+      outsiders: [bo, boss, anonymous()],
+      () => take_back(ann, paths[0], [1]),
+      () => report(ann, paths[0], "replace lid"),
+    )
+
+    for other in [bo, boss] {
+      for path in paths {
+        _ = report(other, path, "remove lid")
+        for number in 1..=2 { _ = take_back(other, path, [number]) }
+        _ = other.get("{path}/history")
+        _ = other.delete(path)
+      }
+    }
   })
 }

@@ -4,14 +4,20 @@ import error
 import server/http { Response }
 import server/private_rows { Private }
 import ./access { Viewer }
-import ./repair_routes { Details, HistoryPage }
+import ./repair_routes { Correction, Details, HistoryPage }
 import ./replies { Paging }
 import ./state { Job, State }
 import ./step { Step }
 import ./views { Outlook }
 
 // Each route under /repairs/:id. Add a case for each new one.
-pub type Ask = show | show_plan | show_history(Paging) | take_step(step: Step, now: Moment) | delete
+pub type Ask =
+  | show
+  | show_plan
+  | show_history(Paging)
+  | take_step(step: Step, now: Moment)
+  | take_back(correction: Correction, now: Moment)
+  | delete
 
 type Outcome =
   | details(Details)
@@ -29,6 +35,8 @@ fn outcome_of(state: State, viewer: Viewer, id: Str, ask: Ask) -> Outcome {
       :show_plan => :outlook(repair_routes.outlook(scratch, viewer, id))
       :show_history(paging) => :history(repair_routes.history_page(scratch, viewer, id, paging))
       :take_step(step, now) => :response(repair_routes.record(edit scratch, viewer, id, step, now))
+      :take_back(correction, now) =>
+        :response(repair_routes.correct(edit scratch, viewer, id, correction, now))
       :delete => :response(repair_routes.discard(edit scratch, viewer, id))
     }
   } catch refusal {

@@ -8,7 +8,7 @@ import server/private_rows { Private }
 import server/verbs { Verbs }
 import ./access { Viewer }
 import ./guide { Id, Ids }
-import ./history { Entry }
+import ./history { Entry, Numbers, Objection, Reason, TakenBack }
 import ./refusal { Refusal }
 import ./repair { Repair, Status }
 import ./replies { Paging }
@@ -24,6 +24,7 @@ pub fn add_routes(edit router: http.Router<Text>) {
   router.read("GET /repairs/:id/plan", show_plan)
   router.read("GET /repairs/:id/history", show_history)
   router.write("POST /repairs/:id/steps", take_step)
+  router.write("POST /repairs/:id/corrections", take_back)
   router.write("DELETE /repairs/:id", delete)
 }
 
@@ -148,13 +149,79 @@ fn take_step(caller: SignedIn<Text>, request: Request, id: Str, step: Step) -> R
 
 pub fn record(edit state: State, viewer: Viewer, id: Str, step: Step, now: Moment) -> Response {
   var job = access.job(state, viewer, id)
-  place = job.repair.apply(state.guide_for(job), step) catch e { return refused(e) }
   number = state.steps.count_under(viewer.key(id)) + 1
+  origin = if number == 1 { some(Private(viewer.technician(), job.repair)) } else { none }
+  place = job.repair.apply(state.guide_for(job), step) catch e { return refused(e) }
+
+  if origin is some(row) { state.origins.insert(viewer.key(id), row) }
   entry = Entry { step, place, at: now }
   state.steps.insert(viewer.step_key(id, number), Private(viewer.technician(), entry))
   receipt = Receipt { number, status: job.repair.status, place }
   state.jobs.put(viewer.key(id), Private(viewer.technician(), job))
   http.json_of(200, receipt)
+}
+
+pub data Correction { take_back: Numbers, reason: Reason }
+pub Correction is Json
+
+data Returned { part: Id, fastener: Id, place: Place }
+data Corrected is Json { returned: List<Returned> }
+
+fn take_back(
+  caller: SignedIn<Text>,
+  request: Request,
+  id: Str,
+  correction: Correction,
+) -> Response {
+  database.write(
+    request,
+    caller,
+    (state, tx) => correct(edit state, access.writer_for(tx), id, correction, tx.now),
+  )
+}
+
+pub fn correct(
+  edit state: State,
+  viewer: Viewer,
+  id: Str,
+  correction: Correction,
+  now: Moment,
+) -> Response {
+  var job = access.job(state, viewer, id)
+  entries = access.entries(state, viewer, id)
+  origin = access.origin(state, viewer, id) else job.repair
+  returning = history.take_back(
+    edit job.repair,
+    state.guide_for(job),
+    origin,
+    entries,
+    correction.take_back,
+  ) catch e {
+    return objected(e)
+  }
+
+  for number in correction.take_back {
+    marked = Entry {
+      ..entries[number - 1],
+      taken_back: TakenBack { at: now, reason: correction.reason },
+    }
+
+    state.steps.put(viewer.step_key(id, number), Private(viewer.technician(), marked))
+  }
+
+  returned = returning.map(((part, fastener)) => {
+    place = job.repair.trays.place((part, fastener)) else panic("a returning set is in the tray")
+    Returned { part, fastener, place }
+  })
+
+  state.jobs.put(viewer.key(id), Private(viewer.technician(), job))
+  http.json_of(200, Corrected { returned })
+}
+
+fn objected(objection: Objection) -> Response {
+  (code, message) = objection.explain()
+  number = if objection is :step_depends(dependent, _) { some(dependent) } else { none }
+  replies.refused(409, code, message, number)
 }
 
 fn delete(caller: SignedIn<Text>, request: Request, id: Str) -> Response {
@@ -167,6 +234,7 @@ pub fn discard(edit state: State, viewer: Viewer, id: Str) -> Response {
   }
 
   state.jobs.remove(viewer.key(id))
+  state.origins.remove(viewer.key(id))
   _ = state.steps.remove_range(:under(viewer.key(id)))
   http.empty(204)
 }

@@ -7,8 +7,9 @@ pub data Paging { from: Text = "", limit: PageSize = 50 }
 pub Paging is http.Query
 
 // This has the same shape as the library's errors, whose messages can't name a guide's parts.
-data Refused is Json { error: Text, message: Text }
+data Refused is Json { error: Text, message: Text, number: Int? }
 
-pub fn refused(status: u16, code: Str, message: Str) -> Response {
-  http.json(status, json.encode(Refused { error: code, message }))
+// `number` is that of the step that's in the way, if one is.
+pub fn refused(status: u16, code: Str, message: Str, number: Int? = none) -> Response {
+  http.json(status, json.encode(Refused { error: code, message, number }))
 }

@@ -31,6 +31,9 @@ pub type State {
   // Each repair's history, by its key and the step's number. It's kept apart from the repair, so
   // that a step doesn't rewrite those before it.
   pub steps: store.Table<(Text, Text, Int), Private<Entry>> = store.Table(),
+  // Each repair as it was just before its step 1, which is where a correction's replay starts. That
+  // covers its starting targets, and any work that was saved before there were histories.
+  pub origins: store.Table<(Text, Text), Private<Repair>> = store.Table(),
   // Those that haven't been used, by the hash of their code.
   pub invitations: store.Table<[u8; 32], Invitation> = store.Table(),
 }
@@ -90,8 +93,9 @@ pub proof fn new_state_is_valid() {
 // more. The library calls it as that member.
 pub fn State.remove_member(edit self, edit tx: Tx, _member_id: Str) -> Bool {
   // A new table won't compile until it's listed here.
-  State { guides: _, jobs: _, steps: _, invitations: _ } = self
+  State { guides: _, jobs: _, steps: _, origins: _, invitations: _ } = self
   _ = @jobs.remove_range(:under(tx.user_id))
+  _ = @origins.remove_range(:under(tx.user_id))
   @steps.remove_range(:under(tx.user_id), steps_per_batch).size == steps_per_batch
 }
 
@@ -107,12 +111,18 @@ fn State.may_save(self, viewer: Viewer, old_row: Private<Job>?, new_row: Private
   }
 }
 
+fn only_marks(viewer: Viewer, old_row: Private<Entry>, new_row: Private<Entry>) -> Bool {
+  access.read_row(viewer, old_row) is some(was)
+    and access.read_row(viewer, new_row) is some(entry)
+    and entry.only_marks(was)
+}
+
 pub State is saved_state.Stored {
   keeps_members = true
 
   fn rules(before: State, after: State, edit tx: Tx) {
     // A new table won't compile until it's listed here.
-    State { guides, jobs, steps, invitations } = after
+    State { guides, jobs, steps, origins, invitations } = after
 
     guides_are_fixed = guides.all_old_rows(before.guides, _ => false)
     kept_guides_are_fixed = tx.keeps_rule("a published guide never changes", guides_are_fixed)
@@ -158,16 +168,30 @@ pub State is saved_state.Stored {
       owner == tx.user_id and (row is none or row?.owner == tx.user_id)
     })
 
-    kept_only_own_steps =
-      tx.keeps_rule("a technician can change only their own histories", only_own_steps)
-    proved require kept_only_own_steps
-
-    steps_are_kept = steps.all_changes(before.steps, ((owner, id, _), old_row, new_row) => {
-      old_row is none or (new_row is none and not jobs.has((owner, id)))
+    only_own_origins = origins.all_changes(before.origins, ((owner, _), _, row) => {
+      owner == tx.user_id and (row is none or row?.owner == tx.user_id)
     })
 
-    kept_steps_are_kept = tx.keeps_rule("a history never loses or rewrites a step", steps_are_kept)
-    proved require kept_steps_are_kept
+    kept_only_own_histories = tx.keeps_rule(
+      "a technician can change only their own histories",
+      only_own_steps and only_own_origins,
+    )
+    proved require kept_only_own_histories
+
+    steps_are_kept = steps.all_changes(before.steps, ((owner, id, _), old_row, new_row) => {
+      was = old_row else return true
+      if new_row is some(row) { only_marks(viewer, was, row) } else { not jobs.has((owner, id)) }
+    })
+
+    origins_are_kept = origins.all_changes(before.origins, (key, old_row, new_row) => {
+      old_row is none or (new_row is none and not jobs.has(key))
+    })
+
+    kept_histories = tx.keeps_rule(
+      "a history never loses or rewrites a step, or its origin",
+      steps_are_kept and origins_are_kept,
+    )
+    proved require kept_histories
 
     // These would be too slow to check while other writers wait, so they're only proved.
     if not tx.skips_proof {

@@ -3,7 +3,7 @@
 import ./samples { washer }
 
 // Starts from a State with one guide and a day-old invitation, in which Ann has one repair, with
-// one step.
+// a step that stands and one that was taken back.
 fn is_allowed(
   user_id: Str,
   role: Role,
@@ -13,7 +13,9 @@ fn is_allowed(
   var before = State {}
   before.guides.put(("wm-200", 1), washer())
   before.jobs.put(("ann", "0"), job_of("ann", repair))
+  put_origin(edit before, "ann")
   put_step(edit before, "ann", 1)
+  put_step(edit before, "ann", 2, marked(entry_of("remove lid")))
   before.invitations.put([0; 32], Invitation { made_at: Moment.epoch() - 24h })
   var after = copy before, tx = saved_state.fake_tx(user_id, Moment.epoch(), role.rank)
   make_edit(edit after)
@@ -42,6 +44,14 @@ fn entry_of(words: Str) -> Entry {
   Entry { step: samples.steps(words)[0], place: none, at: Moment.epoch() }
 }
 
+fn marked(take entry: Entry, reason: Str = "Wrong tap") -> Entry {
+  Entry { ..entry, taken_back: history.TakenBack { at: Moment.epoch(), reason } }
+}
+
+fn put_origin(edit state: State, owner: Str, take origin: Repair = Repair(12)) {
+  state.origins.put((owner, "0"), Private(owner, origin))
+}
+
 test "only an engineer adds a guide, and nobody changes one" {
   expect is_allowed("eve", :engineer, state => state.guides.put(("wm-200", 2), washer()))
   expect not is_allowed("ann", :technician, state => state.guides.put(("wm-200", 2), washer()))
@@ -67,8 +77,10 @@ test "a technician can change only their own repairs" {
 }
 
 test "a technician can change only their own histories" {
-  expect is_allowed("ann", :technician, state => put_step(edit state, "ann", 2))
-  expect not is_allowed("boss", :admin, state => put_step(edit state, "ann", 2))
+  expect is_allowed("ann", :technician, state => put_step(edit state, "ann", 3))
+  expect not is_allowed("boss", :admin, state => put_step(edit state, "ann", 3))
+  expect is_allowed("bo", :technician, state => put_origin(edit state, "bo"))
+  expect not is_allowed("boss", :admin, state => put_origin(edit state, "bo"))
   expect not is_allowed("bo", :technician, state => {
     state.steps.put(("bo", "0", 1), Private("ann", entry_of("finish")))
   })
@@ -84,6 +96,27 @@ test "a step is never rewritten, and is deleted only with its repair" {
   expect is_allowed("ann", :technician, state => {
     state.jobs.remove(("ann", "0"))
     state.steps.remove(("ann", "0", 1))
+  })
+}
+
+fn may_put_step(number: Int, entry: Entry) -> Bool {
+  is_allowed("ann", :technician, state => put_step(edit state, "ann", number, entry))
+}
+
+test "a step can be marked as taken back, once and with no other edit" {
+  entry = entry_of("remove lid")
+  expect may_put_step(1, marked(entry))
+  expect not may_put_step(1, marked(entry_of("finish")))
+  expect not may_put_step(1, marked(Entry { ..entry, at: entry.at + 1s }))
+  expect not may_put_step(2, entry) and not may_put_step(2, marked(entry, "Wrong part"))
+}
+
+test "a repair's origin is never rewritten, and is deleted only with it" {
+  expect not is_allowed("ann", :technician, state => put_origin(edit state, "ann", Repair(2)))
+  expect not is_allowed("ann", :technician, state => state.origins.remove(("ann", "0")))
+  expect is_allowed("ann", :technician, state => {
+    state.jobs.remove(("ann", "0"))
+    state.origins.remove(("ann", "0"))
   })
 }
 
@@ -143,10 +176,12 @@ test "a removed member's repairs and histories are deleted, and nobody else's ar
   var state = State {}, tx = saved_state.fake_tx("ann", Moment.epoch())
   for owner in ["ann", "bo"] {
     add_job(edit state, owner, 0)
+    put_origin(edit state, owner)
     for number in 1..=2_500 { put_step(edit state, owner, number) }
   }
 
   while state.remove_member(edit tx, "ann") {}
   expect state.steps.size() == 2_500 and state.steps.count_under("bo") == 2_500
+  expect state.origins.all().keys() == [("bo", "0")]
   expect state.jobs.size() == 1 and state.jobs.has(("bo", "0"))
 }

@@ -69,5 +69,17 @@ pub fn take_back(
     }
   }
 
-  repair.correct_to(replayed)
+  repair.correct_to(replayed, last_places(entries))
+}
+
+// A step that was taken back counts too, since its reply still said where the screws lay.
+fn last_places(entries: [Entry]) -> Map<Label, Place> {
+  var places = Map<Label, Place>()
+  for entry in entries {
+    if entry.step.tray_label() is some(label) and entry.place is some(place) {
+      places[label] = place
+    }
+  }
+
+  places
 }

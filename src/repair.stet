@@ -209,9 +209,13 @@ pub fn Repair.apply(edit self, guide: Guide, step: Step) -> Place? {
 
 // Becomes `corrected` in all but its compartments, where real screws lie. Returns the sets that
 // this puts back in the tray.
-pub fn Repair.correct_to(edit self, take corrected: Repair) -> List<Label> {
+pub fn Repair.correct_to(
+  edit self,
+  take corrected: Repair,
+  reported: Map<Label, Place>,
+) -> List<Label> {
   var trays = @trays
-  returning = trays.hold_only(Set.of(corrected.trays.slots.keys()))
+  returning = trays.hold_only(Set.of(corrected.trays.slots.keys()), reported)
   self = Repair { ..corrected, trays }
   returning
 }

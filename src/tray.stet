@@ -17,7 +17,9 @@ pub type Trays {
   size: TraySize,
   pub readonly slots: Map<Label, Int> = Map(),
   contents: List<Label?> = [],
-  former_slots: Map<Label, Int> = Map(),  // Where each set that has left the trays last was.
+  // Where each set lay, if a correction took it out. For one that a step took out, the history
+  // says, which spares every step from saving thousands of these.
+  vacated: Map<Label, Place> = Map(),
 }
   // A slot has one label, so two sets never share it.
   claim every label, slot in @slots { 0 <= slot < @contents.size and @contents[slot] == label }
@@ -62,7 +64,7 @@ pub fn Trays.hold(edit self, label: Label) {
   slot = @contents.find_where(content => content is none) else @contents.size
   if slot == @contents.size { @contents.push(label) } else { @contents[slot] = label }
   @slots[label] = slot
-  _ = @former_slots.swap_remove(label)
+  _ = @vacated.swap_remove(label)
 }
 
 pub fn Trays.release(edit self, label: Label) {
@@ -71,28 +73,35 @@ pub fn Trays.release(edit self, label: Label) {
     other == label or @slots.get(other) == (old @slots).get(other)
   }
 
-  if @slots.swap_remove(label) is some(slot) {
-    @contents[slot] = none
-    @former_slots[label] = slot
-  }
+  if @slots.swap_remove(label) is some(slot) { @contents[slot] = none }
 }
 
 // Leaves just these sets in the trays, and returns those that had to be put back, in order of name.
-pub fn Trays.hold_only(edit self, labels: Set<Label>) -> List<Label> {
+// `reported` has the last place that a step's reply gave for each set.
+pub fn Trays.hold_only(edit self, labels: Set<Label>, reported: Map<Label, Place>) -> List<Label> {
   for label in @slots.keys() {
-    if not labels.has(label) { @release(label) }
+    if not labels.has(label) and @place(label) is some(place) {
+      @vacated[label] = place
+      @release(label)
+    }
   }
 
   // It takes two rounds, or one set could be given the compartment that a later one last had.
   returning = labels.keys().filter(label => not @slots.has(label)).sorted()
-  for label in returning { @try_former_slot(label) }
+  for label in returning {
+    last = @vacated.get(label) else reported.get(label) else panic("a returning set has left")
+    @hold_if_empty(label, last)
+  }
+
   for label in returning { @hold(label) }
   returning
 }
 
-fn Trays.try_former_slot(edit self, label: Label) {
-  if @former_slots.swap_remove(label) is some(slot) and @contents[slot] is none {
+fn Trays.hold_if_empty(edit self, label: Label, place: Place) {
+  slot = (place.tray - 1) * @size + place.compartment - 1
+  if @contents[slot] is none and not @slots.has(label) {
     @contents[slot] = label
     @slots[label] = slot
+    _ = @vacated.swap_remove(label)
   }
 }

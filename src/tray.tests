@@ -17,38 +17,37 @@ fn screws_of(parts: Str) -> List<Label> {
   labels
 }
 
-// In "a b -a", the screws of a and b go in, and then a's come out.
-fn trays_after(script: Str) -> Trays {
-  var trays = Trays(2)
+// In "a b -a =a", steps put in the screws of a and b and take out a's, and then a correction leaves
+// just a's. Returns whose are in each compartment, with a dot for one that's empty.
+fn picture_after(script: Str) -> Text {
+  var trays = Trays(2), reported = Map<Label, Place>()
   for word in script.words() {
-    if word.strip_prefix("-") is some(part) {
-      trays.release((part, "screws"))
-    } else {
-      trays.hold((word, "screws"))
+    if word.strip_prefix("=") is some(parts) {
+      _ = trays.hold_only(Set.of(screws_of(parts.replace(",", " "))), reported)
+      continue
     }
+
+    label: Label = (word.trim_prefix("-"), "screws")
+    trays.hold(label)
+    reported[label] = trays.place(label) else panic("it's held")
+    if word.starts_with("-") { trays.release(label) }
   }
 
-  trays
+  trays.contents.map(label => "{label?.0 else "."}").join(" ")
 }
 
-// The part whose fasteners are in each compartment, or a dot for one that's empty.
-fn Trays.picture(self) -> Text { @contents.map(label => "{label?.0 else "."}").join(" ") }
-
 test "sets that stay keep their compartments, and the others free theirs" {
-  var trays = trays_after("a b c")
-  expect trays.hold_only(Set.of(screws_of("c b"))).is_empty() and trays.picture() == ". b c"
+  expect picture_after("a b c =c,b") == ". b c"
 }
 
 test "a returning set gets the compartment that it last had, even one that has just been freed" {
-  var trays = trays_after("a -a b a -a c -b")
-  expect trays.picture() == ". c"
-  expect trays.hold_only(Set.of(screws_of("a"))) == screws_of("a") and trays.picture() == ". a"
+  expect picture_after("a -a b a -a c -b") == ". c"
+  expect picture_after("a -a b a -a c -b =a") == ". a"
+  expect picture_after("a b c -c =c") == ". . c"
 }
 
 test "a set whose compartment is taken waits until the others have theirs back" {
-  var trays = trays_after("b a -a c -b")
-  expect trays.hold_only(Set.of(screws_of("c b a"))) == screws_of("a b")
-  expect trays.picture() == "b c a"
+  expect picture_after("b a -a c -b =c,b,a") == "b c a"
 }
 
 test "of the sets that last had one compartment, the first by part and then fastener gets it" {
@@ -59,12 +58,12 @@ test "of the sets that last had one compartment, the first by part and then fast
     trays.release(label)
   }
 
-  expect trays.hold_only(Set.of(by_name.reversed())) == by_name
+  reported = Map.of(by_name, label => (label, Place { tray: 1, compartment: 1 }))
+  expect trays.hold_only(Set.of(by_name.reversed()), reported) == by_name
   for at, label in by_name { expect trays.place(label)?.compartment == at + 1 }
 }
 
-test "a set remembers a compartment that it was given on its return" {
-  var trays = trays_after("a -a b")
-  for parts in ["a b", "", "a"] { _ = trays.hold_only(Set.of(screws_of(parts))) }
-  expect trays.picture() == ". a"
+test "the compartment that a set last had may be a correction's or a step's, whichever is later" {
+  expect picture_after("a -a b =a,b = =a") == ". a"
+  expect picture_after("b a = a -a =a") == "a ."
 }

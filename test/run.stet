@@ -10,9 +10,12 @@ data Login is Json { name: Text, password: Text }
 data Session is Json { token: Text }
 data Edition is Json { revision: Int }
 data Started is Json { id: Text }
-data Receipt is Json { status: Text }
+data Receipt is Json { number: Int, status: Text }
 data Instruction { step: json.RawJson }
 data Plan is Json { is_best: Bool, steps: List<Instruction> }
+
+data Correction is Json { take_back: List<Int>, reason: Text = "Wrong tap" }
+data Corrected is Json { returned: List<json.RawJson> }
 
 data Way { name: Text, blocked_by: List<Text> }
 data Fastener { part_number: Text = "S", count: Int = 1_000 }
@@ -21,6 +24,7 @@ data Guide is Json { model: Text, parts: Map<Text, Part> }
 
 const part_count = 500
 const target_count = 50
+const history_size = 17_000
 const admin = Login { name: "boss", password: "a long password" }
 
 // Starts the server, and waits until it says that it's ready.
@@ -61,6 +65,13 @@ fn tangled_part(at: Int) -> Part {
   }
 }
 
+fn outer_part() -> Part {
+  Part {
+    ways: [Way { name: "in", blocked_by: [] }],
+    fasteners: Map.of_pairs([("screws", Fastener {})]),
+  }
+}
+
 // Publishes a guide, starts a repair of its innermost parts, and returns the repair's id.
 fn start_repair(api: web.Client, model: Str, part_at: fn(Int) -> Part) -> Text {
   parts = Map.of_pairs(List.filled_by(part_count, at => ("{at}", part_at(at))))
@@ -70,6 +81,28 @@ fn start_repair(api: web.Client, model: Str, part_at: fn(Int) -> Part) -> Text {
     "/repairs",
     json.object().put("model", model).put("targets", targets).finish(),
   ).id
+}
+
+// Takes a screw out and puts it back over and over, and then takes back the first 48 steps and the
+// last.
+fn correct_long_history(api: web.Client) {
+  id = start_repair(api, "long", _ => outer_part())
+  for number in 1..=history_size {
+    step = json.object()
+      .put("action", if number % 2 == 1 { "unfasten" } else { "fasten" })
+      .put("part", "0")
+      .put("fastener", "screws")
+      .put("count", 1)
+    if api.post_json<Receipt>("/repairs/{id}/steps", step.finish()).number != number {
+      panic("a step has the wrong number")
+    }
+  }
+
+  correction = Correction { take_back: List.filled_by(48, at => at + 1) + [history_size] }
+  began = Clock.monotonic()
+  corrected = api.post_json<Corrected>("/repairs/{id}/corrections", json.encode(correction))
+  if Clock.monotonic() - began >= 1s { panic("the correction was too slow") }
+  if corrected.returned.size != 1 { panic("the screw didn't return to the tray") }
 }
 
 fn main() {
@@ -88,6 +121,8 @@ fn main() {
   for next in steps[..100] {
     _ = api.post_json<Receipt>("/repairs/{deep}/steps", next.step.text())
   }
+
+  correct_long_history(api)
 
   _ = exec.stop(server, :kill, 0s)
   server = start()

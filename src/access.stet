@@ -6,7 +6,7 @@ import server/private_rows { Private, Reader }
 import server/saved_state { Tx }
 import ./history { Entry }
 import ./repair { Repair }
-import ./state { Job, State }
+import ./state { Job, State, Steps }
 
 // A role includes those below it. The ranks are saved with the accounts.
 pub table Role | rank: Int {
@@ -62,15 +62,16 @@ pub fn job(state: State, viewer: Viewer, id: Str) -> Job {
   error.found(read_row(viewer, stored))
 }
 
-// A repair's whole history, oldest first.
-pub fn entries(state: State, viewer: Viewer, id: Str) -> List<Entry> {
-  var found = List<Entry>()
-  for at in 0..state.steps.count_under(viewer.key(id)) {
-    stored = state.steps.get(viewer.step_key(id, at + 1)) else panic("a history has no gaps")
-    found.push(read_row(viewer, stored) else panic("a step is kept under its owner's id"))
-  }
+// The number has to be one in the repair's history.
+pub fn entry(steps: Steps, viewer: Viewer, id: Str, number: Int) -> Entry {
+  stored = steps.get(viewer.step_key(id, number)) else panic("a history has no gaps")
+  read_row(viewer, stored) else panic("a step is kept under its owner's id")
+}
 
-  found
+// A repair's whole history, oldest first.
+pub fn entries(steps: Steps, viewer: Viewer, id: Str) -> List<Entry> {
+  numbers = List.filled_by(steps.count_under(viewer.key(id)), at => at + 1)
+  numbers.map(number => entry(steps, viewer, id, number))
 }
 
 // Returns none for a repair whose history is empty.

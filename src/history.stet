@@ -21,6 +21,12 @@ pub data TakenBack { at: Moment, reason: Reason }
 pub data Entry { step: Step, place: Place?, at: Moment, taken_back: TakenBack? = none }
 pub Entry is Json
 
+pub fn Entry.marked(take self, taken_back: TakenBack) -> Entry {
+  require @taken_back is none
+
+  Entry { ..self, taken_back }
+}
+
 // Whether this is `before` with the one edit that an entry ever gets.
 pub fn Entry.only_marks(self, before: Entry) -> Bool {
   Entry { ..self, taken_back: none } == before
@@ -44,15 +50,58 @@ pub fn Objection.explain(self) -> (Text, Text) {
   }
 }
 
+// Only claims call this, since they can't call a method that edits.
+fn after_step(repair: Repair, guide: Guide, step: Step) -> Repair? {
+  var next = copy repair
+  _ = next.apply(guide, step) catch _ { return none }
+  next
+}
+
+// What the steps that stand make of `origin`, less those in `left_out`. It's none if the rules
+// refuse one in its turn.
+spec fn replay(guide: Guide, origin: Repair, entries: [Entry], left_out: [Number]) -> Repair? {
+  last = entries.last() else return origin
+  before = try replay(guide, origin, entries[..entries.size - 1], left_out)
+  if last.taken_back is not none or any number in left_out { number == entries.size } {
+    return before
+  }
+
+  after_step(before, guide, last.step)
+}
+
 // Makes the repair what it would be had these steps never been reported, and returns the sets that
 // this puts back in the tray. `origin` is the repair as it was before the first of the entries.
 pub fn take_back(
   edit repair: Repair,
   guide: Guide,
-  take origin: Repair,
+  origin: Repair,
   entries: [Entry],
   numbers: [Number],
 ) -> List<Label> {
+  claim succeeds
+    == (old repair.status is :open
+      and (every number in numbers {
+        entries.get(number - 1) is some(entry) and entry.taken_back is none
+      })
+      and replay(guide, origin, entries, numbers) is not none)
+  claim if fails {
+    identical(repair, old repair)
+  } else {
+    replay(guide, origin, entries, numbers) is some(it) and repair.differs_only_in_trays(it)
+  }
+
+  // The step that's named is the first that would have been refused.
+  claim if fails Objection.step_depends(number, _) {
+    1 <= number <= entries.size
+      and replay(guide, origin, entries[..number - 1], numbers) is not none
+      and replay(guide, origin, entries[..number], numbers) is none
+  }
+
+  claim if succeeds and origin.follows(guide) { repair.follows(guide) }
+
+  // Screws that stay in the tray are still where their technician put them.
+  claim repair.trays.has_moved_nothing_since(old repair.trays)
+
   if repair.status is not :open { fail Objection.closed }
   for number in numbers {
     if number > entries.size { fail Objection.unknown_step(number) }
@@ -64,6 +113,9 @@ pub fn take_back(
 
   var replayed = origin
   for at, entry in entries {
+    invariant identical(replay(guide, origin, entries[..at], numbers), some(replayed))
+    invariant if origin.follows(guide) { replayed.follows(guide) }
+
     if entry.taken_back is none and not numbers.has(at + 1) {
       _ = replayed.apply(guide, entry.step) catch e { fail Objection.step_depends(at + 1, e) }
     }

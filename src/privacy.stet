@@ -4,6 +4,8 @@ import error
 import server/http { Response }
 import server/private_rows { Private }
 import ./access { Viewer }
+import ./history { Entry }
+import ./repair { Repair }
 import ./repair_routes { Correction, Details, HistoryPage }
 import ./replies { Paging }
 import ./state { Job, State }
@@ -52,6 +54,7 @@ pub fn others_repairs_change_no_reply(
   ask: Ask,
   other_key: (Text, Text),
   other_job: Private<Job>?,
+  other_origin: Private<Repair>?,
 ) -> ProofOnly<Bool> fails nothing {
   claim result
 
@@ -59,6 +62,37 @@ pub fn others_repairs_change_no_reply(
 
   before = outcome_of(state, viewer, id, ask)
   if other_job is some(job) { state.jobs.put(other_key, job) } else { state.jobs.remove(other_key) }
+  if other_origin is some(origin) {
+    state.origins.put(other_key, origin)
+  } else {
+    state.origins.remove(other_key)
+  }
+
+  after = outcome_of(state, viewer, id, ask)
+  proof_only(identical(before, after))
+}
+
+// Nor does a step in someone else's history. A proof can't follow the rows of a page, so for the
+// history's own route that's only tested.
+pub fn others_steps_change_no_reply(
+  edit state: State,
+  viewer: Viewer,
+  id: Str,
+  ask: Ask,
+  other_key: (Text, Text, Int),
+  other_step: Private<Entry>?,
+) -> ProofOnly<Bool> fails nothing {
+  claim result
+
+  if other_key.0 == viewer.technician() or ask is :show_history(_) { return proof_only(true) }
+
+  before = outcome_of(state, viewer, id, ask)
+  if other_step is some(step) {
+    state.steps.put(other_key, step)
+  } else {
+    state.steps.remove(other_key)
+  }
+
   after = outcome_of(state, viewer, id, ask)
   proof_only(identical(before, after))
 }

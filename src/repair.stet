@@ -207,6 +207,16 @@ pub fn Repair.apply(edit self, guide: Guide, step: Step) -> Place? {
   earlier_place else @place_for(step)
 }
 
+pub spec fn Repair.differs_only_in_trays(self, other: Repair) -> Bool {
+  // A new field won't compile until it's listed here.
+  Repair { status, targets, new_parts, appliance, checklist, trays: _ } = other
+  @status == status
+    and identical(@targets, targets)
+    and identical(@new_parts, new_parts)
+    and identical(@appliance, appliance)
+    and identical(@checklist, checklist)
+}
+
 // Becomes `corrected` in all but its compartments, where real screws lie. Returns the sets that
 // this puts back in the tray.
 pub fn Repair.correct_to(
@@ -214,6 +224,9 @@ pub fn Repair.correct_to(
   take corrected: Repair,
   reported: Map<Label, Place>,
 ) -> List<Label> {
+  claim @differs_only_in_trays(old corrected)
+  claim @trays.has_moved_nothing_since(old @trays)
+
   var trays = @trays
   returning = trays.hold_only(Set.of(corrected.trays.slots.keys()), reported)
   self = Repair { ..corrected, trays }

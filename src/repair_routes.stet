@@ -12,7 +12,7 @@ import ./history { Entry, Numbers, Objection, Reason, TakenBack }
 import ./refusal { Refusal }
 import ./repair { Repair, Status }
 import ./replies { Paging }
-import ./state { database, Job, Reference, State }
+import ./state { database, mark_taken_back, Job, Reference, State, Steps }
 import ./step { OnPart, Step }
 import ./tray { Place, TraySize }
 import ./views { Outlook, Progress }
@@ -128,7 +128,12 @@ fn show_history(caller: SignedIn<Text>, request: Request, id: Str, paging: Pagin
 
 pub fn history_page(state: State, viewer: Viewer, id: Str, paging: Paging) -> HistoryPage {
   _ = access.job(state, viewer, id)
-  oldest_first = state.steps.all().under(viewer.key(id))
+  page_of(state.steps, viewer, id, paging)
+}
+
+// This takes just its table, so that privacy.stet's proof can tell that it reads no other.
+fn page_of(steps: Steps, viewer: Viewer, id: Str, paging: Paging) -> HistoryPage {
+  oldest_first = steps.all().under(viewer.key(id))
   page = oldest_first.page(paging.from, paging.limit, ((_, _, number), stored) => {
     Numbered { number, entry: Flat(try access.read_row(viewer, stored)) }
   })
@@ -188,7 +193,7 @@ pub fn correct(
   now: Moment,
 ) -> Response {
   var job = access.job(state, viewer, id)
-  entries = access.entries(state, viewer, id)
+  entries = access.entries(state.steps, viewer, id)
   origin = access.origin(state, viewer, id) else job.repair
   returning = history.take_back(
     edit job.repair,
@@ -200,21 +205,17 @@ pub fn correct(
     return objected(e)
   }
 
-  for number in correction.take_back {
-    marked = Entry {
-      ..entries[number - 1],
-      taken_back: TakenBack { at: now, reason: correction.reason },
-    }
-
-    state.steps.put(viewer.step_key(id, number), Private(viewer.technician(), marked))
-  }
-
   returned = returning.map(((part, fastener)) => {
     place = job.repair.trays.place((part, fastener)) else panic("a returning set is in the tray")
     Returned { part, fastener, place }
   })
 
   state.jobs.put(viewer.key(id), Private(viewer.technician(), job))
+  mark_taken_back(edit state.steps, viewer, id, correction.take_back, TakenBack {
+    at: now,
+    reason: correction.reason,
+  })
+
   http.json_of(200, Corrected { returned })
 }
 

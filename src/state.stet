@@ -6,7 +6,7 @@ import server/store
 import ./access { Role, Viewer }
 import ./guide { Guide, Id }
 import ./guide_check
-import ./history { Entry }
+import ./history { Entry, Number, TakenBack }
 import ./repair { Repair }
 
 // The technician's own words for a job, such as a serial number or a work order.
@@ -14,6 +14,8 @@ pub type Reference = Text where it.size <= 200
 
 // A repair, and the guide that it follows.
 pub data Job { model: Id, revision: Int, reference: Reference, repair: Repair }
+
+pub type Steps = store.Table<(Text, Text, Int), Private<Entry>>
 
 pub data Invitation { made_at: Moment }
 
@@ -30,7 +32,7 @@ pub type State {
   pub jobs: store.Table<(Text, Text), Private<Job>> = store.Table(),
   // Each repair's history, by its key and the step's number. It's kept apart from the repair, so
   // that a step doesn't rewrite those before it.
-  pub steps: store.Table<(Text, Text, Int), Private<Entry>> = store.Table(),
+  pub steps: Steps = store.Table(),
   // Each repair as it was just before its step 1, which is where a correction's replay starts. That
   // covers its starting targets, and any work that was saved before there were histories.
   pub origins: store.Table<(Text, Text), Private<Repair>> = store.Table(),
@@ -74,12 +76,17 @@ spec fn State.has_sound_guides(self) -> Bool {
   }
 }
 
-// Each repair's guide is there, and its targets, ways in and counts are that guide's.
+// Each repair's guide is there, and its targets, ways in and counts are that guide's. So are its
+// origin's, and no origin is left over for a new repair to inherit.
 spec fn State.repairs_follow_guides(self) -> Bool {
   every key: (Text, Text) {
-    every reader: Reader {
+    (@origins.row(key) is none or @jobs.row(key) is not none) and every reader: Reader {
       if @jobs.row(key) is some(stored) and stored.read(reader) is some(job) {
-        @guides.row((job.model, job.revision)) is some(guide) and job.repair.follows(guide)
+        @guides.row((job.model, job.revision)) is some(guide)
+          and job.repair.follows(guide)
+          and if @origins.row(key) is some(row) and row.read(reader) is some(origin) {
+            origin.follows(guide)
+          }
       }
     }
   }
@@ -115,6 +122,34 @@ fn only_marks(viewer: Viewer, old_row: Private<Entry>, new_row: Private<Entry>) 
   access.read_row(viewer, old_row) is some(was)
     and access.read_row(viewer, new_row) is some(entry)
     and entry.only_marks(was)
+}
+
+spec fn has_only_marked(viewer: Viewer, before: Steps, after: Steps) -> Bool {
+  every key: (Text, Text, Int) {
+    identical(after.row(key), before.row(key))
+      or (key.0 == viewer.technician()
+        and before.row(key) is some(was)
+        and after.row(key) is some(row)
+        and only_marks(viewer, was, row))
+  }
+}
+
+// Each of the steps has to stand.
+pub fn mark_taken_back(
+  edit steps: Steps,
+  viewer: Viewer,
+  id: Str,
+  numbers: [Number],
+  taken_back: TakenBack,
+) {
+  claim has_only_marked(viewer, old steps, steps)
+
+  for number in numbers {
+    invariant has_only_marked(viewer, old steps, steps)
+
+    marked = access.entry(steps, viewer, id, number).marked(taken_back)
+    steps.put(viewer.step_key(id, number), Private(viewer.technician(), marked))
+  }
 }
 
 pub State is saved_state.Stored {

@@ -79,7 +79,19 @@ pub fn Trays.release(edit self, label: Label) {
 // Leaves just these sets in the trays, and returns those that had to be put back, in order of name.
 // `reported` has the last place that a step's reply gave for each set.
 pub fn Trays.hold_only(edit self, labels: Set<Label>, reported: Map<Label, Place>) -> List<Label> {
-  for label in @slots.keys() {
+  claim every label: Label { @slots.has(label) == labels.has(label) }
+  claim every label: Label {
+    result.has(label) == (labels.has(label) and not (old @slots).has(label))
+  }
+
+  claim @has_moved_nothing_since(old self)
+
+  present = @slots.keys()
+  for at, label in present {
+    invariant every held, _ in @slots { (old @slots).has(held) }
+    invariant every held, slot in old @slots { not labels.has(held) or @slots.get(held) == slot }
+    invariant every done in present[..at] { labels.has(done) or not @slots.has(done) }
+
     if not labels.has(label) and @place(label) is some(place) {
       @vacated[label] = place
       @release(label)
@@ -88,16 +100,32 @@ pub fn Trays.hold_only(edit self, labels: Set<Label>, reported: Map<Label, Place
 
   // It takes two rounds, or one set could be given the compartment that a later one last had.
   returning = labels.keys().filter(label => not @slots.has(label)).sorted()
+  prove every label in labels { @slots.has(label) or returning.has(label) }
   for label in returning {
+    invariant every held, _ in @slots { labels.has(held) }
+    invariant every held, slot in old @slots { not labels.has(held) or @slots.get(held) == slot }
+
     last = @vacated.get(label) else reported.get(label) else panic("a returning set has left")
     @hold_if_empty(label, last)
   }
 
-  for label in returning { @hold(label) }
+  for at, label in returning {
+    invariant every held, _ in @slots { labels.has(held) }
+    invariant every held, slot in old @slots { not labels.has(held) or @slots.get(held) == slot }
+    invariant every done in returning[..at] { @slots.has(done) }
+
+    @hold(label)
+  }
+
   returning
 }
 
 fn Trays.hold_if_empty(edit self, label: Label, place: Place) {
+  claim every held, slot in old @slots { @slots.get(held) == slot }
+  claim every other: Label {
+    other == label or @slots.get(other) == (old @slots).get(other)
+  }
+
   slot = (place.tray - 1) * @size + place.compartment - 1
   if @contents[slot] is none and not @slots.has(label) {
     @contents[slot] = label

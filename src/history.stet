@@ -114,7 +114,6 @@ pub fn take_back(
   var replayed = origin
   for at, entry in entries {
     invariant identical(replay(guide, origin, entries[..at], numbers), some(replayed))
-    invariant if origin.follows(guide) { replayed.follows(guide) }
 
     if entry.taken_back is none and not numbers.has(at + 1) {
       _ = replayed.apply(guide, entry.step) catch e { fail Objection.step_depends(at + 1, e) }

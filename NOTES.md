@@ -1,7 +1,7 @@
 # Notes
 
 ## Open questions about the spec
-None.
+- **Should a history have a limit?** The ticket gives none, so there's none. But a write gets about a second, and then 422. So a repair of over some 200,000 steps can only be deleted with its account, and one of about a million can't be corrected. Nor can one that refits parts a few hundred times while targets wait deep in a 1 MiB tangle of a guide, since each such refit takes milliseconds to check.
 
 ## Rules that must always hold
 These speak of the steps that stand, which are those that I haven't taken back.
@@ -33,7 +33,7 @@ These speak of the steps that stand, which are those that I haven't taken back.
 - A set that a correction returns to the tray gets the compartment that it last had, if that's empty. That's where it last really lay, even if a correction or a step that was since taken back put it there.
 - A step's `place` in the history is the one that its reply gave, wherever the set is now.
 - A repair that was saved before there were histories starts with an empty one, and its earlier work can't be taken back.
-- A history may be any length. It outlasts its repair's closing, and is deleted with the repair or the account.
+- A history outlasts its repair's closing, and is deleted with the repair or the account.
 - A plan drills out as few seized fasteners as it can, and then takes the fewest `minutes`. So it goes a long way round before it drills.
 - The search stops early if there are too many choices of way, as on a very tangled guide, or with some two dozen targets that each have two ways in. The plan is still safe and complete, but may drill or take more than it has to. That's acceptable so long as it says so, by `"is_best": false`.
 - Reassembly is planned in the reverse of the order in which work began.

@@ -1,6 +1,6 @@
 # Apart and Together Again
 
-An HTTP service that guides a technician into an appliance and back out. From the maker's guide, it plans what must come off to reach the bad parts, gives each set of screws a tray compartment, and replans when a screw seizes or the targets change. It then leads the reassembly, and lists the replacements and final tests.
+An HTTP service that guides a technician into an appliance and back out. From the maker's guide, it plans what must come off to reach the bad parts, gives each set of screws a tray compartment, and replans when a screw seizes or the targets change. It then leads the reassembly, and lists the replacements and final tests. It keeps each repair's history, and a step that was reported by mistake can be taken back.
 
 ## Run it
 
@@ -28,6 +28,10 @@ curl -s $repair/steps -H "$ann" --json '{"action":"remove","part":"lid"}'
 # A screw seizes. The plan now goes in by the front, which adds a door boot and its test.
 curl -s $repair/steps -H "$ann" --json '{"action":"seize","part":"rear-panel","fastener":"screws","count":1}'
 curl -s $repair/plan -H "$ann"
+
+# That was a wrong tap. She finds its number and takes it back, and the plan goes by the rear again.
+curl -s $repair/history -H "$ann"
+curl -s $repair/corrections -H "$ann" --json '{"take_back":[3],"reason":"Wrong tap"}'
 ```
 
 Only invited people can join, so invite those you trust. An invited member can still fill the store, after which no technician can record a step (507).
@@ -47,7 +51,9 @@ Only invited people can join, so invite those you trust. An invited member can s
 | `GET /repairs` | a member | Lists their own, newest first |
 | `GET /repairs/:id` | its technician | Shows the targets, the parts that are off, and where each fastener is |
 | `GET /repairs/:id/plan` | its technician | Gives the `steps` from here to the end, the `replacements` and the `tests` |
-| `POST /repairs/:id/steps` | its technician | Records a step, and returns its tray `place` if it has one |
+| `POST /repairs/:id/steps` | its technician | Records a step, and returns its `number`, and its tray `place` if it has one |
+| `GET /repairs/:id/history` | its technician | Lists the `steps`, oldest first. Each has its `number`, the `step`, any `place`, and `at`. One that was taken back also has `taken_back`, with an `at` and a `reason` |
+| `POST /repairs/:id/corrections` | its technician | Takes back the 1 to 50 steps in `take_back`, for a `reason` of 1 to 200 bytes. `returned` lists the `part`, `fastener` and `place` of each set that's back in the tray |
 | `DELETE /repairs/:id` | its technician | Deletes a repair that's finished or abandoned |
 | `GET /healthz` | anyone | Says that the server is up |
 
@@ -69,9 +75,20 @@ A list takes `?limit=`, and `?from=` with the last page's `next`. A step that br
 | `pass_test`, `fail_test` | `test` | The outcome of a final test |
 | `finish`, `abandon` | | Closes the repair |
 
+**A correction** makes the repair what it would be had only the other steps, which *stand*, been reported. Only its compartments may differ. Sets that stay in the tray don't move, and one that returns gets the compartment that it last had, or else the first empty one. A correction that's refused changes nothing, and gets 409 with the first of these that applies:
+
+| `error` | Meaning |
+|-|-|
+| `closed` | The repair is finished or abandoned |
+| `unknown_step` | A number isn't in the history |
+| `already_taken_back` | A step doesn't stand |
+| `step_depends` | A step that still stands would have been refused. `number` is the first, and `message` says why |
+
+A correction replays the history, which takes about 70 ms for the 17,050 steps of the longest plan. A write that needs over a second gets 422 and changes nothing. NOTES.md says when that happens.
+
 ## What's proved, and what's tested
 
-Proved, for any guide and any sequence of steps:
+Proved, for any guide and any sequence of steps that stand:
 - A part counts as off, or as back on, only by a step that reports that of that part.
 - A part comes off only when one of its ways in is clear, and as many of its fasteners are out as the guide lists. In an open repair, such a part is never refused.
 - While a part is off or lacks a fastener, the way by which it was reached stays clear. A part doesn't go back while it's a target or has a broken seal.
@@ -84,16 +101,22 @@ Proved, for any guide and any sequence of steps:
 - A plan never shows a test as passed if one of its steps runs that test.
 - A refused step changes nothing.
 
+Proved of a correction, given the repair's history and how it was before step 1:
+- It succeeds just when the repair is open, each of its steps stands, and the rules allow each of the remaining steps in its turn. Otherwise the repair is unchanged, and `step_depends` names the first step that they'd refuse.
+- Apart from its compartments, the repair is then exactly what the remaining steps make it.
+- It never moves a set that stays in the tray. Afterward, each loose set has a compartment to itself, and no other set has one.
+
 Proved of the stored data, trusting the library's sign-in and store:
 - A join succeeds only by using up an invitation, and no other route signs anyone up with a password. An invitation can be used just when it's on file and at most seven days old, and that takes it off file.
 - No route changes a published guide, or saves one that uses a name it doesn't define or has a part that can't be reached.
 - A repair begins on its model's latest guide, keeps that model and revision, and isn't edited once it's closed. Its targets, ways in and counts are always that guide's.
-- No route reads or changes a repair for anyone but its technician. The replies to the four routes under `/repairs/:id`, including their refusals, don't depend on anyone else's repairs.
+- No route deletes a step while its repair exists, or edits one except to mark it as taken back, once.
+- No route reads or changes a repair or its history for anyone but its technician. The replies to the six routes under `/repairs/:id`, including their refusals, don't depend on anyone else's repairs. Nor do they depend on anyone else's history, though for `GET /repairs/:id/history` that's only tested.
 
 Where those proofs stop:
 - They're about calls that return, so they don't rule out a panic, which ends its request with a 500.
 - That guides are sound and that repairs follow them is proved from an empty store, and isn't checked as the server runs.
-- They don't show that a route saves each step that it accepts, and nothing else. That's only tested.
+- They don't show that a route saves and numbers each step that it accepts, and nothing else, or that a correction is given the right history and marks the right steps. That's only tested, and so is that a repair still matches its standing steps as more are reported after a correction.
 - They don't show that a join looks up the code that was sent, at the right time, or that a join which fails leaves no account and keeps its code. That's only tested.
 - The proof about replies trusts each handler to pass on its real caller, and says nothing of timing.
 
@@ -102,8 +125,10 @@ Checked on every call: each plan is rehearsed to a finished repair under those r
 Only tested:
 - That there's always a plan, and that it drills least and is then the quickest. It's compared with trying every set of parts, on six-part guides that are untouched, half open or have seized screws.
 - That every other step that the rules allow is taken, that the counts and compartments that are shown are the real ones, and that the lists of replacements and tests are otherwise right. Random repairs are compared with an observer that was written from the spec.
+- Which compartment a returning set gets, and which error comes first. Random corrections are compared with an observer who sees only the steps that stand.
+- That a history is deleted with its repair or account, and that a repair which was saved without one goes on working.
 - That a guide with no flaw is accepted.
 - That the list of repairs gives nothing away about anyone else's.
 - That a refused code gives away no name, and that no code is logged or saved.
 - That the plan gives a part's instructions before any work on it.
-- The HTTP replies and the plan's wording, and what survives crashes, retries, and simultaneous steps or joins.
+- The HTTP replies and the plan's wording, and what survives crashes, retries, and simultaneous steps, corrections or joins.

@@ -1,7 +1,7 @@
 # Notes
 
 ## Open questions about the spec
-- **Should a history have a limit?** The ticket gives none, so there's none. But a write gets about a second, and then 422. So a repair of over some 200,000 steps can only be deleted with its account, and one of about a million can't be corrected. Nor can one that refits parts a few hundred times while targets wait deep in a 1 MiB tangle of a guide, since each such refit takes milliseconds to check.
+- **What should happen when my marks leave no way to a target?** That's so if I mark the washer's rear panel and the heater is bad, or if I mark the target itself. The ticket says that the plan leaves a marked part on, but rule 6 says that it always leads to a finished repair. So the mark or the new target is accepted, and the plan begins with an `allow_off` for each marked part that has to come off, as few as it can. Refusing the step would have kept me from reporting a bad part.
 
 ## Rules that must always hold
 These speak of the steps that stand, which are those that I haven't taken back.
@@ -18,6 +18,8 @@ These speak of the steps that stand, which are those that I haven't taken back.
 10. Apart from its compartments, my repair is always exactly what its standing steps make it, and the rules allow each of those steps in its turn.
 11. A correction never moves screws that stay in my tray, and never puts two sets in one compartment.
 12. My history never loses or rewrites a step. It only marks one as taken back.
+13. Marking a part to be left on, or lifting its mark, moves no screw and changes no target, seal or test outcome.
+14. My plan never loosens a part or takes it off while it's marked. It asks me to lift a mark only if there's no way to finish with all my marked parts left on.
 
 ## Other rules
 - A part with several ways in is covered along the way by which the work on it began, or the first in its guide if several were clear. That way stays open until the part is back and fastened, even if another has been opened since.
@@ -34,8 +36,10 @@ These speak of the steps that stand, which are those that I haven't taken back.
 - A step's `place` in the history is the one that its reply gave, wherever the set is now.
 - A repair that was saved before there were histories starts with an empty one, and its earlier work can't be taken back.
 - A history outlasts its repair's closing, and is deleted with the repair or the account.
-- A plan drills out as few seized fasteners as it can, and then takes the fewest `minutes`. So it goes a long way round before it drills.
-- The search stops early if there are too many choices of way, as on a very tangled guide, or with some two dozen targets that each have two ways in. The plan is still safe and complete, but may drill or take more than it has to. That's acceptable so long as it says so, by `"is_best": false`.
+- A plan lifts as few marks as it can, then drills out as few seized fasteners, and then takes the fewest `minutes`. So it goes a long way round before it drills, and drills before it lifts a mark.
+- The search stops early if there are too many choices of way, as on a very tangled guide, or with some two dozen targets that each have two ways in. The plan is still safe and complete, but may drill or take more than it has to. If some mark has to be lifted, it may also lift more than it has to. That's acceptable so long as it says so, by `"is_best": false`.
+- A part that's marked again keeps its place in `left_on`, unless its mark was lifted in between. Marks stay when a part is replaced or the repair is closed.
+- An `allow_off` of a part that the guide doesn't have gets 409 `not_left_on`, like that of any other that isn't marked.
 - Reassembly is planned in the reverse of the order in which work began.
 - A seized fastener that never came out may stay in a finished repair, whose counts still show it.
 - A set of fasteners gets the first empty compartment. When a tray is full, the next tray is used.

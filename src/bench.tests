@@ -15,6 +15,7 @@ data Observer {
   guide: Guide,
   off: Set<Id> = Set(),
   bad: Set<Id> = Set(),
+  marked: List<Id> = [],
   empty_holes: Map<(Id, Id), Int> = Map(),
   seized: Map<(Id, Id), Int> = Map(),
   counted_back: Map<(Id, Id), Int> = Map(),
@@ -96,8 +97,9 @@ fn Observer.can_work_on(self, id: Id) -> Bool { not @off.has(id) and @in_reach()
 // Whether the step has to be taken. Any other has to be refused.
 fn Observer.allows(self, step: Step) -> Bool {
   match step {
-    :add_target(_) | :abandon => true
+    :add_target(_) | :leave_on(_) | :abandon => true
     :drop_target(on) => @bad.has(on.part)
+    :allow_off(on) => @marked.has(on.part)
     :unfasten(on) | :seize(on) => {
       count = @guide.parts[on.part].fasteners[on.fastener].count
       on.count <= count - @holes(on.part, on.fastener) - @stuck(on) and @can_work_on(on.part)
@@ -166,6 +168,8 @@ fn Observer.watch(edit self, step: Step, place: Place?) {
   match step {
     :add_target(on) => @bad.add(on.part)
     :drop_target(on) => @bad.swap_remove(on.part)
+    :leave_on(on) => if not @marked.has(on.part) { @marked.push(on.part) }
+    :allow_off(on) => _ = @marked.remove(@marked.find(on.part) else panic("it isn't marked"))
     :replace(on) => {
       @bad.swap_remove(on.part)
       @tests.extend(@guide.parts[on.part].tests)
@@ -235,7 +239,9 @@ fn Observer.watch(edit self, step: Step, place: Place?) {
 fn stray_steps(guide: Guide) -> List<Step> {
   var lines: List<Text> = ["finish"]
   for id, part in guide.parts {
-    for action in ["add_target", "drop_target", "remove", "replace", "refit"] {
+    for action in [
+      "add_target", "drop_target", "leave_on", "allow_off", "remove", "replace", "refit",
+    ] {
       lines.push("{action} {id}")
     }
 
@@ -270,7 +276,7 @@ fn part_worked_on(step: Step) -> Id? {
     :unfasten(on) | :drill_out(on) | :free(on) | :fasten(on) | :fasten_new(on) => on.part
     :remove(on) | :replace(on) | :refit(on) => on.part
     :add_target(_) | :drop_target(_) | :seize(_) | :lose(_) | :fit_seal(_) => none
-    :pass_test(_) | :fail_test(_) | :finish | :abandon => none
+    :leave_on(_) | :allow_off(_) | :pass_test(_) | :fail_test(_) | :finish | :abandon => none
   }
 }
 
@@ -306,6 +312,7 @@ fn expect_outcomes_if_abandoned(take repair: Repair, now: Observer) {
 fn expect_true_progress(repair: Repair, observer: Observer) {
   shown = views.progress(observer.guide, repair)
   expect Set.of(shown.targets) == observer.bad and Set.of(shown.parts_off) == observer.off
+  expect shown.left_on == observer.marked
   expect Set.of(shown.seals_to_replace) == observer.torn
   expect Set.of(shown.tests.keys()) == observer.tests
   expect shown.tests.all((test, outcome) => (outcome is :passed) == observer.passed.has(test))

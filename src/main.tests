@@ -795,6 +795,66 @@ test "whatever fails, a correction is saved whole or not at all, and a retry cou
   })
 }
 
+test "a part can be marked twice, and one step lifts its mark" with scenarios {
+  with_server(() => {
+    ann = sign_up("ann")
+    path = start_repair(ann)
+    first_plan = ann.get("{path}/plan").body
+    expect ann.get(path).json_at("left_on") == "[]"
+    for number in 1..=2 {
+      expect report(ann, path, "leave_on rear-panel").int_at("number") == number
+    }
+
+    expect ann.get(path).json_at("left_on") == `["rear-panel"]`
+    expect report(ann, path, "allow_off rear-panel").int_at("number") == 3
+    expect ann.get(path).json_at("left_on") == "[]" and ann.get("{path}/plan").body == first_plan
+
+    again = report(ann, path, "allow_off rear-panel")
+    expect again.status() == 409 and again.text_at("error") == "not_left_on"
+    unknown = report(ann, path, "leave_on drum")
+    expect unknown.status() == 400 and unknown.text_at("error") == "unknown_part"
+
+    listed = ann.get("{path}/history")
+    expect listed.int_at("steps.size") == 3
+    expect listed.json_at("steps.0.step") == `{"action":"leave_on","part":"rear-panel"}`
+    expect listed.json_at("steps.2.step") == `{"action":"allow_off","part":"rear-panel"}`
+  })
+}
+
+test "marking parts leaves the tests passed" with scenarios {
+  with_server(() => {
+    ann = sign_up("ann")
+    path = start_repair(ann, target: "heater")
+    plan = ann.get("{path}/plan")
+    for at in 0..plan.int_at("steps.size") - 1 {
+      expect ann.post("{path}/steps", plan.json_at("steps.{at}.step")).status() == 200
+    }
+
+    _ = report(ann, path, "leave_on front-panel, leave_on door")
+    expect ann.get(path).json_at("left_on") == `["front-panel","door"]`
+    expect ann.get(path).json_at("tests") == `{"leak":"passed","insulation":"passed"}`
+    expect planned_tests(ann, path) == "leak passed, insulation passed"
+    expect ann.get("{path}/plan").int_at("steps.size") == 1
+    expect ann.get("{path}/plan").text_at("steps.0.step.action") == "finish"
+
+    late = report(ann, path, "finish, allow_off door")
+    expect late.status() == 409 and late.text_at("error") == "closed"
+  })
+}
+
+test "of two steps that lift one mark at once, only one is taken, and no other mark is lost"
+    with scenarios {
+  with_server(() => {
+    ann = sign_up("ann")
+    path = start_repair(ann)
+    _ = report(ann, path, "leave_on door")
+    rivals = ["allow_off door", "allow_off door", "leave_on heater"]
+    statuses =
+      simulate(only: [], () => tasks.map_index(3, i => report(ann, path, rivals[i]).status()))
+    expect statuses.sorted() == [200, 200, 409] and ann.get(path).json_at("left_on") == `["heater"]`
+  })
+}
+
 // A plan shows only a guide's words, so for a leak of one to be noticed, they name the customer.
 fn start_own_model(technician: TestClient) -> Text {
   model = "wm-{technician.name.size}{technician.name.bytes.sum(byte => Int(byte))}"
@@ -810,7 +870,8 @@ const each_kind_of_step = """
   unfasten lid screws 1, remove lid, replace lid, unfasten rear-panel screws 4, remove rear-panel,
   unfasten heater nut 1, remove heater, lose heater nut 1, fit_seal heater-gasket, refit heater,
   fasten_new heater nut 1, refit rear-panel, fasten rear-panel screws 4, refit lid,
-  fasten lid screws 1, fasten_new lid screws 1, fail_test leak, pass_test leak, finish
+  fasten lid screws 1, fasten_new lid screws 1, fail_test leak, pass_test leak,
+  leave_on door, allow_off door, finish
   """
 
 test "each kind of step is refused to others, just when its technician could take it"

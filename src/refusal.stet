@@ -14,6 +14,7 @@ pub type Refusal =
   | seal_not_disturbed(Id)
   | test_not_required(Id)
   | not_a_target(Id)
+  | not_left_on(Id)
   | not_replaced(Id)
   | needs_seal(Id)
   | needs_test(Id)
@@ -34,6 +35,7 @@ pub fn Refusal.explain(self) -> (Text, Text) {
     :seal_not_disturbed(seal) => ("seal_not_disturbed", "{seal} doesn't need replacing.")
     :test_not_required(test) => ("test_not_required", "{test} isn't one of this repair's tests.")
     :not_a_target(part) => ("not_a_target", "{part} isn't a target.")
+    :not_left_on(part) => ("not_left_on", "{part} isn't marked to be left on.")
     :not_replaced(part) => ("not_replaced", "Replace {part} first, or drop it as a target.")
     :needs_seal(seal) => ("needs_seal", "Fit a new {seal} first.")
     :needs_test(test) => ("needs_test", "The test {test} hasn't passed.")

@@ -18,6 +18,7 @@ pub type Repair {
   pub readonly appliance: Appliance = Appliance(),
   pub readonly checklist: Checklist = Checklist(),
   pub readonly trays: Trays,
+  pub readonly left_on: List<Id> = [],  // The marked parts, oldest mark first. They may be off.
 }
   // A set of fasteners has a compartment exactly while some of it is loose.
   claim every (part, fastener), _ in @trays.slots {
@@ -187,6 +188,8 @@ pub fn Repair.apply(edit self, guide: Guide, step: Step) -> Place? {
   match step {
     :add_target(on) => @add_target(guide, on.part)
     :drop_target(on) => @drop_target(on.part)
+    :leave_on(on) => @leave_on(guide, on.part)
+    :allow_off(on) => @allow_off(on.part)
     :unfasten(on) => @move_fasteners(guide, :unfasten, on)
     :seize(on) => @move_fasteners(guide, :seize, on)
     :free(on) => @move_fasteners(guide, :free, on)
@@ -209,12 +212,13 @@ pub fn Repair.apply(edit self, guide: Guide, step: Step) -> Place? {
 
 pub spec fn Repair.differs_only_in_trays(self, other: Repair) -> Bool {
   // A new field won't compile until it's listed here.
-  Repair { status, targets, new_parts, appliance, checklist, trays: _ } = other
+  Repair { status, targets, new_parts, appliance, checklist, trays: _, left_on } = other
   @status == status
     and identical(@targets, targets)
     and identical(@new_parts, new_parts)
     and identical(@appliance, appliance)
     and identical(@checklist, checklist)
+    and identical(@left_on, left_on)
 }
 
 // Becomes `corrected` in all but its compartments, where real screws lie. Returns the sets that
@@ -251,6 +255,16 @@ fn Repair.drop_target(edit self, id: Id) {
 
   if not @targets.has(id) { fail Refusal.not_a_target(id) }
   @targets.retain(target => target != id)
+}
+
+fn Repair.leave_on(edit self, guide: Guide, id: Id) {
+  _ = find_part(guide, id)
+  @left_on.push_unique(id)
+}
+
+fn Repair.allow_off(edit self, id: Id) {
+  if not @left_on.has(id) { fail Refusal.not_left_on(id) }
+  @left_on.retain(marked => marked != id)
 }
 
 fn Repair.move_fasteners(edit self, guide: Guide, move: Move, on: OnFasteners) {

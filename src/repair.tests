@@ -46,6 +46,14 @@ test "reusable fasteners keep a compartment until the last one leaves it" {
   expect run(rebuilt()).trays.slots.is_empty()
 }
 
+test "marks are kept in the order in which they were set, whatever happens to their parts" {
+  both = "leave_on pump, leave_on lid"
+  expect run("{both}, leave_on pump, {rebuilt()}").left_on == ["pump", "lid"]
+  expect run("{both}, allow_off pump, leave_on pump").left_on == ["lid", "pump"]
+  expect run("{both}, leave_on door, allow_off pump, finish").left_on == ["lid", "door"]
+  expect run("allow_off drum") fails :not_left_on("drum")
+}
+
 test "a closed repair takes no more steps" {
   expect run("finish, add_target pump") fails :closed
   expect run("{lid_off}, abandon, {lid_on}") fails :closed

@@ -7,6 +7,8 @@ import ./tray { Label }
 pub type Step =
   | add_target(OnPart)
   | drop_target(OnPart)
+  | leave_on(OnPart)  // Marks a part for the plan to go round.
+  | allow_off(OnPart)
   | unfasten(OnFasteners)
   | seize(OnFasteners)
   | free(OnFasteners)

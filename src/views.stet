@@ -12,6 +12,7 @@ import ./wording
 // How things stand.
 pub data Progress {
   targets: List<Id>,
+  left_on: List<Id>,
   parts_off: List<Id>,
   fasteners: List<FastenerCount>,
   seals_to_replace: List<Id>,
@@ -36,6 +37,7 @@ pub data FastenerCount {
 pub fn progress(guide: Guide, repair: Repair) -> Progress {
   Progress {
     targets: repair.targets,
+    left_on: repair.left_on,
     parts_off: repair.appliance.way_back().filter(part => repair.appliance.is_off(part)).reversed(),
     fasteners: fastener_counts(guide, repair),
     seals_to_replace: repair.checklist.broken_seals.keys(),

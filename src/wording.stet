@@ -43,8 +43,15 @@ fn instruction(guide: Guide, step: Step, place: Place?) -> Text {
     :fasten_new(on) => "Fasten {on.part} with the new {counted(guide, on)}."
     :pass_test(on) => "Run the {on.test} test. {guide.tests[on.test]}".trim()
     :finish => "Finish the repair."
-    :add_target(_) | :drop_target(_) | :seize(_) | :free(_) | :lose(_) | :fail_test(_) | :abandon =>
-      panic("a plan never asks for this step")
+    :leave_on(_)
+      | :allow_off(_)
+      | :add_target(_)
+      | :drop_target(_)
+      | :seize(_)
+      | :free(_)
+      | :lose(_)
+      | :fail_test(_)
+      | :abandon => panic("a plan never asks for this step")
   }
 }
 

@@ -280,11 +280,30 @@ fn part_worked_on(step: Step) -> Id? {
   }
 }
 
+// Whether every bad part can come off, by any way however long, with the marked parts left on.
+fn Observer.can_keep_marks(self) -> Bool {
+  var found = copy @off
+  for _ in @guide.parts.keys() {
+    for id, part in @guide.parts {
+      if @marked.has(id) { continue }
+      if part.ways.any(way => way.blocked_by.all(it => found.has(it))) { found.add(id) }
+    }
+  }
+
+  found.has_all(@bad)
+}
+
 fn expect_plan_to_finish(repair: Repair, now: Observer) {
   shown = views.outlook(now.guide, repair)
   expect_timely_instructions(now.guide, shown.steps)
   var end = copy now
-  for planned in shown.steps { end.watch(planned.step, planned.place) }
+  for planned in shown.steps {
+    if planned.step is :unfasten(on) | :drill_out(on) { expect not end.marked.has(on.part) }
+    if planned.step is :remove(on) { expect not end.marked.has(on.part) }
+    end.watch(planned.step, planned.place)
+  }
+
+  expect (end.marked == now.marked) == now.can_keep_marks()
   expect shown.steps.last()?.step == Step.finish
 
   expect shown.replacements.size == end.spoiled.size

@@ -9,6 +9,7 @@ import server/scenarios {
 }
 import server/two_worlds
 import ./samples { Few, lid_off, rear_off, steps, washer_json }
+import ./step { Step }
 
 const admin_settings: List<Text> = ["ADMIN_NAME=boss", "ADMIN_PASSWORD=boss password"]
 
@@ -792,6 +793,129 @@ test "whatever fails, a correction is saved whole or not at all, and a retry cou
     }
 
     expect ann.get(path).int_at("fasteners.0.in_tray") == 2
+  })
+}
+
+// The plan's steps whose JSON contains this text.
+fn planned_steps(technician: TestClient, path: Str, text: Str) -> List<Step> {
+  plan = technician.get("{path}/plan")
+  List
+    .filled_by(plan.int_at("steps.size"), at => plan.json_at("steps.{at}.step"))
+    .filter(step => step.contains(text))
+    .map(step => json.try_decode<Step>(step) else panic("a bad step"))
+}
+
+fn takes_off(technician: TestClient, path: Str, parts: Str) -> Bool {
+  removals = parts.words().map(part => "remove {part}")
+  planned_steps(technician, path, `"remove"`) == steps(removals.join(","))
+}
+
+// Sends back each plan's first step, for as many steps as the first plan has.
+fn follow_plan(technician: TestClient, path: Str) {
+  for _ in 0..technician.get("{path}/plan").int_at("steps.size") {
+    next = technician.get("{path}/plan").json_at("steps.0.step")
+    expect technician.post("{path}/steps", next).status() == 200
+  }
+
+  expect technician.get(path).text_at("status") == "finished"
+}
+
+test "the plan goes by the front if the rear panel is to be left on" with scenarios {
+  with_server(() => {
+    ann = sign_up("ann")
+    path = start_repair(ann)
+    expect ann.post("{path}/steps", `{"action": "leave_on", "part": "rear-panel"}`).body
+      == `{"number":1,"status":"open"}`
+    expect ann.get(path).json_at("left_on") == `["rear-panel"]`
+
+    plan = ann.get("{path}/plan")
+    expect takes_off(ann, path, "lid door front-panel pump")
+    expect plan.json_at("replacements").contains("BOOT-4")
+    expect plan.json_at("tests").contains("door-leak")
+    expect plan.json_at("is_best") == "true" and not plan.contains("rear-panel")
+    follow_plan(ann, path)
+  })
+}
+
+test "the plan drills sooner than take off a marked part" with scenarios {
+  with_server(() => {
+    ann = sign_up("ann")
+    path = start_repair(ann)
+    _ = report(ann, path, "{lid_off}, seize rear-panel screws 1")
+    expect takes_off(ann, path, "door front-panel pump")
+
+    _ = report(ann, path, "leave_on door")
+    expect planned_steps(ann, path, "")[..2]
+      == steps("unfasten rear-panel screws 3, drill_out rear-panel screws 1")
+    expect takes_off(ann, path, "rear-panel pump")
+    needed = ann.get("{path}/plan").json_at("replacements")
+    expect needed.contains(`"T20-12","needed":1,`) and not needed.contains("BOOT-4")
+  })
+}
+
+// The compartment that the plan gives for this step.
+fn planned_compartment(technician: TestClient, path: Str, words: Str) -> Int {
+  at = planned_steps(technician, path, "").find(steps(words)[0]) else panic("it isn't planned")
+  technician.get("{path}/plan").int_at("steps.{at}.place.compartment")
+}
+
+test "a marked part's loose screws go back before it's covered" with scenarios {
+  with_server(() => {
+    ann = sign_up("ann")
+    path = start_repair(ann)
+    _ = report(ann, path, "{lid_off}, unfasten rear-panel screws 2, leave_on rear-panel")
+    expect takes_off(ann, path, "door front-panel pump")
+    expect planned_steps(ann, path, "rear-panel") == steps("fasten rear-panel screws 2")
+    expect planned_compartment(ann, path, "fasten rear-panel screws 2") == 2
+
+    in_order = steps("fasten rear-panel screws 2, refit lid")
+    expect planned_steps(ann, path, "").filter(step => in_order.has(step)) == in_order
+  })
+}
+
+test "a mark outlasts a restart, and can be taken back like any step" with scenarios {
+  with_server(() => {
+    ann = sign_up("ann")
+    path = start_repair(ann)
+    _ = report(ann, path, "leave_on rear-panel, {lid_off}")
+    power_loss()
+    start([])
+    expect takes_off(ann, path, "door front-panel pump")
+
+    expect take_back(ann, path, [1]).body == `{"returned":[]}`
+    expect ann.get(path).json_at("left_on") == "[]" and takes_off(ann, path, "rear-panel pump")
+    expect report(ann, path, "leave_on door, allow_off door").int_at("number") == 5
+    expect correct(ann, path, [4]) == "step_depends 5"
+    expect correct(ann, path, [5]) == "returned" and ann.get(path).json_at("left_on") == `["door"]`
+  })
+}
+
+test "a marked part that's taken off anyway keeps its mark, and goes back" with scenarios {
+  with_server(() => {
+    ann = sign_up("ann")
+    path = start_repair(ann)
+    expect report(ann, path, "leave_on rear-panel, {lid_off}, {rear_off}").int_at("number") == 5
+    expect ann.get(path).json_at("left_on") == `["rear-panel"]`
+    expect takes_off(ann, path, "pump")
+    expect planned_steps(ann, path, "rear-panel")
+      == steps("refit rear-panel, fasten rear-panel screws 4")
+    expect planned_compartment(ann, path, "fasten rear-panel screws 4") == 2
+  })
+}
+
+test "a second bad part that's only behind a marked one still gets a plan, which says why"
+    with scenarios {
+  with_server(() => {
+    ann = sign_up("ann")
+    path = start_repair(ann)
+    expect report(ann, path, "leave_on rear-panel, leave_on door, drop_target pump").status() == 200
+    expect report(ann, path, "add_target heater").status() == 200
+    expect ann.get("{path}/plan").text_at("steps.0.text")
+      == "The repair can't be finished with every marked part on. Allow rear-panel off."
+    expect ann.get(path).json_at("left_on") == `["rear-panel","door"]`
+
+    follow_plan(ann, path)
+    expect ann.get(path).json_at("left_on") == `["door"]`
   })
 }
 

@@ -22,8 +22,14 @@ pub fn Plan.new(guide: Guide, repair: Repair) -> Plan {
 
   if repair.status is not :open { return Plan { end: repair, is_best: true } }
 
-  route = search.best_route(guide, repair.appliance, repair.targets)
+  route = search.best_route(guide, repair.appliance, repair.targets, repair.left_on)
   var plan = Plan { end: repair, is_best: route.is_best }
+
+  // The route has a marked part only if there's no way round. That's said before any work begins.
+  for part in route.parts {
+    if repair.left_on.has(part) { plan.add(guide, :allow_off(OnPart { part })) }
+  }
+
   for part in route.parts { plan.take_off(guide, part) }
   for part in repair.targets { plan.add(guide, :replace(OnPart { part })) }
   for part in plan.end.appliance.way_back() { plan.put_back(guide, part) }

@@ -38,6 +38,23 @@ test "a bad part that's found on the way back reopens only what has been closed"
     == steps("unfasten rear-panel screws 1, remove rear-panel, unfasten heater nut 1")
 }
 
+test "if its marks leave no way in, a plan begins by lifting just those that it has to" {
+  for (target, marks, lifted) in [
+    ("heater", "leave_on door, leave_on rear-panel", "allow_off rear-panel"),
+    ("pump", "leave_on pump", "allow_off pump"),
+    ("pump", "leave_on door, leave_on front-panel, leave_on rear-panel", "allow_off rear-panel"),
+    ("heater", "leave_on heater, leave_on lid", "allow_off lid, allow_off heater"),
+  ] {
+    expect planned("add_target {target}, {marks}") == steps(lifted) + planned("add_target {target}")
+    expect planned("{marks}, add_target {target}") == planned("add_target {target}, {marks}")
+  }
+}
+
+test "a mark on a part that's already off changes no plan, even if it's the target" {
+  pump_out = "add_target pump, {lid_off}, {rear_off}, {pump_off}"
+  expect planned("{pump_out}, leave_on lid, leave_on pump") == planned(pump_out)
+}
+
 expect planned("add_target pump, {lid_off}, drop_target pump") == steps("{lid_on}, finish")
 expect planned("add_target pump, abandon").is_empty()
 

@@ -10,17 +10,22 @@ pub data Route {
   is_best: Bool,  // This is false if the search stopped before it had ruled out a better route.
 }
 
-// Drilling is a last resort, so one seized screw costs more than all the minutes in any guide.
+// Drilling is to be avoided, so one seized screw costs more than all the minutes in any guide.
 const drilling_cost = 1_000_000
+
+// A part that's to be left on costs more than drilling out all of the 8 million screws that a guide
+// may have, and all its minutes. So a route has one only if every route does.
+const left_on_cost = 10_000_000 * drilling_cost
 
 // `effort` limits the search's work. It only affects how good the route is.
 pub fn best_route(
   guide: Guide,
   appliance: Appliance,
   targets: [Id],
+  left_on: [Id] = [],
   effort: Int = 5_000_000,
 ) -> Route {
-  nodes = graph(guide, appliance)
+  nodes = graph(guide, appliance, left_on)
   goals = positions_still_on(guide, appliance, targets)
   var search = Search {
     nodes,
@@ -40,11 +45,13 @@ pub fn best_route(
 // A part, with the positions of the parts that still block each of its ways.
 data Node { cost: Int, ways: List<List<Int>> }
 
-fn graph(guide: Guide, appliance: Appliance) -> List<Node> {
+fn graph(guide: Guide, appliance: Appliance, left_on: [Id]) -> List<Node> {
   guide.parts.map((id, part) => {
     seized = part.fasteners.keys().sum(name => appliance.tally(id, name)?.seized else 0)
     Node {
-      cost: part.minutes + seized * drilling_cost,
+      cost: part.minutes
+        + seized * drilling_cost
+        + (if left_on.has(id) { left_on_cost } else { 0 }),
       ways: part.ways.map(way => positions_still_on(guide, appliance, way.blocked_by)),
     }
   })

@@ -123,8 +123,8 @@ fn half_open(guide: Guide, histories: [History; 6]) -> Bench {
   bench
 }
 
-// How many screws it takes drilling out, and how many minutes.
-type Cost = (Int, Int)
+// How many marks it takes lifting, how many screws it takes drilling out, and how many minutes.
+type Cost = (Int, Int, Int)
 
 fn Bench.cost_of_plan(self, targets: [Id]) -> Cost {
   var repair = copy @repair
@@ -133,22 +133,20 @@ fn Bench.cost_of_plan(self, targets: [Id]) -> Cost {
   plan = Plan(@guide, repair)
   expect plan.is_best
 
-  var drilled = 0, minutes = 0
+  var lifted = 0, drilled = 0, minutes = 0
   for it in plan.steps {
+    if it.step is :allow_off(_) { lifted += 1 }
     if it.step is :drill_out(on) { drilled += on.count }
     if it.step is :remove(on) { minutes += @guide.parts[on.part].minutes }
   }
 
-  (drilled, minutes)
+  (lifted, drilled, minutes)
 }
 
-test "from a half-open state, no set of parts takes less drilling, or as little and less time" (
-  sketches: [Sketch; 6],
-  histories: [History; 6],
-  wanted: Mask,
-) {
-  guide = drawn(sketches)
-  bench = half_open(guide, histories)
+fn expect_cheapest_plans(guide: Guide, histories: [History; 6], wanted: Mask, marked: [Id]) {
+  var bench = half_open(guide, histories)
+  for id in marked { bench.report("leave_on {id}") }
+
   rivals = List
     .filled_by(64, mask => named(mask).filter(id => not bench.off.has(id)))
     .filter(ids => can_all_come_off(guide, ids, bench.off))
@@ -157,8 +155,45 @@ test "from a half-open state, no set of parts takes less drilling, or as little 
   for targets in List.filled_by(6, at => named(1 << at)) + [named(wanted)] {
     costs = rivals
       .filter(ids => targets.all(id => ids.has(id) or bench.off.has(id)))
-      .map(ids => (ids.sum(id => bench.stuck(id)), ids.sum(id => Int(guide.parts[id].minutes))))
+      .map(
+        ids => (
+          ids.count(id => marked.has(id)),
+          ids.sum(id => bench.stuck(id)),
+          ids.sum(id => Int(guide.parts[id].minutes)),
+        )
+      )
     expect costs.min() == bench.cost_of_plan(targets)
+  }
+}
+
+test "from a half-open state, no set of parts takes less drilling, or as little and less time" (
+  sketches: [Sketch; 6],
+  histories: [History; 6],
+  wanted: Mask,
+) {
+  expect_cheapest_plans(drawn(sketches), histories, wanted, [])
+}
+
+test "no set of parts has fewer that are marked, or as few and less drilling or time" (
+  sketches: [Sketch; 6],
+  histories: [History; 6],
+  wanted: Mask,
+  marked: Mask,
+) {
+  expect_cheapest_plans(drawn(sketches), histories, wanted, named(marked))
+}
+
+test "a search that's cut short still goes round the marked parts, if anything can" (
+  sketches: [Sketch; 6],
+  marked: Mask,
+) {
+  (guide, left_on) = (drawn(sketches), named(marked))
+  rivals =
+    List.filled_by(64, mask => named(mask & ~marked)).filter(ids => can_all_come_off(guide, ids))
+  for wanted in 0..64 {
+    targets = named(wanted)
+    parts = best_route(guide, Appliance(), targets, left_on, effort: 0).parts
+    expect parts.all(id => not left_on.has(id)) == rivals.any(ids => targets.all(id => ids.has(id)))
   }
 }
 
@@ -175,7 +210,7 @@ test "of two ways that need drilling, the one with fewer seized screws wins, and
   for _ in 0..left_seized { bench.report("seize left screws 1") }
   for _ in 0..right_seized { bench.report("seize right screws 1") }
   expect bench.cost_of_plan(["core"])
-    == if left_seized <= right_seized { (left_seized, 2) } else { (right_seized, 3) }
+    == if left_seized <= right_seized { (0, left_seized, 2) } else { (0, right_seized, 3) }
 }
 
 test "the longest way round that a guide can have is still taken before one screw is drilled" {
@@ -190,5 +225,27 @@ test "the longest way round that a guide can have is still taken before one scre
 
   guide = guide_of(parts)
   route = best_route(guide, after(guide, "seize hatch screws 1").appliance, ["core"])
+  expect route.is_best and route.parts.size == 499
+}
+
+test "all the drilling that a guide can have is still done before one mark is lifted" {
+  var parts: List<(Id, Part)> = [("hatch", behind("")), ("core", behind("hatch|497"))]
+  var seizures = List<Text>()
+  for at in 0..498 {
+    var part = behind("", 1_000)
+    for set in 0..16 {
+      part.fasteners["{set}"] = Fastener { part_number: "S", count: 1_000 }
+      seizures.push("seize {at} {set} 1000")
+    }
+
+    parts.push(("{at}", part))
+  }
+
+  // The screws can only be found seized while they're in reach, so the parts are chained afterward.
+  var guide = guide_of(parts)
+  seized = after(guide, seizures.join(",")).appliance
+  for at in 1..498 { guide.parts["{at}"].ways = behind("{at - 1}").ways }
+
+  route = best_route(guide, seized, ["core"], ["hatch"])
   expect route.is_best and route.parts.size == 499
 }

@@ -33,6 +33,7 @@ fn instruction(guide: Guide, step: Step, place: Place?) -> Text {
   }
 
   match step {
+    :allow_off(on) => "The repair can't be finished with every marked part on. Allow {on.part} off."
     :unfasten(on) => "Move the {counted(guide, on)} from {on.part} to {holder}."
     :drill_out(on) => "Drill the seized {counted(guide, on)} out of {on.part}."
     :remove(on) => "Take off {on.part}. {guide.parts[on.part].instructions}".trim()
@@ -44,7 +45,6 @@ fn instruction(guide: Guide, step: Step, place: Place?) -> Text {
     :pass_test(on) => "Run the {on.test} test. {guide.tests[on.test]}".trim()
     :finish => "Finish the repair."
     :leave_on(_)
-      | :allow_off(_)
       | :add_target(_)
       | :drop_target(_)
       | :seize(_)

@@ -25,8 +25,10 @@ pub fn best_route(
   left_on: [Id] = [],
   effort: Int = 5_000_000,
 ) -> Route {
-  nodes = graph(guide, appliance, left_on)
+  var nodes = graph(guide, appliance, left_on)
   goals = positions_still_on(guide, appliance, targets)
+  if not left_on.is_empty() { drop_shut_ways(edit nodes, goals) }
+
   var search = Search {
     nodes,
     best: guess(nodes, goals),
@@ -61,6 +63,27 @@ fn positions_still_on(guide: Guide, appliance: Appliance, ids: [Id]) -> List<Int
   ids
     .filter(id => not appliance.is_off(id))
     .map(id => guide.parts.position(id) else panic("a blocker or a target is in the guide"))
+}
+
+// Drops each way that can't be cleared without a part that's to be left on, unless a goal needs
+// one. Otherwise the search could spend all its effort on the choices in front of such a part.
+fn drop_shut_ways(edit nodes: List<Node>, goals: [Int]) {
+  var can_come_off = List.filled(nodes.size, false), has_grown = true
+  while has_grown {
+    has_grown = false
+    for at, node in nodes {
+      if can_come_off[at] or node.cost >= left_on_cost { continue }
+      if node.ways.any(way => way.all(blocker => can_come_off[blocker])) {
+        can_come_off[at] = true
+        has_grown = true
+      }
+    }
+  }
+
+  if not goals.all(goal => can_come_off[goal]) { return }
+  for edit node in nodes {
+    node.ways.retain(way => way.all(blocker => can_come_off[blocker]))
+  }
 }
 
 // Finds a route to each part in turn, cheapest first, by joining the routes to its blockers.

@@ -249,3 +249,20 @@ test "all the drilling that a guide can have is still done before one mark is li
   route = best_route(guide, seized, ["core"], ["hatch"])
   expect route.is_best and route.parts.size == 499
 }
+
+test "choices along a way that a mark has shut don't count against the search" {
+  var parts: List<(Id, Part)> = [
+    ("hatch", behind("")),
+    ("shield", behind("hatch")),
+    ("long-way", behind("", 1_000)),
+  ]
+  for at in 0..30 {
+    parts.extend([("a{at}", behind("")), ("b{at}", behind("")), ("{at}", behind("a{at}|b{at}"))])
+  }
+
+  choices = List.filled_by(30, at => "{at}").join(" ")
+  guide = guide_of(parts + [("core", behind("{choices} shield|long-way"))])
+  expect not best_route(guide, Appliance(), ["core"]).is_best
+  expect best_route(guide, Appliance(), ["core"], [each("hatch", "shield")])
+    == Route { parts: ["long-way", "core"], is_best: true }
+}

@@ -14,11 +14,31 @@ pub type Plan {
   pub readonly is_best: Bool,
 }
 
+// No step loosens a marked part or takes it off, unless an earlier one has lifted its mark.
+spec fn respects_marks(steps: [Planned], left_on: [Id]) -> Bool {
+  every at, planned in steps {
+    if planned.step.part_opened() is some(part) and left_on.has(part) {
+      any earlier in 0..at { steps[earlier].step is :allow_off(on) and on.part == part }
+    }
+  }
+}
+
+// It begins with the `earlier` steps, and the rest loosen or take off only these parts.
+spec fn Plan.only_opens(self, parts: [Id], earlier: [Planned]) -> Bool {
+  @steps.size >= earlier.size
+    and (every at, planned in earlier { @steps[at] == planned })
+    and every at in earlier.size..@steps.size {
+      if @steps[at].step.part_opened() is some(part) { parts.has(part) }
+    }
+}
+
 pub fn Plan.new(guide: Guide, repair: Repair) -> Plan {
   // It panics sooner than return a plan that stops short. That it never has to is only tested.
   claim if repair.status is :open {
     result.end.status is :finished and result.steps.last()?.step == Step.finish
   }
+
+  claim respects_marks(result.steps, repair.left_on)
 
   if repair.status is not :open { return Plan { end: repair, is_best: true } }
 
@@ -26,16 +46,46 @@ pub fn Plan.new(guide: Guide, repair: Repair) -> Plan {
   var plan = Plan { end: repair, is_best: route.is_best }
 
   // The route has a marked part only if there's no way round. That's said before any work begins.
-  for part in route.parts {
-    if repair.left_on.has(part) { plan.add(guide, :allow_off(OnPart { part })) }
+  plan.lift_marks(guide, route.parts.filter(part => repair.left_on.has(part)))
+  plan.take_all_off(guide, route.parts)
+  plan.finish(guide, repair.targets)
+  plan
+}
+
+fn Plan.lift_marks(edit self, guide: Guide, parts: [Id]) {
+  claim @only_opens([], old @steps)
+  claim every part in parts {
+    any planned in @steps { planned.step is :allow_off(on) and on.part == part }
   }
 
-  for part in route.parts { plan.take_off(guide, part) }
-  for part in repair.targets { plan.add(guide, :replace(OnPart { part })) }
-  for part in plan.end.appliance.way_back() { plan.put_back(guide, part) }
-  for test in plan.end.checklist.tests_to_run() { plan.add(guide, :pass_test(OnTest { test })) }
-  plan.add(guide, :finish)
-  plan
+  for at, part in parts {
+    invariant @only_opens([], old @steps)
+    invariant every done in parts[..at] {
+      any planned in @steps { planned.step is :allow_off(on) and on.part == done }
+    }
+
+    @add(guide, :allow_off(OnPart { part }))
+  }
+}
+
+fn Plan.take_all_off(edit self, guide: Guide, parts: [Id]) {
+  claim @only_opens(parts, old @steps)
+
+  for part in parts {
+    invariant @only_opens(parts, old @steps)
+
+    @take_off(guide, part)
+  }
+}
+
+fn Plan.finish(edit self, guide: Guide, targets: [Id]) {
+  claim @only_opens([], old @steps)
+  claim @end.status is :finished and @steps.last()?.step == Step.finish
+
+  for part in targets { @add(guide, :replace(OnPart { part })) }
+  for part in @end.appliance.way_back() { @put_back(guide, part) }
+  for test in @end.checklist.tests_to_run() { @add(guide, :pass_test(OnTest { test })) }
+  @add(guide, :finish)
 }
 
 // The tests that its steps run.
@@ -51,6 +101,8 @@ fn Plan.add(edit self, guide: Guide, take step: Step) {
 }
 
 fn Plan.take_off(edit self, guide: Guide, part: Id) {
+  claim @only_opens([part], old @steps)
+
   for name, _ in guide.parts[part].fasteners {
     if @all_that_can(guide, part, name, :unfasten) is some(on) { @add(guide, :unfasten(on)) }
     if @all_that_can(guide, part, name, :drill_out) is some(on) { @add(guide, :drill_out(on)) }
@@ -60,6 +112,8 @@ fn Plan.take_off(edit self, guide: Guide, part: Id) {
 }
 
 fn Plan.put_back(edit self, guide: Guide, part: Id) {
+  claim @only_opens([], old @steps)
+
   // It may only have lost some screws, before one seized and the plan went another way.
   if @end.appliance.is_off(part) {
     for seal in guide.parts[part].seals {

@@ -182,6 +182,28 @@ pub fn Repair.apply(edit self, guide: Guide, step: Step) -> Place? {
     }
   }
 
+  // Marking a part or lifting its mark changes nothing else, and no other step changes a mark.
+  claim match step {
+    :leave_on(_) | :allow_off(_) => identical(self, Repair { ..old self, left_on: @left_on })
+    else => @left_on == old @left_on
+  }
+
+  // Any of the guide's parts can be marked. It's listed once, after those marked before it.
+  claim if old @status is :open and step is :leave_on(on) {
+    succeeds == guide.parts.has(on.part)
+      and @left_on
+        == if fails or (old @left_on).has(on.part) {
+          old @left_on
+        } else {
+          old @left_on + [on.part]
+        }
+  }
+
+  claim if old @status is :open and step is :allow_off(on) {
+    succeeds == (old @left_on).has(on.part)
+      and if succeeds { @left_on == (old @left_on).filter(id => id != on.part) }
+  }
+
   if @status is not :open { fail Refusal.closed }
 
   earlier_place = @place_for(step)

@@ -51,6 +51,15 @@ pub spec fn Step.report(self) -> (Move, OnFasteners)? {
   }
 }
 
+// The part that this step loosens or takes off.
+pub spec fn Step.part_opened(self) -> Id? {
+  match self {
+    :unfasten(on) | :drill_out(on) => on.part
+    :remove(on) => on.part
+    else => none
+  }
+}
+
 pub spec fn Step.names(self, part: Id, fastener: Id) -> Bool {
   @report() is some((_, on)) and on.part == part and on.fastener == fastener
 }

@@ -58,24 +58,13 @@ fn Plan.lift_marks(edit self, guide: Guide, parts: [Id]) {
     any planned in @steps { planned.step is :allow_off(on) and on.part == part }
   }
 
-  for at, part in parts {
-    invariant @only_opens([], old @steps)
-    invariant every done in parts[..at] {
-      any planned in @steps { planned.step is :allow_off(on) and on.part == done }
-    }
-
-    @add(guide, :allow_off(OnPart { part }))
-  }
+  for part in parts { @add(guide, :allow_off(OnPart { part })) }
 }
 
 fn Plan.take_all_off(edit self, guide: Guide, parts: [Id]) {
   claim @only_opens(parts, old @steps)
 
-  for part in parts {
-    invariant @only_opens(parts, old @steps)
-
-    @take_off(guide, part)
-  }
+  for part in parts { @take_off(guide, part) }
 }
 
 fn Plan.finish(edit self, guide: Guide, targets: [Id]) {

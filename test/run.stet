@@ -105,6 +105,22 @@ fn correct_long_history(api: web.Client) {
   if corrected.returned.size != 1 { panic("the screw didn't return to the tray") }
 }
 
+fn mark_every_part(api: web.Client, id: Str) {
+  for at in 0..part_count {
+    step = json.object().put("action", "leave_on").put("part", "{at}")
+    _ = api.post_json<Receipt>("/repairs/{id}/steps", step.finish())
+  }
+}
+
+// Each part has to come off, so the plan lifts every mark and is otherwise as it was.
+fn plan_past_marks(api: web.Client) {
+  id = start_repair(api, "marked", deep_part)
+  unmarked = api.get_json<Plan>("/repairs/{id}/plan").steps
+  mark_every_part(api, id)
+  marked = api.get_json<Plan>("/repairs/{id}/plan").steps
+  if marked[part_count..] != unmarked { panic("the marks changed the rest of the plan") }
+}
+
 fn main() {
   url = settings.url("URL") else panic("URL isn't set")
   var api = web.Client { site: web.site(url) }, server = start()
@@ -113,6 +129,13 @@ fn main() {
 
   tangled = start_repair(api, "tangled", tangled_part)
   if api.get_json<Plan>("/repairs/{tangled}/plan").is_best { panic("the search wasn't cut short") }
+
+  mark_every_part(api, tangled)
+  if not api.get_json<Plan>("/repairs/{tangled}/plan").steps[0].step.text().contains("allow_off") {
+    panic("the plan doesn't begin by lifting a mark")
+  }
+
+  plan_past_marks(api)
 
   // A part takes 17 steps each way, a target takes one more, and the last step is to finish.
   deep = start_repair(api, "deep", deep_part)

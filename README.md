@@ -1,6 +1,6 @@
 # Apart and Together Again
 
-An HTTP service that guides a technician into an appliance and back out. From the maker's guide, it plans what must come off to reach the bad parts, gives each set of screws a tray compartment, and replans when a screw seizes or the targets change. It then leads the reassembly, and lists the replacements and final tests. It keeps each repair's history, and a step that was reported by mistake can be taken back.
+An HTTP service that guides a technician into an appliance and back out. From the maker's guide, it plans what must come off to reach the bad parts, gives each set of screws a tray compartment, and replans when a screw seizes, the targets change or a part is to be left on. It then leads the reassembly, and lists the replacements and final tests. It keeps each repair's history, and a step that was reported by mistake can be taken back.
 
 ## Run it
 
@@ -32,6 +32,10 @@ curl -s $repair/plan -H "$ann"
 # That was a wrong tap. She finds its number and takes it back, and the plan goes by the rear again.
 curl -s $repair/history -H "$ann"
 curl -s $repair/corrections -H "$ann" --json '{"take_back":[3],"reason":"Wrong tap"}'
+
+# The machine is built in, so she tells the plan to leave the rear panel on. It goes by the front.
+curl -s $repair/steps -H "$ann" --json '{"action":"leave_on","part":"rear-panel"}'
+curl -s $repair/plan -H "$ann"
 ```
 
 Only invited people can join, so invite those you trust. An invited member can still fill the store, after which no technician can record a step (507).
@@ -49,7 +53,7 @@ Only invited people can join, so invite those you trust. An invited member can s
 | `GET /guides`, `GET /guides/:model/:revision` | a member | Lists the guides, or shows one |
 | `POST /repairs` | a member | Starts one, from a `model`, `targets`, and optionally a `tray_size` (12) and a `reference` |
 | `GET /repairs` | a member | Lists their own, newest first |
-| `GET /repairs/:id` | its technician | Shows the targets, the parts that are off, and where each fastener is |
+| `GET /repairs/:id` | its technician | Shows the targets, the parts that are off, those that are marked (`left_on`, oldest mark first), and where each fastener is |
 | `GET /repairs/:id/plan` | its technician | Gives the `steps` from here to the end, the `replacements` and the `tests` |
 | `POST /repairs/:id/steps` | its technician | Records a step, and returns its `number`, and its tray `place` if it has one |
 | `GET /repairs/:id/history` | its technician | Lists the `steps`, oldest first. Each has its `number`, the `step`, any `place`, and `at`. One that was taken back also has `taken_back`, with an `at` and a `reason` |
@@ -66,6 +70,7 @@ A list takes `?limit=`, and `?from=` with the last page's `next`. A step that br
 | `action` | Other fields | Meaning |
 |-|-|-|
 | `add_target`, `drop_target` | `part` | It turns out to be bad, or good after all |
+| `leave_on`, `allow_off` | `part` | Marks it for the plan to leave on, or lifts its mark (409 `not_left_on` if it has none) |
 | `unfasten` | `part`, `fastener`, `count` | They go to the tray, or to the bin if they're single-use |
 | `seize`, `free`, `drill_out` | the same | They won't turn, they turn again, or they're destroyed |
 | `lose` | the same | Some from the tray are lost or damaged |
@@ -74,6 +79,8 @@ A list takes `?limit=`, and `?from=` with the last page's `next`. A step that br
 | `fit_seal` | `seal` | A new seal replaces a disturbed one |
 | `pass_test`, `fail_test` | `test` | The outcome of a final test |
 | `finish`, `abandon` | | Closes the repair |
+
+**A marked part** isn't loosened or taken off by the plan, which goes another way even if that takes longer or means drilling. Whatever has come off it still goes back. You may still report work on it, and its mark then stays. If the marks leave no way to a target, the plan begins with an `allow_off` for each marked part that it has to take off.
 
 **A correction** makes the repair what it would be had only the other steps, which *stand*, been reported. Only its compartments may differ. Sets that stay in the tray don't move, and one that returns gets the compartment that it last had, or else the first empty one. A correction that's refused changes nothing, and gets 409 with the first of these that applies:
 
@@ -84,7 +91,15 @@ A list takes `?limit=`, and `?from=` with the last page's `next`. A step that br
 | `already_taken_back` | A step doesn't stand |
 | `step_depends` | A step that still stands would have been refused. `number` is the first, and `message` says why |
 
-A correction replays the history, which takes about 70 ms for the 17,050 steps of the longest plan. A write that needs over a second gets 422 and changes nothing. NOTES.md says when that happens.
+**A history has no limit on its length,** but a write that needs over a second gets 422 `over_cpu` and changes nothing. A deletion removes the whole history, and a correction replays it, which takes about 70 ms for the 17,050 steps of the longest plan. These sizes were measured on one machine, and are smaller on a slower one:
+
+| Write | Worked at | Ran out of time at |
+|-|-|-|
+| Deleting a repair | 125,000 steps | 150,000 steps |
+| A correction, on a guide of ten parts | 800,000 steps | 1,000,000 steps |
+| A correction, on a tangled guide of nearly 1 MiB, where parts were refitted while 50 targets waited deep inside | 100 refits | 200 refits |
+
+A step replays more slowly on a larger guide. At the longest plan's rate, a correction would run out of time at about 250,000 steps. A repair that's too long to delete still goes when its account is deleted.
 
 ## What's proved, and what's tested
 
@@ -99,6 +114,8 @@ Proved, for any guide and any sequence of steps that stand:
 - Taking a part off adds each of its seals and their tests. A seal is owed until a new one is reported, and a test is never dropped.
 - A test passes only when that's reported with the appliance together, and taking out a part or a fastener makes them all due again. A reported failure undoes a pass. A finished repair owes no part or seal, and has passed every test.
 - A plan never shows a test as passed if one of its steps runs that test.
+- In an open repair, any of the guide's parts can be marked, and any mark lifted. A marked part is listed once, after those marked before it. Those two steps change nothing but the marks, and no other step changes a mark.
+- A plan never loosens a marked part or takes it off, unless one of its earlier steps lifts that mark.
 - A refused step changes nothing.
 
 Proved of a correction, given the repair's history and how it was before step 1:
@@ -123,10 +140,11 @@ Where those proofs stop:
 Checked on every call: each plan is rehearsed to a finished repair under those rules before it's offered, only an engineer or an admin can save a guide, only an admin can make an invitation, nobody can extend one, and a technician stays within their quota.
 
 Only tested:
-- That there's always a plan, and that it drills least and is then the quickest. It's compared with trying every set of parts, on six-part guides that are untouched, half open or have seized screws.
+- That there's always a plan, and that it lifts the fewest marks, then drills least, and is then the quickest. It's compared with trying every set of parts, on six-part guides that are untouched, half open or have seized screws or marks.
+- That a plan lifts no mark if there's any way round, even when its search is cut short, and that a mark which was lifted leaves the plan as it was.
 - That every other step that the rules allow is taken, that the counts and compartments that are shown are the real ones, and that the lists of replacements and tests are otherwise right. Random repairs are compared with an observer that was written from the spec.
 - Which compartment a returning set gets, and which error comes first. Random corrections are compared with an observer who sees only the steps that stand.
-- That a history is deleted with its repair or account, and that a repair which was saved without one goes on working.
+- That a history is deleted with its repair or account, and that a repair which was saved without one, or without marks, goes on working.
 - That a guide with no flaw is accepted.
 - That the list of repairs gives nothing away about anyone else's.
 - That a refused code gives away no name, and that no code is logged or saved.

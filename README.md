@@ -109,43 +109,46 @@ Proved, for any guide and any sequence of steps that stand:
 - While a part is off or lacks a fastener, the way by which it was reached stays clear. A part doesn't go back while it's a target or has a broken seal.
 - Nothing goes back in front of a target, touched or not and however deep, unless the target or a part in between would still have a clear way in.
 - A step moves just the number of fasteners that it reports, of just the set that it names. One that the guide calls single-use is never counted back. In a finished repair, every part is on, and every removed fastener was counted back in or replaced.
-- A set of fasteners has a compartment exactly while some of it is loose. It keeps that one, shares it with no other, and a step that puts some in or takes some out returns it.
+- A set of fasteners has a compartment exactly while some of it is in the tray. It keeps that compartment and shares it with no other set. A step that puts some in or takes some out names that compartment.
 - A target leaves the list only when it's dropped, or replaced while it's off. Replacing a part adds its tests.
 - Taking a part off adds each of its seals and their tests. A seal is owed until a new one is reported, and a test is never dropped.
-- A test passes only when that's reported with the appliance together, and taking out a part or a fastener makes them all due again. A reported failure undoes a pass. A finished repair owes no part or seal, and has passed every test.
+- A test passes only when that's reported with the appliance together. Taking out a part or a fastener makes every test due again, and a reported failure undoes a pass. A finished repair owes no part or seal, and has passed all of its tests.
 - A plan never shows a test as passed if one of its steps runs that test.
 - In an open repair, any of the guide's parts can be marked, and any mark lifted. A marked part is listed once, after those marked before it. Those two steps change nothing but the marks, and no other step changes a mark.
-- A plan never loosens a marked part or takes it off, unless one of its earlier steps lifts that mark.
+- A plan never loosens a marked part or takes it off, unless one of its earlier steps lifts that mark. That it lifts a mark only when there's no way round is only tested.
 - A refused step changes nothing.
 
 Proved of a correction, given the repair's history and how it was before step 1:
-- It succeeds just when the repair is open, each of its steps stands, and the rules allow each of the remaining steps in its turn. Otherwise the repair is unchanged, and `step_depends` names the first step that they'd refuse.
-- Apart from its compartments, the repair is then exactly what the remaining steps make it.
-- It never moves a set that stays in the tray. Afterward, each loose set has a compartment to itself, and no other set has one.
+- It's allowed exactly when the repair is open, the steps to take back all stand, and the rules allow each of the remaining steps in its turn. One that's refused leaves the repair unchanged.
+- If it gets `step_depends`, that names the first remaining step that the rules would refuse.
+- Apart from its compartments, the corrected repair is exactly what the remaining steps make it.
+- It never moves a set that stays in the tray. Afterward, each set in the tray has a compartment to itself, and no other set has one.
 
 Proved of the stored data, trusting the library's sign-in and store:
-- A join succeeds only by using up an invitation, and no other route signs anyone up with a password. An invitation can be used just when it's on file and at most seven days old, and that takes it off file.
+- A join succeeds only by using up an invitation, and no other route signs anyone up with a password. An invitation can be used once, at any time until it's seven days old.
 - No route changes a published guide, or saves one that uses a name it doesn't define or has a part that can't be reached.
 - A repair begins on its model's latest guide, keeps that model and revision, and isn't edited once it's closed. Its targets, ways in and counts are always that guide's.
 - No route deletes a step while its repair exists, or edits one except to mark it as taken back, once.
-- No route reads or changes a repair or its history for anyone but its technician. The replies to the six routes under `/repairs/:id`, including their refusals, don't depend on anyone else's repairs. Nor do they depend on anyone else's history, though for `GET /repairs/:id/history` that's only tested.
+- No route reads or changes a repair or its history for anyone but its technician.
+- No reply or refusal from the six routes under `/repairs/:id` gives anything away about anyone else's repairs or histories. One case is only tested: that `GET /repairs/:id/history` gives nothing away about other histories.
 
 Where those proofs stop:
-- They're about calls that return, so they don't rule out a panic, which ends its request with a 500.
+- They don't promise that a request succeeds. A step or a correction that the rules allow can still fail, if the store is full (507), time runs out (422, at the sizes above) or the code panics (500).
+- They're about the repair and the plan as the server holds them. That a new repair gets the targets that were sent, and that the replies show the real targets, marks, parts, counts, compartments and planned steps, is only tested.
 - That guides are sound and that repairs follow them is proved from an empty store, and isn't checked as the server runs.
 - They don't show that a route saves and numbers each step that it accepts, and nothing else, or that a correction is given the right history and marks the right steps. That's only tested, and so is that a repair still matches its standing steps as more are reported after a correction.
 - They don't show that a join looks up the code that was sent, at the right time, or that a join which fails leaves no account and keeps its code. That's only tested.
-- The proof about replies trusts each handler to pass on its real caller, and says nothing of timing.
+- The proof that replies give nothing away trusts each route to pass on its real caller, and says nothing of how long a reply takes.
 
 Checked on every call: each plan is rehearsed to a finished repair under those rules before it's offered, only an engineer or an admin can save a guide, only an admin can make an invitation, nobody can extend one, and a technician stays within their quota.
 
 Only tested:
 - That there's always a plan, and that it lifts the fewest marks, then drills least, and is then the quickest. It's compared with trying every set of parts, on six-part guides that are untouched, half open or have seized screws or marks.
 - That a plan lifts no mark if there's any way round, even when its search is cut short, and that a mark which was lifted leaves the plan as it was.
-- That every other step that the rules allow is taken, that the counts and compartments that are shown are the real ones, and that the lists of replacements and tests are otherwise right. Random repairs are compared with an observer that was written from the spec.
-- Which compartment a returning set gets, and which error comes first. Random corrections are compared with an observer who sees only the steps that stand.
-- That a history is deleted with its repair or account, and that a repair which was saved without one, or without marks, goes on working.
-- That a guide with no flaw is accepted.
+- That every step that the rules allow is accepted, and that a plan lists the right replacements and tests. Random repairs are compared with a separate model that was written from the spec.
+- Which compartment a returning set gets, and which error comes first. Random corrections are compared with that model, which is given only the steps that stand.
+- That only a closed repair can be deleted by itself, that a history is deleted with its repair or account, and that a repair which was saved without one, or without marks, goes on working.
+- That a guide with no flaw is accepted, and that only an admin can set a role.
 - That the list of repairs gives nothing away about anyone else's.
 - That a refused code gives away no name, and that no code is logged or saved.
 - That the plan gives a part's instructions before any work on it.

@@ -63,6 +63,21 @@ test "an old session needs the password to delete the account" with scenarios {
   })
 }
 
+test "a new session needs the password to delete the account too" with scenarios {
+  with_server(() => {
+    ann = sign_up("ann")
+    path = start_repair(ann)
+    before = ann.get(path).body
+    for body in ["", `{}`, `{"password": "not my password"}`] {
+      expect ann.call("DELETE", "/me", body).status() == 403
+      expect ann.get(path).body == before
+    }
+
+    expect ann.call("DELETE", "/me", `{"password":"ann password"}`).status() == 204
+    expect not can_log_in("ann")
+  })
+}
+
 test "a flawed guide is refused, with the reason" with scenarios {
   with_server(() => {
     boss = log_in("boss")

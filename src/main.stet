@@ -25,6 +25,10 @@ claim never uses private_rows.read_as except [access.viewer_for, access.writer_f
 claim never uses account.sign_up_with_rules except [accounts.join]
 claim never uses members.add_account except [members.add_admin_from_env]
 
+// Only one route deletes an account, and it has the library check the password of every session.
+claim never uses members.remove_account except [accounts.leave]
+claim before members.delete_account(password_grace: grace) { grace == 0s }
+
 fn add_routes(edit router: http.Router<Text>) {
   accounts.add_routes(edit router)
   guide_routes.add_routes(edit router)

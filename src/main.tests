@@ -5,7 +5,7 @@ import server/access_test { Customer }
 import server/request_search
 import server/scenarios {
   Reply, TestClient, anonymous, as_user, checkpoint, count_writes_containing, day, kill, minute,
-  power_loss, start, stored_rows, wait,
+  move_clock, power_loss, start, stored_rows, wait,
 }
 import server/two_worlds
 import ./samples { Few, lid_off, rear_off, steps, washer_json }
@@ -75,6 +75,33 @@ test "a new session needs the password to delete the account too" with scenarios
 
     expect ann.call("DELETE", "/me", `{"password":"ann password"}`).status() == 204
     expect not can_log_in("ann")
+  })
+}
+
+// None of these has Ann's password.
+const wrong_bodies: List<Text> = [
+  "",
+  `{}`,
+  `{"password":""}`,
+  `{"password":null}`,
+  `{"password":7}`,
+  `{"password":["ann password"]}`,
+  `{"password":"boss password"}`,
+  `{"password":"Ann password"}`,
+  `{"password":"ann password "}`,
+  `{"password":"ann password\u0000"}`,
+]
+
+test "whatever a session's age, only its member's password deletes the account" with scenarios {
+  // A session seems to come from the future if the clock has been set back.
+  (age, body) = (each(0s - 1h, 0s, 1m, 11m, 24h), each(wrong_bodies))
+  with_server(() => {
+    ann = sign_up("ann")
+    move_clock(age)
+    before = stored_rows()
+    expect ann.call("DELETE", "/me", body).status() == 403
+    expect stored_rows() == before
+    expect ann.call("DELETE", "/me", `{"password":"ann password"}`).status() == 204
   })
 }
 

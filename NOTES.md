@@ -1,6 +1,7 @@
 # Notes
 
 ## Open questions about the spec
+- **Should a run of wrong passwords still get 403?** The ticket says that a wrong one must. But after about ten in a row, `DELETE /me` gets 429 for a while, as a login does, and changes nothing. I kept that, since a stolen session could otherwise guess its way past rule 15.
 - **What should happen when my marks leave no way to a target?** That's so if I mark the washer's rear panel and the heater is bad, or if I mark the target itself. The ticket says that the plan leaves a marked part on, but rule 6 says that it always leads to a finished repair. So the mark or the new target is accepted, and the plan begins with an `allow_off` for each marked part that has to come off, as few as it can. Refusing the step would have kept me from reporting a bad part.
 
 ## Rules that must always hold
@@ -20,6 +21,7 @@ These speak of the steps that stand, which are those that I haven't taken back.
 12. My history never loses or rewrites a step. It only marks one as taken back.
 13. Marking a part to be left on, or lifting its mark, moves no screw and changes no target, seal or test outcome.
 14. My plan never loosens a part or takes it off while it's marked. It asks me to lift a mark only if there's no way to finish with all my marked parts left on.
+15. Nobody deletes my account without my password.
 
 ## Other rules
 - A part with several ways in is covered along the way by which the work on it began, or the first in its guide if several were clear. That way stays open until the part is back and fastened, even if another has been opened since.

@@ -32,6 +32,10 @@ fn log_in(name: Str) -> TestClient {
     .with_login(anonymous().post("/login", "name={name}&password={name}+password", :form))
 }
 
+fn leave(member: TestClient) -> Reply {
+  member.call("DELETE", "/me", "password={member.name}+password", :form)
+}
+
 test "a technician can't publish a guide" with scenarios {
   with_server(() => {
     expect anonymous().post("/guides", washer_json()).status() == 401
@@ -102,6 +106,17 @@ test "whatever a session's age, only its member's password deletes the account" 
     expect ann.call("DELETE", "/me", body).status() == 403
     expect stored_rows() == before
     expect ann.call("DELETE", "/me", `{"password":"ann password"}`).status() == 204
+  })
+}
+
+test "a stolen session can't be used to keep guessing the password" with scenarios {
+  with_server(() => {
+    ann = sign_up("ann")
+    statuses =
+      List.filled_by(11, at => ann.call("DELETE", "/me", "password=guess-{at}", :form).status())
+    expect statuses == List.filled(10, 403) + [429]
+    wait(day)
+    expect leave(ann).status() == 204
   })
 }
 
@@ -225,7 +240,7 @@ test "a code outlasts a restart, and stays used even once its account is deleted
 
     expect is_bad_invitation(join("cy", first))
     expect join("cy", second).status() == 200
-    expect bob.delete("/me").status() == 204
+    expect leave(bob).status() == 204
     expect is_bad_invitation(join("bob", first))
   })
 }
@@ -246,7 +261,7 @@ test "a code lasts seven days, and an old or used one is refused like any other"
 test "a code outlasts the account of the admin who made it" with scenarios {
   with_server(() => {
     code = new_code()
-    expect log_in("boss").delete("/me").status() == 204
+    expect leave(log_in("boss")).status() == 204
     wait(minute)
     expect join("ann", code).status() == 200
   })
@@ -334,7 +349,7 @@ test "whatever happens, only a fresh code makes an account, and only one" (
         :invite => keeper.invite()
         :join(attempt) => keeper.expect_answer(attempt)
         :leave(who) => if who is not :boss and keeper.names.has(who.name) {
-          expect log_in(who.name).delete("/me").status() == 204
+          expect leave(log_in(who.name)).status() == 204
           keeper.names.swap_remove(who.name)
         }
         :days_pass(days) => {
@@ -629,7 +644,7 @@ test "a history outlasts its repair's closing, and goes with the repair or the a
 
     expect ann.delete(path).status() == 204 and ann.get("{path}/history").status() == 404
     expect stored_rows("steps").size == 3 and stored_rows("origins").size == 2
-    expect ann.delete("/me").status() == 204
+    expect leave(ann).status() == 204
     wait(minute)
     for name in ["jobs", "steps", "origins"] { expect stored_rows(name).size == 1 }
     expect bo.get("{bos}/history").int_at("steps.size") == 1
@@ -1069,6 +1084,7 @@ fn set_up_customer(name: Str) -> Customer {
   _ = owner.delete(deleted)
   _ = owner.get("{start_own_model(owner)}/plan")
   expect report(owner, start_repair(owner), each_kind_of_step).text_at("status") == "finished"
+  expect leave(sign_up("former-{name}")).status() == 204
 
   Customer {
     people: [owner],

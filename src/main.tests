@@ -1036,6 +1036,51 @@ test "of two steps that lift one mark at once, only one is taken, and no other m
   })
 }
 
+test "an abandon that was a mistake can be taken back, even after a restart" with scenarios {
+  with_server(() => {
+    ann = sign_up("ann")
+    path = start_repair(ann)
+    _ = report(ann, path, "{lid_off}, {rear_off}")
+    plan = ann.get("{path}/plan").body
+    expect report(ann, path, "abandon").int_at("number") == 5
+    expect correct(ann, path, [4]) == "closed"
+    expect correct(ann, path, [5, 9]) == "unknown_step"
+    expect correct(ann, path, [5, 2]) == "step_depends 3"
+    expect ann.get(path).text_at("status") == "abandoned"
+
+    kill()
+    start([])
+    expect take_back(ann, path, [5]).body == `{"returned":[]}`
+    expect ann.get(path).text_at("status") == "open" and ann.get("{path}/plan").body == plan
+    expect ann.get("{path}/history").text_at("steps.4.taken_back.reason") == "Wrong tap"
+    refused = ann.delete(path)
+    expect refused.status() == 409 and refused.text_at("error") == "still_open"
+    next = report(ann, path, "unfasten pump bolts 3")
+    expect next.int_at("number") == 6 and next.int_at("place.compartment") == 3
+  })
+}
+
+test "only the standing abandon reopens a repair, and other steps can go with it" with scenarios {
+  with_server(() => {
+    ann = sign_up("ann")
+    path = start_repair(ann)
+    _ = report(ann, path, "{lid_off}, {rear_off}, abandon")
+    expect correct(ann, path, [3, 4, 5]) == "returned"
+    shown = ann.get(path)
+    expect shown.text_at("status") == "open" and shown.json_at("parts_off") == `["lid"]`
+    expect shown.int_at("fasteners.size") == 1
+    expect shown.int_at("fasteners.0.place.compartment") == 1
+
+    expect report(ann, path, "abandon").int_at("number") == 6
+    expect correct(ann, path, [5]) == "closed"
+    expect correct(ann, path, [5, 6]) == "already_taken_back"
+    expect correct(ann, path, [6]) == "returned"
+
+    follow_plan(ann, path)
+    expect correct(ann, path, [ann.get("{path}/history").int_at("steps.size")]) == "closed"
+  })
+}
+
 // A plan shows only a guide's words, so for a leak of one to be noticed, they name the customer.
 fn start_own_model(technician: TestClient) -> Text {
   model = "wm-{technician.name.size}{technician.name.bytes.sum(byte => Int(byte))}"

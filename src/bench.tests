@@ -5,7 +5,7 @@ import random
 import ./guide { Guide, Id, Way }
 import ./history { Entry, Number }
 import ./plan { Plan }
-import ./repair { Repair }
+import ./repair { Repair, Status }
 import ./samples { Sketch, behind, drawn, guide_of, steps, washer }
 import ./step { OnFasteners, OnPart, Step }
 import ./tray { Label, Place }
@@ -27,6 +27,7 @@ data Observer {
   tests: Set<Id> = Set(),
   passed: Set<Id> = Set(),
   failed: Set<Id> = Set(),
+  is_abandoned: Bool = false,
 }
 
 fn Observer.holes(self, part: Id, fastener: Id) -> Int { @empty_holes.get((part, fastener)) else 0 }
@@ -96,6 +97,8 @@ fn Observer.can_work_on(self, id: Id) -> Bool { not @off.has(id) and @in_reach()
 
 // Whether the step has to be taken. Any other has to be refused.
 fn Observer.allows(self, step: Step) -> Bool {
+  if @is_abandoned { return false }
+
   match step {
     :add_target(_) | :leave_on(_) | :abandon => true
     :drop_target(on) => @bad.has(on.part)
@@ -231,7 +234,7 @@ fn Observer.watch(edit self, step: Step, place: Place?) {
       expect @bad.is_empty() and @loose.is_empty() and @torn.is_empty()
       expect @passed == @tests
     }
-    :abandon => {}
+    :abandon => @is_abandoned = true
   }
 }
 
@@ -453,6 +456,8 @@ fn Diary.note(edit self, edit observer: Observer, step: Step) -> Place? {
 
 // Returns the sets that return or else the error, in the words of `try_correction`.
 fn Diary.take_back(edit self, edit observer: Observer, numbers: [Number]) -> Text {
+  // No step follows an abandon that stands.
+  if observer.is_abandoned and not numbers.has(@entries.size) { return "closed" }
   if numbers.any(number => number > @entries.size) { return "unknown_step" }
   if numbers.any(number => @entries[number - 1].taken_back is not none) {
     return "already_taken_back"
@@ -506,15 +511,34 @@ fn draw_numbers(edit rng: random.Rng, step_count: Int) -> List<Number> {
   numbers
 }
 
+fn expect_right_correction(
+  edit repair: Repair,
+  edit diary: Diary,
+  edit observer: Observer,
+  numbers: [Number],
+) {
+  answer = try_correction(edit repair, observer.guide, diary.entries, numbers)
+  expect answer == diary.take_back(edit observer, numbers)
+  expect repair.status == if observer.is_abandoned { Status.abandoned } else { Status.open }
+}
+
 fn wander_and_correct(guide: Guide, seed: u64) {
   strays = stray_steps(guide)
   tray_strays = strays.filter(step => step is :unfasten(_) | :fasten(_) | :lose(_))
   var rng = random.new(seed), repair = Repair(2), observer = Observer { guide }, diary = Diary {}
   for _ in 0..400 {
     if rng.below(4) == 0 {
-      numbers = draw_numbers(edit rng, diary.entries.size)
-      answer = try_correction(edit repair, guide, diary.entries, numbers)
-      expect answer == diary.take_back(edit observer, numbers)
+      var numbers = draw_numbers(edit rng, diary.entries.size)
+      if rng.below(4) == 0 {
+        expect repair.apply(guide, :abandon) == diary.note(edit observer, :abandon)
+        if rng.below(3) > 0 { numbers.push_unique(diary.entries.size) }
+      }
+
+      expect_right_correction(edit repair, edit diary, edit observer, numbers)
+      if observer.is_abandoned {
+        expect_right_correction(edit repair, edit diary, edit observer, [diary.entries.size])
+      }
+
       expect_true_progress(repair, observer)
       expect_right_refits(repair, observer)
       expect_plan_to_finish(repair, observer)

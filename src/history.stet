@@ -2,7 +2,7 @@
 import json { Json }
 import ./guide { Guide }
 import ./refusal { Refusal }
-import ./repair { Repair }
+import ./repair { Repair, Status }
 import ./step { Step }
 import ./tray { Label, Place }
 
@@ -69,6 +69,18 @@ spec fn replay(guide: Guide, origin: Repair, entries: [Entry], left_out: [Number
   after_step(before, guide, last.step)
 }
 
+// A finished repair never changes, and an abandoned one changes only by taking back its abandon.
+spec fn may_change(status: Status, entries: [Entry], numbers: [Number]) -> Bool {
+  match status {
+    :open => true
+    :finished => false
+    :abandoned => entries.last() is some(last)
+      and last.step is :abandon
+      and last.taken_back is none
+      and any number in numbers { number == entries.size }
+  }
+}
+
 // Makes the repair what it would be had these steps never been reported, and returns the sets that
 // this puts back in the tray. `origin` is the repair as it was before the first of the entries.
 pub fn take_back(
@@ -79,7 +91,7 @@ pub fn take_back(
   numbers: [Number],
 ) -> List<Label> {
   claim succeeds
-    == (old repair.status is :open
+    == (may_change(old repair.status, entries, numbers)
       and (every number in numbers {
         entries.get(number - 1) is some(entry) and entry.taken_back is none
       })
@@ -89,6 +101,8 @@ pub fn take_back(
   } else {
     replay(guide, origin, entries, numbers) is some(it) and repair.differs_only_in_trays(it)
   }
+
+  claim (fails Objection.closed) == not may_change(old repair.status, entries, numbers)
 
   // The step that's named is the first that would have been refused.
   claim if fails Objection.step_depends(number, _) {

@@ -22,6 +22,7 @@ These speak of the steps that stand, which are those that I haven't taken back.
 13. Marking a part to be left on, or lifting its mark, moves no screw and changes no target, seal or test outcome.
 14. My plan never loosens a part or takes it off while it's marked. It asks me to lift a mark only if there's no way to finish with all my marked parts left on.
 15. Nobody deletes my account without my password.
+16. A finished repair never changes, and an abandoned one changes only by taking back its `abandon`. Either may still be deleted.
 
 ## Other rules
 - A part with several ways in is covered along the way by which the work on it began, or the first in its guide if several were clear. That way stays open until the part is back and fastened, even if another has been opened since.
@@ -36,7 +37,7 @@ These speak of the steps that stand, which are those that I haven't taken back.
 - A correction takes back all of its steps or changes nothing. It has no number, and can't itself be taken back.
 - A set that a correction returns to the tray gets the compartment that it last had, if that's empty. That's where it last really lay, even if a correction or a step that was since taken back put it there.
 - A step's `place` in the history is the one that its reply gave, wherever the set is now.
-- A repair that was saved before there were histories starts with an empty one, and its earlier work can't be taken back.
+- A repair that was saved before there were histories starts with an empty one, and its earlier work can't be taken back. Nor can an `abandon` from that time.
 - A history outlasts its repair's closing, and is deleted with the repair or the account.
 - A plan lifts as few marks as it can, then drills out as few seized fasteners, and then takes the fewest `minutes`. So it goes a long way round before it drills, and drills before it lifts a mark.
 - The search stops early if there are too many choices of way, as on a very tangled guide, or with some two dozen targets that each have two ways in. The plan is still safe and complete, but may drill or take more than it has to. If some mark has to be lifted, it may also lift more than it has to. That's acceptable so long as it says so, by `"is_best": false`.
@@ -49,7 +50,7 @@ These speak of the steps that stand, which are those that I haven't taken back.
 - Final tests are recorded only when the appliance is together. Taking anything off again makes them all due again.
 - In an open repair's plan, a test that has passed is `due` if one of the plan's steps runs it again, and one whose latest outcome is a failure is `failed`. `GET /repairs/:id` shows the outcomes so far, and so does a closed repair's plan.
 - A failed test stays in the plan until it passes. It's for the technician to add the part at fault as a target.
-- A closed repair takes no more steps or corrections. An abandoned one keeps its counts, and may be left apart.
+- A closed repair takes no more steps. An abandoned one keeps its counts and compartments, and may be left apart.
 - A repair follows the revision that was its model's latest when it began.
 - A guide is refused if it uses a name that it doesn't define, gives two of a part's ways one name, or has a part that can never be reached.
 - Names have 1 to 64 lower-case letters, digits, hyphens or underscores.

@@ -82,11 +82,11 @@ A list takes `?limit=`, and `?from=` with the last page's `next`. A step that br
 
 **A marked part** isn't loosened or taken off by the plan, which goes another way even if that takes longer or means drilling. Whatever has come off it still goes back. You may still report work on it, and its mark then stays. If the marks leave no way to a target, the plan begins with an `allow_off` for each marked part that it has to take off.
 
-**A correction** makes the repair what it would be had only the other steps, which *stand*, been reported. Only its compartments may differ. Sets that stay in the tray don't move, and one that returns gets the compartment that it last had, or else the first empty one. A correction that's refused changes nothing, and gets 409 with the first of these that applies:
+**A correction** makes the repair what it would be had only the other steps, which *stand*, been reported. Only its compartments may differ. Sets that stay in the tray don't move, and one that returns gets the compartment that it last had, or else the first empty one. Taking back an `abandon` opens the repair again, and its numbering carries on. A correction that's refused changes nothing, and gets 409 with the first of these that applies:
 
 | `error` | Meaning |
 |-|-|
-| `closed` | The repair is finished or abandoned |
+| `closed` | The repair is finished, or it's abandoned and `take_back` lacks the `abandon` that stands |
 | `unknown_step` | A number isn't in the history |
 | `already_taken_back` | A step doesn't stand |
 | `step_depends` | A step that still stands would have been refused. `number` is the first, and `message` says why |

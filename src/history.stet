@@ -32,6 +32,9 @@ pub fn Entry.only_marks(self, before: Entry) -> Bool {
   Entry { ..self, taken_back: none } == before
 }
 
+// Only a history's last step can be one, since an abandoned repair takes no more.
+pub fn Entry.is_standing_abandon(self) -> Bool { @step is :abandon and @taken_back is none }
+
 // Why steps can't be taken back.
 pub type Objection =
   | closed
@@ -116,7 +119,11 @@ pub fn take_back(
   // Screws that stay in the tray are still where their technician put them.
   claim repair.trays.has_moved_nothing_since(old repair.trays)
 
-  if repair.status is not :open { fail Objection.closed }
+  reopens = repair.status is :abandoned
+    and entries.last() is some(last)
+    and last.is_standing_abandon()
+    and numbers.has(entries.size)
+  if repair.status is not :open and not reopens { fail Objection.closed }
   for number in numbers {
     if number > entries.size { fail Objection.unknown_step(number) }
   }

@@ -708,7 +708,10 @@ test "a correction gets the first error that applies, whatever the order of its 
     expect correct(ann, path, [1, 3]) == "already_taken_back"
     expect correct(ann, path, [1, 3, 9]) == "unknown_step"
     _ = report(ann, path, "abandon")
-    expect correct(ann, path, [1, 3, 9]) == "closed" and correct(ann, path, [4]) == "closed"
+    expect correct(ann, path, [1, 3, 9]) == "closed"
+    expect correct(ann, path, [1, 3, 4, 9]) == "unknown_step"
+    expect correct(ann, path, [1, 3, 4]) == "already_taken_back"
+    expect correct(ann, path, [1, 4]) == "step_depends 2"
   })
 }
 
@@ -1078,6 +1081,23 @@ test "only the standing abandon reopens a repair, and other steps can go with it
 
     follow_plan(ann, path)
     expect correct(ann, path, [ann.get("{path}/history").int_at("steps.size")]) == "closed"
+  })
+}
+
+test "of a deletion and two corrections of one abandon at once, only one is taken" with scenarios {
+  with_server(() => {
+    ann = sign_up("ann")
+    path = start_repair(ann)
+    _ = report(ann, path, "abandon")
+    statuses = simulate(only: [], () => tasks.map_index(3, i => {
+      (if i == 0 { ann.delete(path) } else { take_back(ann, path, [1]) }).status()
+    }))
+
+    if statuses[0] == 204 {
+      expect statuses == [204, 404, 404] and stored_rows("steps").is_empty()
+    } else {
+      expect statuses.sorted() == [200, 409, 409] and ann.get(path).text_at("status") == "open"
+    }
   })
 }
 

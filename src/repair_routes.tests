@@ -25,6 +25,17 @@ test "a repair that was saved without a history keeps its earlier work" {
   expect views.progress(washer(), corrected) == views.progress(washer(), saved)
 }
 
+test "a repair that was abandoned before there were histories stays closed" {
+  (viewer, now) = (access.writer_for(saved_state.fake_tx("ann", Moment.epoch())), Moment.epoch())
+  var state = State {}
+  state.guides.put(("wm-200", 1), washer())
+  job = Job { model: "wm-200", revision: 1, reference: "", repair: after(washer(), "abandon") }
+  state.jobs.put(viewer.key("old"), Private("ann", job))
+
+  first = Correction { take_back: [1], reason: "Wrong tap" }
+  expect body_of(correct(edit state, viewer, "old", first, now)).contains(`"error":"closed"`)
+}
+
 // Rows that were saved before there were marks are read with the default for `left_on`, as here.
 test "a repair that was saved without marks has none, and its steps can be taken back" {
   (viewer, now) = (access.writer_for(saved_state.fake_tx("ann", Moment.epoch())), Moment.epoch())

@@ -106,16 +106,37 @@ pub fn State.remove_member(edit self, edit tx: Tx, _member_id: Str) -> Bool {
   @steps.remove_range(:under(tx.user_id), steps_per_batch).size == steps_per_batch
 }
 
-// A new repair begins on its model's latest guide. A saved one keeps its model and revision, and
-// isn't edited once it's closed.
-fn State.may_save(self, viewer: Viewer, old_row: Private<Job>?, new_row: Private<Job>) -> Bool {
+// A new repair begins on its model's latest guide. A saved one keeps its model and revision. It
+// isn't edited once it's finished, and if it's abandoned, only by a change that takes that back.
+fn State.may_save(
+  self,
+  before: State,
+  viewer: Viewer,
+  id: Str,
+  old_row: Private<Job>?,
+  new_row: Private<Job>,
+) -> Bool {
   job = access.read_row(viewer, new_row) else return false
   if old_row is some(row) {
     was = access.read_row(viewer, row) else return false
-    was.model == job.model and was.revision == job.revision and was.repair.status is :open
+    was.model == job.model and was.revision == job.revision and match was.repair.status {
+      :open => true
+      :finished => false
+      :abandoned => takes_back_abandon(viewer, id, before.steps, @steps)
+    }
   } else {
     job.revision == @latest_revision(job.model) and @guides.has((job.model, job.revision))
   }
+}
+
+fn takes_back_abandon(viewer: Viewer, id: Str, before: Steps, after: Steps) -> Bool {
+  last = viewer.step_key(id, before.count_under(viewer.key(id)))
+  old_row = before.get(last) else return false
+  new_row = after.get(last) else return false
+  access.read_row(viewer, old_row) is some(was)
+    and was.is_standing_abandon()
+    and access.read_row(viewer, new_row) is some(entry)
+    and entry.taken_back is not none
 }
 
 fn only_marks(viewer: Viewer, old_row: Private<Entry>, new_row: Private<Entry>) -> Bool {
@@ -134,6 +155,12 @@ spec fn has_only_marked(viewer: Viewer, before: Steps, after: Steps) -> Bool {
   }
 }
 
+spec fn is_taken_back(steps: Steps, viewer: Viewer, id: Str, number: Int) -> Bool {
+  steps.row(viewer.step_key(id, number)) is some(row)
+    and access.read_row(viewer, row) is some(entry)
+    and entry.taken_back is not none
+}
+
 // Each of the steps has to stand.
 pub fn mark_taken_back(
   edit steps: Steps,
@@ -143,9 +170,11 @@ pub fn mark_taken_back(
   taken_back: TakenBack,
 ) {
   claim has_only_marked(viewer, old steps, steps)
+  claim every number in numbers { is_taken_back(steps, viewer, id, number) }
 
-  for number in numbers {
+  for at, number in numbers {
     invariant has_only_marked(viewer, old steps, steps)
+    invariant every done in numbers[..at] { is_taken_back(steps, viewer, id, done) }
 
     marked = access.entry(steps, viewer, id, number).marked(taken_back)
     steps.put(viewer.step_key(id, number), Private(viewer.technician(), marked))
@@ -183,12 +212,12 @@ pub State is saved_state.Stored {
     proved require kept_only_own_jobs
 
     viewer = access.writer_for(tx)
-    jobs_stay_true = jobs.all_changes(before.jobs, (_, old_row, new_row) => {
-      after.may_save(viewer, old_row, new_row else return true)
+    jobs_stay_true = jobs.all_changes(before.jobs, ((_, id), old_row, new_row) => {
+      after.may_save(before, viewer, id, old_row, new_row else return true)
     })
 
     kept_jobs_stay_true = tx.keeps_rule(
-      "a repair keeps the guide that was latest when it began, and stays closed",
+      "a repair keeps the guide that was latest when it began, and stays closed while that step stands",
       jobs_stay_true,
     )
     proved require kept_jobs_stay_true

@@ -3,12 +3,13 @@
 import ./samples { washer }
 
 // Starts from a State with one guide and a day-old invitation, in which Ann has one repair, with
-// a step that stands and one that was taken back.
+// a step that stands and one that was taken back, and then any `last_step`.
 fn is_allowed(
   user_id: Str,
   role: Role,
   make_edit: fn(edit State),
   repair: Repair = Repair(12),
+  last_step: Entry? = none,
 ) -> Bool {
   var before = State {}
   before.guides.put(("wm-200", 1), washer())
@@ -16,6 +17,7 @@ fn is_allowed(
   put_origin(edit before, "ann")
   put_step(edit before, "ann", 1)
   put_step(edit before, "ann", 2, marked(entry_of("remove lid")))
+  if last_step is some(entry) { put_step(edit before, "ann", 3, entry) }
   before.invitations.put([0; 32], Invitation { made_at: Moment.epoch() - 24h })
   var after = copy before, tx = saved_state.fake_tx(user_id, Moment.epoch(), role.rank)
   make_edit(edit after)
@@ -156,6 +158,34 @@ test "a closed repair can be deleted, but not started over" {
     :technician,
     state => put_job(edit state, "0", "wm-200", 1),
     repair: closed,
+  )
+}
+
+test "a closed repair is edited only by a change that takes back its abandon" {
+  (closing, last, taken_back) =
+    (each("finish", "abandon"), each("finish", "abandon", "remove lid"), each(1, 3))
+  allowed = is_allowed(
+    "ann",
+    :technician,
+    state => {
+      put_job(edit state, "0", "wm-200", 1)
+      entry = entry_of(if taken_back == 1 { "remove lid" } else { last })
+      put_step(edit state, "ann", taken_back, marked(entry))
+    },
+    repair: samples.after(washer(), closing),
+    last_step: entry_of(last),
+  )
+
+  expect allowed == (closing == "abandon" and last == "abandon" and taken_back == 3)
+}
+
+test "an abandon that was taken back earlier doesn't let a closed repair be edited" {
+  expect not is_allowed(
+    "ann",
+    :technician,
+    state => put_job(edit state, "0", "wm-200", 1),
+    repair: samples.after(washer(), "abandon"),
+    last_step: marked(entry_of("abandon")),
   )
 }
 

@@ -8,7 +8,7 @@ import server/scenarios {
   move_clock, power_loss, start, stored_rows, wait,
 }
 import server/two_worlds
-import ./samples { Few, lid_off, rear_off, steps, washer_json }
+import ./samples { Few, lid_off, pump_off, rear_off, steps, washer_json }
 import ./step { Step }
 
 const admin_settings: List<Text> = ["ADMIN_NAME=boss", "ADMIN_PASSWORD=boss password"]
@@ -1098,6 +1098,65 @@ test "of a deletion and two corrections of one abandon at once, only one is take
     } else {
       expect statuses.sorted() == [200, 409, 409] and ann.get(path).text_at("status") == "open"
     }
+  })
+}
+
+fn spoil_seal(technician: TestClient, path: Str, seal: Str) -> Reply {
+  body = json.object().put("action", "spoil_seal").put("seal", seal)
+  technician.post("{path}/steps", body.finish())
+}
+
+fn is_refused(reply: Reply, code: Str) -> Bool {
+  reply.status() == 409 and reply.text_at("error") == code
+}
+
+fn lists_gaskets(technician: TestClient, path: Str, needed: Int, used: Int) -> Bool {
+  listed = technician.get("{path}/plan").json_at("replacements")
+  listed.contains(`"GSK-7","needed":` + "{needed}," + `"used":` + "{used}}")
+}
+
+test "a new seal that's spoiled is owed again, and both are counted" with scenarios {
+  with_server(() => {
+    ann = sign_up("ann")
+    path = start_repair(ann)
+    _ = report(ann, path, "{lid_off}, {rear_off}, {pump_off}, replace pump")
+    expect is_refused(spoil_seal(ann, path, "pump-gasket"), "no_new_seal")
+    expect report(ann, path, "fit_seal pump-gasket").int_at("number") == 9
+    for seal in ["door-boot", "drum-seal"] {
+      expect is_refused(spoil_seal(ann, path, seal), "no_new_seal")
+    }
+
+    expect spoil_seal(ann, path, "pump-gasket").body == `{"number":10,"status":"open"}`
+    kill()
+    start([])
+    expect ann.get(path).json_at("seals_to_replace") == `["pump-gasket"]`
+    expect planned_steps(ann, path, "")[..1] == steps("fit_seal pump-gasket")
+    expect lists_gaskets(ann, path, needed: 2, used: 1)
+    expect is_refused(report(ann, path, "refit pump"), "needs_seal")
+    expect correct(ann, path, [9]) == "step_depends 10"
+
+    expect report(ann, path, "fit_seal pump-gasket").int_at("number") == 11
+    expect lists_gaskets(ann, path, needed: 2, used: 2)
+    expect correct(ann, path, [10]) == "step_depends 11"
+    expect report(ann, path, "refit pump").status() == 200
+    expect is_refused(spoil_seal(ann, path, "pump-gasket"), "no_new_seal")
+    follow_plan(ann, path)
+    expect lists_gaskets(ann, path, needed: 2, used: 2)
+  })
+}
+
+test "a new seal outlasts its part's exchange, unless a report that it's spoiled stands"
+    with scenarios {
+  with_server(() => {
+    ann = sign_up("ann")
+    path = start_repair(ann)
+    _ = report(ann, path, "{lid_off}, {rear_off}, {pump_off}, fit_seal pump-gasket, replace pump")
+    expect lists_gaskets(ann, path, needed: 1, used: 1)
+    expect spoil_seal(ann, path, "pump-gasket").status() == 200
+    expect lists_gaskets(ann, path, needed: 2, used: 1)
+    expect correct(ann, path, [10]) == "returned"
+    expect lists_gaskets(ann, path, needed: 1, used: 1)
+    expect report(ann, path, "refit pump").status() == 200
   })
 }
 

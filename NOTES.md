@@ -23,6 +23,7 @@ These speak of the steps that stand, which are those that I haven't taken back.
 14. My plan never loosens a part or takes it off while it's marked. It asks me to lift a mark only if there's no way to finish with all my marked parts left on.
 15. Nobody deletes my account without my password.
 16. A finished repair never changes, and an abandoned one changes only by taking back its `abandon`. Either may still be deleted.
+17. Every new seal that I report fitting is counted, and I can't finish while a spoiled one is owed.
 
 ## Other rules
 - A part with several ways in is covered along the way by which the work on it began, or the first in its guide if several were clear. That way stays open until the part is back and fastened, even if another has been opened since.
@@ -46,7 +47,7 @@ These speak of the steps that stand, which are those that I haven't taken back.
 - Reassembly is planned in the reverse of the order in which work began.
 - A seized fastener that never came out may stay in a finished repair, whose counts still show it.
 - A set of fasteners gets the first empty compartment. When a tray is full, the next tray is used.
-- A seal that several parts share is replaced before the first of them goes back. Taking a part off again breaks its new seal.
+- A seal that several parts share is replaced before the first of them goes back. Taking a part off again breaks its new seal. It can be reported as spoiled until the last of them is back.
 - Final tests are recorded only when the appliance is together. Taking anything off again makes them all due again.
 - In an open repair's plan, a test that has passed is `due` if one of the plan's steps runs it again, and one whose latest outcome is a failure is `failed`. `GET /repairs/:id` shows the outcomes so far, and so does a closed repair's plan.
 - A failed test stays in the plan until it passes. It's for the technician to add the part at fault as a target.

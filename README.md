@@ -77,6 +77,7 @@ A list takes `?limit=`, and `?from=` with the last page's `next`. A step that br
 | `fasten`, `fasten_new` | the same | They're counted back in, or replaced |
 | `remove`, `replace`, `refit` | `part` | It comes off, is exchanged for a new one, or goes on |
 | `fit_seal` | `seal` | A new seal replaces a disturbed one |
+| `spoil_seal` | `seal` | A new seal is damaged, or left with an old part, so it's owed again. `replace` alone leaves it new. It gets 409 `no_new_seal` if it's already owed, or no part that has it is off |
 | `pass_test`, `fail_test` | `test` | The outcome of a final test |
 | `finish`, `abandon` | | Closes the repair |
 

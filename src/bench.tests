@@ -24,6 +24,7 @@ data Observer {
   loose: List<(Place, Id, Id)> = [],  // Each screw in the trays.
   torn: Set<Id> = Set(),
   spoiled: Map<Text, Int> = Map(),  // What can't be used again, by part number.
+  seals_fitted: Map<Text, Int> = Map(),
   tests: Set<Id> = Set(),
   passed: Set<Id> = Set(),
   failed: Set<Id> = Set(),
@@ -117,6 +118,8 @@ fn Observer.allows(self, step: Step) -> Bool {
     ) and @can_work_on(on.part)
     :replace(on) => @off.has(on.part) and @bad.has(on.part)
     :fit_seal(on) => @torn.has(on.seal)
+    :spoil_seal(on) =>
+      not @torn.has(on.seal) and @off.any(id => @guide.parts[id].seals.has(on.seal))
     :refit(on) => @allows_refit(on.part)
     :pass_test(on) | :fail_test(on) => @tests.has(on.test) and @is_together()
     :finish => @is_together() and @bad.is_empty() and @torn.is_empty() and @passed == @tests
@@ -161,6 +164,7 @@ fn Observer.count_spoiled(edit self, step: Step) {
     :remove(on) => for seal in @guide.parts[on.part].seals {
       if not @torn.has(seal) { @spoiled.increment(@guide.seals[seal].part_number) }
     }
+    :spoil_seal(on) => @spoiled.increment(@guide.seals[on.seal].part_number)
     :replace(on) => @spoiled.increment(@guide.parts[on.part].part_number)
     else => {}
   }
@@ -212,7 +216,11 @@ fn Observer.watch(edit self, step: Step, place: Place?) {
       for seal in part.seals { @tests.add(@guide.seals[seal].test) }
       @forget_outcomes()
     }
-    :fit_seal(on) => @torn.swap_remove(on.seal)
+    :fit_seal(on) => {
+      @torn.swap_remove(on.seal)
+      @seals_fitted.increment(@guide.seals[on.seal].part_number)
+    }
+    :spoil_seal(on) => @torn.add(on.seal)
     :refit(on) => {
       expect @off.has(on.part) and not @bad.has(on.part)
       expect not @guide.parts[on.part].seals.any(seal => @torn.has(seal))
@@ -256,7 +264,7 @@ fn stray_steps(guide: Guide) -> List<Step> {
     }
   }
 
-  for id, _ in guide.seals { lines.push("fit_seal {id}") }
+  for id, _ in guide.seals { lines.push("fit_seal {id}, spoil_seal {id}") }
   for id, _ in guide.tests { lines.push("pass_test {id}, fail_test {id}") }
   steps(lines.join(","))
 }
@@ -278,7 +286,7 @@ fn part_worked_on(step: Step) -> Id? {
   match step {
     :unfasten(on) | :drill_out(on) | :free(on) | :fasten(on) | :fasten_new(on) => on.part
     :remove(on) | :replace(on) | :refit(on) => on.part
-    :add_target(_) | :drop_target(_) | :seize(_) | :lose(_) | :fit_seal(_) => none
+    :add_target(_) | :drop_target(_) | :seize(_) | :lose(_) | :fit_seal(_) | :spoil_seal(_) => none
     :leave_on(_) | :allow_off(_) | :pass_test(_) | :fail_test(_) | :finish | :abandon => none
   }
 }
@@ -303,6 +311,7 @@ fn expect_plan_to_finish(repair: Repair, now: Observer) {
   for planned in shown.steps {
     if planned.step is :unfasten(on) | :drill_out(on) { expect not end.marked.has(on.part) }
     if planned.step is :remove(on) { expect not end.marked.has(on.part) }
+    expect planned.step is not :spoil_seal(_)
     end.watch(planned.step, planned.place)
   }
 
@@ -311,6 +320,12 @@ fn expect_plan_to_finish(repair: Repair, now: Observer) {
 
   expect shown.replacements.size == end.spoiled.size
   expect shown.replacements.all(line => end.spoiled.get(line.part_number) == line.needed)
+  for line in shown.replacements {
+    if line.kind is :seal {
+      expect line.used == (now.seals_fitted.get(line.part_number) else 0)
+    }
+  }
+
   expect Set.of(shown.tests.map(it => it.test)) == end.tests
   for it in shown.tests {
     is_run = shown.steps.any(next => next.step is :pass_test(on) and on.test == it.test)

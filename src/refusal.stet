@@ -12,6 +12,7 @@ pub type Refusal =
   | part_is_on(Id)
   | would_cover(part: Id, unfinished: Id)
   | seal_not_disturbed(Id)
+  | no_new_seal(Id)
   | test_not_required(Id)
   | not_a_target(Id)
   | not_left_on(Id)
@@ -33,6 +34,7 @@ pub fn Refusal.explain(self) -> (Text, Text) {
     :part_is_on(part) => ("part_is_on", "{part} is on the appliance.")
     :would_cover(part, other) => ("would_cover", "{part} would cover unfinished work on {other}.")
     :seal_not_disturbed(seal) => ("seal_not_disturbed", "{seal} doesn't need replacing.")
+    :no_new_seal(seal) => ("no_new_seal", "No part that's off has a new {seal} to spoil.")
     :test_not_required(test) => ("test_not_required", "{test} isn't one of this repair's tests.")
     :not_a_target(part) => ("not_a_target", "{part} isn't a target.")
     :not_left_on(part) => ("not_left_on", "{part} isn't marked to be left on.")

@@ -220,6 +220,7 @@ pub fn Repair.apply(edit self, guide: Guide, step: Step) -> Place? {
     :remove(on) => @remove(guide, on.part)
     :replace(on) => @replace(guide, on.part)
     :fit_seal(on) => @checklist.fit_seal(on.seal)
+    :spoil_seal(on) => @spoil_seal(guide, on.seal)
     :refit(on) => @refit(guide, on.part)
     :fasten(on) => @move_fasteners(guide, :fasten, on)
     :fasten_new(on) => @move_fasteners(guide, :fasten_new, on)
@@ -329,6 +330,14 @@ fn Repair.replace(edit self, guide: Guide, id: Id) {
   @drop_target(id)
   @new_parts.increment(id)
   @checklist.require_all(part.tests)
+}
+
+fn Repair.spoil_seal(edit self, guide: Guide, seal: Id) {
+  proved require @status is :open
+
+  is_exposed = guide.parts.any((id, part) => @appliance.is_off(id) and part.seals.has(seal))
+  if @checklist.broken_seals.has(seal) or not is_exposed { fail Refusal.no_new_seal(seal) }
+  @checklist.disturb_all(guide, [seal])
 }
 
 fn Repair.refit(edit self, guide: Guide, id: Id) {

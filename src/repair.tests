@@ -26,6 +26,19 @@ test "a target goes back only if it's replaced or dropped, and either way with a
   expect run("{pump_out()}, drop_target pump, {pump_on}").checklist.tests.keys() == ["leak"]
 }
 
+test "a shared seal can be spoiled until the last part that has it is back" {
+  var guide = washer()
+  guide.parts["lid"].seals = ["pump-gasket"]
+  pump_back = "{lid_off}, {rear_off}, {pump_off}, {pump_on}, {rear_on}"
+  spoiled = "{pump_back}, spoil_seal pump-gasket"
+  expect after(guide, "{spoiled}, refit lid") fails :needs_seal("pump-gasket")
+  expect after(guide, "{spoiled}, finish") fails :needs_seal("pump-gasket")
+  expect after(guide, "{spoiled}, spoil_seal pump-gasket") fails :no_new_seal("pump-gasket")
+  expect after(guide, "{pump_back}, refit lid, spoil_seal pump-gasket") fails :no_new_seal(
+    "pump-gasket"
+  )
+}
+
 test "only a target that's off can be replaced" {
   expect run("add_target lid, replace lid") fails :part_is_on("lid")
   expect run("{lid_off}, replace lid") fails :not_a_target("lid")

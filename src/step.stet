@@ -17,6 +17,7 @@ pub type Step =
   | remove(OnPart)
   | replace(OnPart)  // A new part takes a target's place on the bench.
   | fit_seal(OnSeal)
+  | spoil_seal(OnSeal)  // A new seal was damaged or lost before its part went back.
   | refit(OnPart)
   | fasten(OnFasteners)
   | fasten_new(OnFasteners)

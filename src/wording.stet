@@ -50,6 +50,7 @@ fn instruction(guide: Guide, step: Step, place: Place?) -> Text {
       | :seize(_)
       | :free(_)
       | :lose(_)
+      | :spoil_seal(_)
       | :fail_test(_)
       | :abandon => panic("a plan never asks for this step")
   }

@@ -67,6 +67,15 @@ pub fn Checklist.disturb_all(edit self, guide: Guide, seals: [Id]) {
   }
 }
 
+// This seal's count has gone up by one, and no other's has changed.
+pub spec fn Checklist.counts_one_more(self, before: Checklist, seal: Id) -> Bool {
+  @new_seals.get(seal) is some(times)
+    and times == min((before.new_seals.get(seal) else 0) + 1, Int.max_value())
+    and every other: Id {
+      other == seal or @new_seals.get(other) == before.new_seals.get(other)
+    }
+}
+
 pub fn Checklist.fit_seal(edit self, seal: Id) {
   if not @broken_seals.has(seal) { fail Refusal.seal_not_disturbed(seal) }
   @broken_seals.swap_remove(seal)

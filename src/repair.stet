@@ -161,6 +161,26 @@ pub fn Repair.apply(edit self, guide: Guide, step: Step) -> Place? {
     }
   }
 
+  // A seal that's owed can be fitted. Each one that's fitted is counted, and nothing else is.
+  claim if old @status is :open and step is :fit_seal(on) {
+    succeeds == (old @checklist.broken_seals).has(on.seal)
+  }
+
+  claim if succeeds and step is :fit_seal(on) {
+    @checklist.counts_one_more(old @checklist, on.seal)
+  } else {
+    identical(@checklist.new_seals, old @checklist.new_seals)
+  }
+
+  // A seal can be spoiled just while it's new and a part that has it is off. It's then owed again.
+  claim if old @status is :open and step is :spoil_seal(on) {
+    succeeds
+      == (not (old @checklist.broken_seals).has(on.seal)
+        and any id, part in guide.parts { part.seals.has(on.seal) and (old @appliance).is_off(id) })
+  }
+
+  claim if succeeds and step is :spoil_seal(on) { @checklist.owes(guide, on.seal) }
+
   // The counts of a set of fasteners change only by a step that names it, and by the number that
   // it reports.
   claim if succeeds and step.report() is some((move, on)) { @has_moved(old self, guide, move, on) }

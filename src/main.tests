@@ -8,7 +8,8 @@ import server/scenarios {
   move_clock, power_loss, start, stored_rows, wait,
 }
 import server/two_worlds
-import ./samples { Few, lid_off, pump_off, rear_off, steps, washer_json }
+import ./guide { Id, Part }
+import ./samples { Few, behind, guide_of, lid_off, pump_off, rear_off, steps, washer_json }
 import ./step { Step }
 
 const admin_settings: List<Text> = ["ADMIN_NAME=boss", "ADMIN_PASSWORD=boss password"]
@@ -976,6 +977,34 @@ test "a second bad part that's only behind a marked one still gets a plan, which
 
     follow_plan(ann, path)
     expect ann.get(path).json_at("left_on") == `["door"]`
+  })
+}
+
+test "a plan whose search is cut short still lifts no mark that it needn't" with scenarios {
+  var parts: List<(Id, Part)> = [
+    ("a", behind("", 10)),
+    ("b", behind("")),
+    ("x", behind("b|a")),
+    ("y", behind("a")),
+  ]
+  var targets: List<Text> = ["x"]
+  for n in 0..=each(18, 23) {
+    parts.extend([("l{n}", behind("")), ("r{n}", behind("")), ("t{n}", behind("l{n}|r{n}"))])
+    targets.push("t{n}")
+  }
+
+  with_server(() => {
+    ann = sign_up("ann")
+    _ = log_in("boss").post("/guides", json.encode(guide_of(copy parts)))
+    body = json.object().put("model", "sample").put("targets", targets + ["y"])
+    path = "/repairs/{ann.post("/repairs", body.finish()).text_at("id")}"
+    _ = report(ann, path, "leave_on a, leave_on b")
+    expect planned_steps(ann, path, "allow_off") == steps("allow_off a")
+    expect planned_steps(ann, path, `"b"`).is_empty()
+    expect ann.get("{path}/plan").json_at("is_best") == "false"
+
+    follow_plan(ann, path)
+    expect ann.get(path).json_at("left_on") == `["b"]`
   })
 }
 

@@ -291,12 +291,12 @@ fn part_worked_on(step: Step) -> Id? {
   }
 }
 
-// Whether every bad part can come off, by any way however long, with the marked parts left on.
-fn Observer.can_keep_marks(self) -> Bool {
+// Whether every bad part can come off, by any way however long, with these parts left on.
+fn Observer.can_leave_on(self, kept: [Id]) -> Bool {
   var found = copy @off
   for _ in @guide.parts.keys() {
     for id, part in @guide.parts {
-      if @marked.has(id) { continue }
+      if kept.has(id) { continue }
       if part.ways.any(way => way.blocked_by.all(it => found.has(it))) { found.add(id) }
     }
   }
@@ -315,7 +315,11 @@ fn expect_plan_to_finish(repair: Repair, now: Observer) {
     end.watch(planned.step, planned.place)
   }
 
-  expect (end.marked == now.marked) == now.can_keep_marks()
+  expect (end.marked == now.marked) == now.can_leave_on(now.marked)
+  for id in now.marked {
+    expect end.marked.has(id) or not now.can_leave_on(end.marked + [id])
+  }
+
   expect shown.steps.last()?.step == Step.finish
 
   expect shown.replacements.size == end.spoiled.size

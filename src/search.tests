@@ -197,6 +197,30 @@ test "a search that's cut short still goes round the marked parts, if anything c
   }
 }
 
+test "wherever a search is cut short, each marked part that it takes off is needed" (
+  sketches: [Sketch; 6],
+  marked: Mask,
+) {
+  (guide, left_on) = (drawn(sketches), named(marked))
+  rivals = List.filled_by(64, mask => named(mask)).filter(ids => can_all_come_off(guide, ids))
+  for wanted in 0..64 {
+    targets = named(wanted)
+    ways_to_finish = rivals.filter(ids => targets.all(id => ids.has(id)))
+    for effort in [0, 10, 40] {
+      parts = best_route(guide, Appliance(), targets, left_on, effort).parts
+      expect ways_to_finish.has(parts.sorted())
+      for at, id in parts { expect is_exposed(guide, id, parts[..at]) }
+
+      // Any way that lifts only marks which this one does has to lift them all.
+      lifted = parts.filter(id => left_on.has(id))
+      for ids in ways_to_finish {
+        needed = ids.filter(id => left_on.has(id))
+        if needed.all(id => lifted.has(id)) { expect needed.size == lifted.size }
+      }
+    }
+  }
+}
+
 test "of two ways that need drilling, the one with fewer seized screws wins, and then the quicker" {
   (left_seized, right_seized) = (each(0..=3), each(0..=3))
   var left = behind("", 1), right = behind("", 2)

@@ -2,7 +2,6 @@
 
 ## Open questions about the spec
 - **Should a run of wrong passwords still get 403?** The ticket says that a wrong one must. But after about ten in a row, `DELETE /me` gets 429 for a while, as a login does, and changes nothing. I kept that, since a stolen session could otherwise guess its way past rule 15.
-- **What should happen when my marks leave no way to a target?** That's so if I mark the washer's rear panel and the heater is bad, or if I mark the target itself. The ticket says that the plan leaves a marked part on, but rule 6 says that it always leads to a finished repair. So the mark or the new target is accepted, and the plan begins with an `allow_off` for each marked part that has to come off, as few as it can. Refusing the step would have kept me from reporting a bad part.
 
 ## Rules that must always hold
 These speak of the steps that stand, which are those that I haven't taken back.
@@ -20,7 +19,7 @@ These speak of the steps that stand, which are those that I haven't taken back.
 11. A correction never moves screws that stay in my tray, and never puts two sets in one compartment.
 12. My history never loses or rewrites a step. It only marks one as taken back.
 13. Marking a part to be left on, or lifting its mark, moves no screw and changes no target, seal or test outcome.
-14. My plan never loosens a part or takes it off while it's marked. It asks me to lift a mark only if there's no way to finish with all my marked parts left on.
+14. My plan never loosens a part or takes it off while it's marked. Each mark that it asks me to lift is needed: with just its other lifts, there would be no way to finish.
 15. Nobody deletes my account without my password.
 16. A finished repair never changes, and an abandoned one changes only by taking back its `abandon`. Either may still be deleted.
 17. Every new seal that I report fitting is counted, and I can't finish while a spoiled one is owed.
@@ -41,7 +40,7 @@ These speak of the steps that stand, which are those that I haven't taken back.
 - A repair that was saved before there were histories starts with an empty one, and its earlier work can't be taken back. Nor can an `abandon` from that time.
 - A history outlasts its repair's closing, and is deleted with the repair or the account.
 - A plan lifts as few marks as it can, then drills out as few seized fasteners, and then takes the fewest `minutes`. So it goes a long way round before it drills, and drills before it lifts a mark.
-- The search stops early if there are too many choices of way, as on a very tangled guide, or with some two dozen targets that each have two ways in. The plan is still safe and complete, but may drill or take more than it has to. If some mark has to be lifted, it may also lift more than it has to. That's acceptable so long as it says so, by `"is_best": false`.
+- The search stops early if there are too many choices of way, as on a very tangled guide, or with some two dozen targets that each have two ways in. The plan is still safe and complete, but may drill or take more than it has to. Each mark that it lifts is still needed, but another choice of marks may be smaller. That's acceptable so long as it says so, by `"is_best": false`.
 - A part that's marked again keeps its place in `left_on`, unless its mark was lifted in between. Marks stay when a part is replaced or the repair is closed.
 - An `allow_off` of a part that the guide doesn't have gets 409 `not_left_on`, like that of any other that isn't marked.
 - Reassembly is planned in the reverse of the order in which work began.

@@ -81,7 +81,7 @@ A list takes `?limit=`, and `?from=` with the last page's `next`. A step that br
 | `pass_test`, `fail_test` | `test` | The outcome of a final test |
 | `finish`, `abandon` | | Closes the repair |
 
-**A marked part** isn't loosened or taken off by the plan, which goes another way even if that takes longer or means drilling. Whatever has come off it still goes back. You may still report work on it, and its mark then stays. If the marks leave no way to a target, the plan begins with an `allow_off` for each marked part that it has to take off.
+**A marked part** isn't loosened or taken off by the plan, which goes another way even if that takes longer or means drilling. Whatever has come off it still goes back. You may still report work on it, and its mark then stays. If a mark or a new target leaves no way to a target, that step is still accepted, and the plan begins with an `allow_off` for each marked part that it has to take off. None of those could be left out, even if `is_best` is false.
 
 **A correction** makes the repair what it would be had only the other steps, which *stand*, been reported. Only its compartments may differ. Sets that stay in the tray don't move, and one that returns gets the compartment that it last had, or else the first empty one. Taking back an `abandon` opens the repair again, and its numbering carries on. A correction that's refused changes nothing, and gets 409 with the first of these that applies:
 

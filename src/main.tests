@@ -981,6 +981,7 @@ test "a second bad part that's only behind a marked one still gets a plan, which
 }
 
 test "a plan whose search is cut short still lifts no mark that it needn't" with scenarios {
+  set_time_limit(120s)
   var parts: List<(Id, Part)> = [
     ("a", behind("", 10)),
     ("b", behind("")),

@@ -29,6 +29,25 @@ pub fn best_route(
   goals = positions_still_on(guide, appliance, targets)
   if not left_on.is_empty() { drop_shut_ways(edit nodes, goals) }
 
+  var (best, is_best) = cheapest(nodes, goals, effort)
+
+  // A search that's cut short may lift marks that it needn't. If so, search again with just the
+  // needed ones lifted, which shuts every way through the rest.
+  lifted = best.parts.filter(at => nodes[at].is_marked())
+  if not is_best and not lifted.is_empty() {
+    needed = needed_lifts(nodes, goals, lifted)
+    if needed.size < lifted.size {
+      for at in needed { nodes[at].cost -= left_on_cost }
+      drop_shut_ways(edit nodes, goals)
+      best = cheapest(nodes, goals, effort).0
+    }
+  }
+
+  Route { parts: best.parts.map(at => guide.parts.key_at(at)), is_best }
+}
+
+// Returns the best that it finds, and whether it has ruled out any better.
+fn cheapest(nodes: [Node], goals: [Int], effort: Int) -> (Sequence, Bool) {
   var search = Search {
     nodes,
     best: guess(nodes, goals),
@@ -37,15 +56,13 @@ pub fn best_route(
   }
 
   search.explore(goals.reversed().map(at => Task.reach(at)), 0)
-
-  Route {
-    parts: search.best.parts.map(at => guide.parts.key_at(at)),
-    is_best: search.effort_left > 0,
-  }
+  (search.best, search.effort_left > 0)
 }
 
 // A part, with the positions of the parts that still block each of its ways.
 data Node { cost: Int, ways: List<List<Int>> }
+
+fn Node.is_marked(self) -> Bool { @cost >= left_on_cost }
 
 fn graph(guide: Guide, appliance: Appliance, left_on: [Id]) -> List<Node> {
   guide.parts.map((id, part) => {
@@ -68,22 +85,68 @@ fn positions_still_on(guide: Guide, appliance: Appliance, ids: [Id]) -> List<Int
 // Drops each way that can't be cleared without a part that's to be left on, unless a goal needs
 // one. Otherwise the search could spend all its effort on the choices in front of such a part.
 fn drop_shut_ways(edit nodes: List<Node>, goals: [Int]) {
-  var can_come_off = List.filled(nodes.size, false), has_grown = true
-  while has_grown {
-    has_grown = false
-    for at, node in nodes {
-      if can_come_off[at] or node.cost >= left_on_cost { continue }
-      if node.ways.any(way => way.all(blocker => can_come_off[blocker])) {
-        can_come_off[at] = true
-        has_grown = true
-      }
-    }
-  }
-
+  can_come_off = Reach(nodes).can_come_off(lifted: [])
   if not goals.all(goal => can_come_off[goal]) { return }
   for edit node in nodes {
     node.ways.retain(way => way.all(blocker => can_come_off[blocker]))
   }
+}
+
+// Leaves on each of the lifted parts in turn, if the goals can do without it. One that they need
+// then is still needed once more are left on.
+fn needed_lifts(nodes: [Node], goals: [Int], lifted: [Int]) -> List<Int> {
+  reach = Reach(nodes)
+  var needed = copy lifted
+  for part in lifted {
+    others = needed.filter(at => at != part)
+    can_come_off = reach.can_come_off(others)
+    if goals.all(goal => can_come_off[goal]) { needed = others }
+  }
+
+  needed
+}
+
+// The graph turned round, so that finding all that can come off looks at each blocker just once.
+type Reach {
+  is_marked: List<Bool>,
+  ways: List<WayIn> = [],
+  ways_behind: List<List<Int>>,  // For each part, the positions in `ways` of those that it blocks.
+}
+
+data WayIn { part: Int, blocker_count: Int }
+
+fn Reach.new(nodes: [Node]) -> Reach {
+  var reach = Reach {
+    is_marked: nodes.map(node => node.is_marked()),
+    ways_behind: List.filled(nodes.size, List<Int>()),
+  }
+
+  for part, node in nodes {
+    for way in node.ways {
+      for blocker in way { reach.ways_behind[blocker].push(reach.ways.size) }
+      reach.ways.push(WayIn { part, blocker_count: way.size })
+    }
+  }
+
+  reach
+}
+
+// Whether each part can come off, while every marked part but those in `lifted` stays on.
+fn Reach.can_come_off(self, lifted: [Int]) -> List<Bool> {
+  var stays_on = copy @is_marked, ways = copy @ways, is_off = List.filled(@is_marked.size, false)
+  for at in lifted { stays_on[at] = false }
+
+  var exposed = ways.filter(way => way.blocker_count == 0).map(way => way.part)
+  while exposed.pop() is some(part) {
+    if is_off[part] or stays_on[part] { continue }
+    is_off[part] = true
+    for at in @ways_behind[part] {
+      ways[at].blocker_count -= 1
+      if ways[at].blocker_count == 0 { exposed.push(ways[at].part) }
+    }
+  }
+
+  is_off
 }
 
 // Finds a route to each part in turn, cheapest first, by joining the routes to its blockers.

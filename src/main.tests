@@ -166,6 +166,60 @@ test "only an admin appoints and dismisses engineers" with scenarios {
   })
 }
 
+// The members whom an admin is shown, as in "ann technician", sorted. Each page has `limit`.
+fn listed_members(admin: TestClient, limit: Int = 50) -> List<Text> {
+  var lines = List<Text>(), from = ""
+  loop {
+    page = admin.get("/members?limit={limit}&from={from}")
+    expect page.status() == 200 and page.int_at("members.size") <= limit
+    for at in 0..page.int_at("members.size") {
+      lines.push("{page.text_at("members.{at}.name")} {page.text_at("members.{at}.role")}")
+    }
+
+    if not page.body.contains(`"next"`) { return lines.sorted() }
+    from = page.text_at("next")
+  }
+}
+
+test "an admin finds an engineer's id in the list of members, and dismisses her" with scenarios {
+  with_server(() => {
+    (boss, ann, bob) = (log_in("boss"), sign_up("ann"), sign_up("bob"))
+    for limit in [50, 1] {
+      expect listed_members(boss, limit) == ["ann technician", "bob technician", "boss admin"]
+    }
+
+    listed = boss.get("/members")
+    id = listed.text_at("members.1.id")
+    expect listed.json_at("members.1")
+      == json.object().put("id", id).put("name", "ann").put("role", "technician").finish()
+    expect boss.put("/members/{id}/role", `{"role":"engineer"}`).status() == 204
+    expect listed_members(boss) == ["ann engineer", "bob technician", "boss admin"]
+    for path in ["/members", "/members?limit=0"] {
+      expect ann.get(path).status() == 403 and bob.get(path).status() == 403
+      expect anonymous().get(path).status() == 401
+    }
+
+    expect boss.put("/members/{id}/role", `{"role":"technician"}`).status() == 204
+    expect ann.post("/guides", washer_json()).status() == 403
+    expect leave(bob).status() == 204
+    expect listed_members(boss) == ["ann technician", "boss admin"]
+  })
+}
+
+test "the members are paged like the other lists, even if one leaves between pages" with scenarios {
+  with_server(() => {
+    (boss, ann) = (log_in("boss"), sign_up("ann"))
+    _ = sign_up("bob")
+    for limit in [0, 201] { expect boss.get("/members?limit={limit}").status() == 400 }
+    expect boss.get("/members?from=made-up").body == boss.get("/members").body
+
+    first = boss.get("/members?limit=2")
+    expect first.text_at("members.1.name") == "ann" and leave(ann).status() == 204
+    rest = boss.get("/members?from={first.text_at("next")}")
+    expect rest.int_at("members.size") == 1 and rest.text_at("members.0.name") == "bob"
+  })
+}
+
 test "only an admin gets an invitation's code" with scenarios {
   with_server(() => {
     joined = join("ann", new_code())

@@ -48,6 +48,7 @@ Only invited people can join, so invite those you trust. An invited member can s
 | `POST /join` | anyone with a code | Takes it as `invitation`, with a `name` and a `password`, and logs in a new technician. A code that's missing, unknown, used or too old gets 403 `bad_invitation` |
 | `POST /login` | anyone | Takes a `name` and a `password`, and returns an `id` and a bearer `token` |
 | `POST /logout`, `DELETE /me` | a member | Ends the session, or deletes the account and its repairs. That takes the `password`, and a missing or wrong one gets 403 |
+| `GET /members` | an admin | Lists the `members` in the order in which they joined, each with its `id`, `name` and `role` |
 | `PUT /members/:id/role` | an admin | Sets the `role` of anyone but an admin to `technician`, `engineer` or `admin` |
 | `POST /guides` | an engineer or admin | Publishes a model's next revision |
 | `GET /guides`, `GET /guides/:model/:revision` | a member | Lists the guides, or shows one |

@@ -4,18 +4,26 @@ import server/http
 import server/members
 import server/private_rows { Private, Reader }
 import server/saved_state { Tx }
+import server/verbs
 import ./history { Entry }
 import ./repair { Repair }
 import ./state { Job, State, Steps }
+
+const admin_rank = 2
 
 // A role includes those below it. The ranks are saved with the accounts.
 pub table Role | rank: Int {
   technician   | 0
   engineer     | 1
-  admin        | 2
+  admin        | admin_rank
+}
+
+pub fn Role.of_rank(rank: Int) -> Role {
+  Role.all.first_where(role => role.rank == rank) else panic("a member is only given a role's rank")
 }
 
 pub type Engineer = http.Staff<Text>
+pub type Admin = verbs.HasRole<Text, admin_rank>
 
 pub fn permission_to_set_roles(caller: Engineer) -> members.Permission {
   if caller.role < Role.admin.rank { fail error.forbidden("Only an admin can set roles.") }

@@ -1,4 +1,4 @@
-// Inviting, signing up, logging in, leaving, and appointing engineers.
+// Inviting, signing up, logging in, leaving, listing the members, and appointing engineers.
 import error
 import json { Json }
 import sha256
@@ -8,12 +8,14 @@ import server/http { Anyone, NoLimit, Request, Response, SignedIn }
 import server/members
 import server/saved_state { Draft }
 import server/verbs { Verbs }
-import ./access { Engineer, Role }
+import ./access { Admin, Engineer, Role }
+import ./replies { Paging }
 import ./state { database, Invitation, State }
 
 pub fn add_routes(edit router: http.Router<Text>) {
   router.write("POST /logout", log_out)
   router.write("POST /invitations", invite)
+  router.read("GET /members", list)
   router.write("PUT /members/:id/role", set_role)
 
   // These hash a password, so they get a longer time limit.
@@ -69,6 +71,17 @@ fn log_out(caller: SignedIn<Text>, request: Request) -> Response {
 fn leave(caller: SignedIn<Text>, request: Request) -> Response {
   password = account.password_if_sent(request)
   members.delete_account(request, caller, password, database, password_grace: 0s)
+}
+
+data Listed { id: Text, name: Text, role: Role }
+data MemberPage is Json { members: List<Listed>, next: Text? }
+
+fn list(_: Admin, paging: Paging) -> MemberPage {
+  page = database.members().list(paging.from, paging.limit)
+  MemberPage {
+    members: page.items.map(it => Listed { id: it.id, name: it.name, role: Role.of_rank(it.role) }),
+    next: page.next,
+  }
 }
 
 data NewRole is Json { role: Role }

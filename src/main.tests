@@ -435,8 +435,8 @@ test "a retried invitation makes no second code" with scenarios {
 }
 
 // Publishes the washer's guide, starts a repair of one part, and returns the repair's path.
-fn start_repair(technician: TestClient, admin: TestClient? = none, target: Str = "pump") -> Text {
-  _ = (admin else log_in("boss")).post("/guides", washer_json())
+fn start_repair(technician: TestClient, target: Str = "pump") -> Text {
+  _ = log_in("boss").post("/guides", washer_json())
   body = json.object()
     .put("model", "wm-200")
     .put("targets", [target])
@@ -1293,13 +1293,17 @@ fn set_up_customer(name: Str) -> Customer {
   _ = owner.delete(deleted)
   _ = owner.get("{start_own_model(owner)}/plan")
   expect report(owner, start_repair(owner), each_kind_of_step).text_at("status") == "finished"
-  expect leave(sign_up("former-{name}")).status() == 204
+
+  joined = join("former-{name}", new_code())
+  role_path = "/members/{joined.text_at("id")}/role"
+  expect log_in("boss").put(role_path, `{"role":"engineer"}`).status() == 204
+  expect leave(as_user("former-{name}").with_login(joined)).status() == 204
 
   Customer {
     people: [owner],
     leavers: [(spare, spare.new_request("POST", "/logout", ""))],
     staff: [log_in("boss")],
-    staff_only: ["POST /guides", "POST /invitations", "PUT /members/:id/role"],
+    staff_only: ["POST /guides", "POST /invitations", "GET /members", "PUT /members/:id/role"],
   }
 }
 
@@ -1326,20 +1330,26 @@ fn try_each_route(client: TestClient, path: Str) {
 }
 
 // two_worlds tries every word of a scene in every route, and gives up if that's too many requests.
-// So these two scenes log the admin in just once.
+// So these scenes log the admin in just once, and have a guide of few words.
+const box_json = `{"model":"box","parts":{"lid":{"part_number":"lid",`
+  + `"fasteners":{"screws":{"part_number":"screws","count":2}}}}}`
+
+fn start_box(technician: TestClient) -> Reply {
+  technician.post("/repairs", `{"model":"box","targets":["lid"]}`)
+}
+
+fn path_of(started: Reply) -> Text { "/repairs/{started.text_at("id")}" }
+
 test "nobody else can tell that Ann has started a repair" with scenarios {
   set_time_limit(5m)
   two_worlds.run(with_server, worlds => {
     boss = log_in("boss")
     (ann, bo) = (sign_up("ann", boss), sign_up("bo", boss))
-    own = start_repair(bo, boss)
-    started = worlds.secretly(
-      owner: ann,
-      outsiders: [bo, boss, anonymous()],
-      () => ann.post("/repairs", `{"model":"wm-200","targets":["heater"]}`),
-    )
+    _ = boss.post("/guides", box_json)
+    own = path_of(start_box(bo))
+    started = worlds.secretly(owner: ann, outsiders: [bo, boss, anonymous()], () => start_box(ann))
 
-    for other in [bo, boss] { try_each_route(other, "/repairs/{started.text_at("id")}") }
+    for other in [bo, boss] { try_each_route(other, path_of(started)) }
     try_each_route(bo, own)
   })
 }
@@ -1349,7 +1359,8 @@ test "nobody else can tell whether Ann's repair is closed" with scenarios {
   two_worlds.run(with_server, worlds => {
     boss = log_in("boss")
     (ann, bo) = (sign_up("ann", boss), sign_up("bo", boss))
-    (path, own) = (start_repair(ann, boss), start_repair(bo, boss))
+    _ = boss.post("/guides", box_json)
+    (path, own) = (path_of(start_box(ann)), path_of(start_box(bo)))
     _ = worlds.secretly_either(
       owner: ann,
       outsiders: [bo, boss, anonymous()],
@@ -1362,17 +1373,13 @@ test "nobody else can tell whether Ann's repair is closed" with scenarios {
   })
 }
 
-// This scene has a guide of few words, for the same reason.
 test "nobody else can tell whether Ann took a step back or reported another" with scenarios {
   set_time_limit(5m)
   two_worlds.run(with_server, worlds => {
     boss = log_in("boss")
     (ann, bo) = (sign_up("ann", boss), sign_up("bo", boss))
     _ = boss.post("/guides", `{"model":"box","parts":{"lid":{"part_number":"lid"}}}`)
-    paths = [ann, bo].map(technician => {
-      started = technician.post("/repairs", `{"model":"box","targets":["lid"]}`)
-      "/repairs/{started.text_at("id")}"
-    })
+    paths = [ann, bo].map(technician => path_of(start_box(technician)))
 
     _ = report(ann, paths[0], "remove lid")
     _ = worlds.secretly_either(

@@ -40,6 +40,10 @@ curl -s $repair/plan -H "$ann"
 
 Only invited people can join, so invite those you trust. An invited member can still fill the store, after which no technician can record a step (507).
 
+**A password can't be changed or recovered,** not even by an admin. A member who forgets theirs loses their repairs when their session ends, and needs a new invitation and another name.
+
+**If the last admin leaves,** or forgets their password, restart the server with a new `ADMIN_NAME` and an `ADMIN_PASSWORD`. That adds an admin, and keeps all the data. The name can't be a member's, or one that was given as `ADMIN_NAME` before.
+
 ## Routes
 
 | Route | Who | What it does |
@@ -100,6 +104,7 @@ A list takes `?limit=`, and `?from=` with the last page's `next`. A step that br
 | Deleting a repair | 125,000 steps | 150,000 steps |
 | A correction, on a guide of ten parts | 800,000 steps | 1,000,000 steps |
 | A correction, on a tangled guide of nearly 1 MiB, where parts were refitted while 50 targets waited deep inside | 100 refits | 200 refits |
+| A correction, where a seal was spoiled over and over while 500 parts of 50 seals each were off | 6,000 spoiled seals | 8,250 spoiled seals |
 
 A step replays more slowly on a larger guide. At the longest plan's rate, a correction would run out of time at about 250,000 steps. A repair that's too long to delete still goes when its account is deleted.
 
@@ -114,22 +119,26 @@ Proved, for any guide and any sequence of steps that stand:
 - A set of fasteners has a compartment exactly while some of it is in the tray. It keeps that compartment and shares it with no other set. A step that puts some in or takes some out names that compartment.
 - A target leaves the list only when it's dropped, or replaced while it's off. Replacing a part adds its tests.
 - Taking a part off adds each of its seals and their tests. A seal is owed until a new one is reported, and a test is never dropped.
+- A seal that's owed can be reported as fitted. Each one that's fitted is counted once, and no other step changes a count of seals. In an open repair, a seal can be spoiled exactly when it isn't owed and a part that has it is off, and it's then owed again, with its test.
 - A test passes only when that's reported with the appliance together. Taking out a part or a fastener makes every test due again, and a reported failure undoes a pass. A finished repair owes no part or seal, and has passed all of its tests.
 - A plan never shows a test as passed if one of its steps runs that test.
 - In an open repair, any of the guide's parts can be marked, and any mark lifted. A marked part is listed once, after those marked before it. Those two steps change nothing but the marks, and no other step changes a mark.
-- A plan never loosens a marked part or takes it off, unless one of its earlier steps lifts that mark. That it lifts a mark only when there's no way round is only tested.
+- A plan never loosens a marked part or takes it off, unless one of its earlier steps lifts that mark. That each mark it lifts is needed is only tested.
 - A refused step changes nothing.
 
 Proved of a correction, given the repair's history and how it was before step 1:
-- It's allowed exactly when the repair is open, the steps to take back all stand, and the rules allow each of the remaining steps in its turn. One that's refused leaves the repair unchanged.
+- It gets `closed` exactly when the repair is finished, or is abandoned and keeps its `abandon`.
+- Otherwise it's allowed exactly when the steps to take back all stand and the rules allow each of the remaining steps in its turn. One that's refused leaves the repair unchanged.
 - If it gets `step_depends`, that names the first remaining step that the rules would refuse.
 - Apart from its compartments, the corrected repair is exactly what the remaining steps make it.
 - It never moves a set that stays in the tray. Afterward, each set in the tray has a compartment to itself, and no other set has one.
 
 Proved of the stored data, trusting the library's sign-in and store:
 - A join succeeds only by using up an invitation, and no other route signs anyone up with a password. An invitation can be used once, at any time until it's seven days old.
+- Only `DELETE /me` deletes an account, and it has the library ask every session for the password, however new. That the library then refuses a missing or wrong one is only tested.
 - No route changes a published guide, or saves one that uses a name it doesn't define or has a part that can't be reached.
-- A repair begins on its model's latest guide, keeps that model and revision, and isn't edited once it's closed. Its targets, ways in and counts are always that guide's.
+- A repair begins on its model's latest guide, and keeps that model and revision. Its targets, ways in and counts are always that guide's.
+- A finished repair is never edited, and an abandoned one only by a change that marks its `abandon` as taken back.
 - No route deletes a step while its repair exists, or edits one except to mark it as taken back, once.
 - No route reads or changes a repair or its history for anyone but its technician.
 - No reply or refusal from the six routes under `/repairs/:id` gives anything away about anyone else's repairs or histories. One case is only tested: that `GET /repairs/:id/history` gives nothing away about other histories.
@@ -146,11 +155,11 @@ Checked on every call: each plan is rehearsed to a finished repair under those r
 
 Only tested:
 - That there's always a plan, and that it lifts the fewest marks, then drills least, and is then the quickest. It's compared with trying every set of parts, on six-part guides that are untouched, half open or have seized screws or marks.
-- That a plan lifts no mark if there's any way round, even when its search is cut short, and that a mark which was lifted leaves the plan as it was.
+- That each mark that a plan lifts is needed, even when its search is cut short, and that a mark which was lifted leaves the plan as it was.
 - That every step that the rules allow is accepted, and that a plan lists the right replacements and tests. Random repairs are compared with a separate model that was written from the spec.
-- Which compartment a returning set gets, and which error comes first. Random corrections are compared with that model, which is given only the steps that stand.
+- Which compartment a returning set gets, which error comes first, and that taking back an `abandon` leaves the repair open. Random corrections are compared with that model, which is given only the steps that stand.
 - That only a closed repair can be deleted by itself, that a history is deleted with its repair or account, and that a repair which was saved without one, or without marks, goes on working.
-- That a guide with no flaw is accepted, and that only an admin can set a role.
+- That a guide with no flaw is accepted, that only an admin can set a role or list the members, and that the list is right.
 - That the list of repairs gives nothing away about anyone else's.
 - That a refused code gives away no name, and that no code is logged or saved.
 - That the plan gives a part's instructions before any work on it.

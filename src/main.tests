@@ -220,6 +220,18 @@ test "the members are paged like the other lists, even if one leaves between pag
   })
 }
 
+test "once the last admin has left, starting with a name that's new makes another" with scenarios {
+  with_server(() => {
+    _ = sign_up("ann")
+    expect leave(log_in("boss")).status() == 204
+    for name in ["boss", "ann", "chief"] {
+      start(["ADMIN_NAME={name}", "ADMIN_PASSWORD={name} password"])
+    }
+
+    expect listed_members(log_in("chief")) == ["ann technician", "chief admin"]
+  })
+}
+
 test "only an admin gets an invitation's code" with scenarios {
   with_server(() => {
     joined = join("ann", new_code())

@@ -46,7 +46,7 @@ These speak of the steps that stand, which are those that I haven't taken back.
 - Reassembly is planned in the reverse of the order in which work began.
 - A seized fastener that never came out may stay in a finished repair, whose counts still show it.
 - A set of fasteners gets the first empty compartment. When a tray is full, the next tray is used.
-- A seal that several parts share is replaced before the first of them goes back. Taking a part off again breaks its new seal. It can be reported as spoiled until the last of them is back.
+- A seal that several parts share is replaced before the first of them goes back. It can be reported as spoiled until the last of them is back. Taking a part off again breaks its new seal.
 - Final tests are recorded only when the appliance is together. Taking anything off again makes them all due again.
 - In an open repair's plan, a test that has passed is `due` if one of the plan's steps runs it again, and one whose latest outcome is a failure is `failed`. `GET /repairs/:id` shows the outcomes so far, and so does a closed repair's plan.
 - A failed test stays in the plan until it passes. It's for the technician to add the part at fault as a target.

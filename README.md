@@ -135,7 +135,7 @@ Proved of a correction, given the repair's history and how it was before step 1:
 
 Proved of the stored data, trusting the library's sign-in and store:
 - A join succeeds only by using up an invitation, and no other route signs anyone up with a password. An invitation can be used once, at any time until it's seven days old.
-- Only `DELETE /me` deletes an account, and it has the library ask every session for the password, however new. That the library then refuses a missing or wrong one is only tested.
+- No route but `DELETE /me` deletes an account, and the library is never told to spare a new session its password. That a missing or wrong password is refused is only tested.
 - No route changes a published guide, or saves one that uses a name it doesn't define or has a part that can't be reached.
 - A repair begins on its model's latest guide, and keeps that model and revision. Its targets, ways in and counts are always that guide's.
 - A finished repair is never edited, and an abandoned one only by a change that marks its `abandon` as taken back.

@@ -38,9 +38,13 @@ curl -s $repair/steps -H "$ann" --json '{"action":"leave_on","part":"rear-panel"
 curl -s $repair/plan -H "$ann"
 ```
 
-Only invited people can join, so invite those you trust. An invited member can still fill the store, after which no technician can record a step (507).
+A server holds one maker's guides. Only invited people can join, so invite those you trust. An invited member can still fill the store, after which no technician can record a step (507).
 
 **A password can't be changed or recovered,** not even by an admin. A member who forgets theirs loses their repairs when their session ends, and needs a new invitation and another name.
+
+**Deleting an account takes its password,** and a missing or wrong one gets 403. After about ten wrong passwords in a row, `DELETE /me` gets 429 for a while and changes nothing, so that a stolen session can't keep guessing.
+
+**Making someone an admin can't be undone** through the API. Setting an admin's role gets 403 `outranked`.
 
 **If the last admin leaves,** or forgets their password, restart the server with a new `ADMIN_NAME` and an `ADMIN_PASSWORD`. That adds an admin, and keeps all the data. The name can't be a member's, or one that was given as `ADMIN_NAME` before.
 
@@ -51,7 +55,7 @@ Only invited people can join, so invite those you trust. An invited member can s
 | `POST /invitations` | an admin | Returns a `code`, which admits one person within seven days |
 | `POST /join` | anyone with a code | Takes it as `invitation`, with a `name` and a `password`, and logs in a new technician. A code that's missing, unknown, used or too old gets 403 `bad_invitation` |
 | `POST /login` | anyone | Takes a `name` and a `password`, and returns an `id` and a bearer `token` |
-| `POST /logout`, `DELETE /me` | a member | Ends the session, or deletes the account and its repairs. That takes the `password`, and a missing or wrong one gets 403 |
+| `POST /logout`, `DELETE /me` | a member | Ends the session, or deletes the account and its repairs. Deleting takes the `password` |
 | `GET /members` | an admin | Lists the `members` in the order in which they joined, each with its `id`, `name` and `role` |
 | `PUT /members/:id/role` | an admin | Sets the `role` of anyone but an admin to `technician`, `engineer` or `admin` |
 | `POST /guides` | an engineer or admin | Publishes a model's next revision |
@@ -61,14 +65,16 @@ Only invited people can join, so invite those you trust. An invited member can s
 | `GET /repairs/:id` | its technician | Shows the targets, the parts that are off, those that are marked (`left_on`, oldest mark first), and where each fastener is |
 | `GET /repairs/:id/plan` | its technician | Gives the `steps` from here to the end, the `replacements` and the `tests` |
 | `POST /repairs/:id/steps` | its technician | Records a step, and returns its `number`, and its tray `place` if it has one |
-| `GET /repairs/:id/history` | its technician | Lists the `steps`, oldest first. Each has its `number`, the `step`, any `place`, and `at`. One that was taken back also has `taken_back`, with an `at` and a `reason` |
+| `GET /repairs/:id/history` | its technician | Lists the `steps` of an open or closed repair, oldest first. Each has its `number`, the `step`, any `place`, and `at`. One that was taken back also has `taken_back`, with an `at` and a `reason` |
 | `POST /repairs/:id/corrections` | its technician | Takes back the 1 to 50 steps in `take_back`, for a `reason` of 1 to 200 bytes. `returned` lists the `part`, `fastener` and `place` of each set that's back in the tray |
 | `DELETE /repairs/:id` | its technician | Deletes a repair that's finished or abandoned |
 | `GET /healthz` | anyone | Says that the server is up |
 
 A list takes `?limit=`, and `?from=` with the last page's `next`. A step that breaks a rule gets 409, with an `error` code and a `message`. Send an `idempotency-key` header with each step, so that a retry within a day isn't counted twice.
 
-**A guide** is like [examples/washer.json](examples/washer.json). A part can be reached when all of any one of its `ways`' `blocked_by` are off, and one that leaves out `ways` is on the outside. Taking it off disturbs its `seals`, and replacing it calls for its `tests`. The plan gives its `instructions` before it loosens the part, and again when it takes it off.
+**A guide** is like [examples/washer.json](examples/washer.json). A part can be reached when all of any one of its `ways`' `blocked_by` are off, and one that leaves out `ways` is on the outside. Taking it off disturbs its `seals`, which are never reused, and replacing it calls for its `tests`. Its `fasteners` are reused unless they're `single_use`. The plan gives its `instructions` before it loosens the part, and again when it takes it off. A guide gets 400 `flawed_guide` if it uses a name that it doesn't define, gives two of a part's ways one name, or has a part that can never be reached.
+
+**A plan** lifts as few marks as it can, then drills out as few seized fasteners, and then takes the fewest `minutes`. So it goes a long way round before it drills, and drills before it lifts a mark. Its search stops early if there are too many choices of way, as on a very tangled guide, or with some two dozen targets that each have two ways in. The plan then says `"is_best": false`. It's still safe and complete, but it may drill more, take longer or lift more marks than another plan would.
 
 **A step** needn't be the plan's next, as long as the rules allow it. Each planned step has `text` to read, and a `step` to send back once it's done.
 

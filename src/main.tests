@@ -1,5 +1,5 @@
 // These tests run the real server on a simulated network, disk and clock.
-import json
+import json { Json }
 import tasks
 import server/access_test { Customer }
 import server/request_search
@@ -69,9 +69,7 @@ test "an old session needs the password to delete the account" with scenarios {
 }
 
 test "a new session needs the password to delete the account too" with scenarios {
-  with_server(() => {
-    ann = sign_up("ann")
-    path = start_repair(ann)
+  with_repair((ann, path) => {
     before = ann.get(path).body
     for body in ["", `{}`, `{"password": "not my password"}`] {
       expect ann.call("DELETE", "/me", body).status() == 403
@@ -137,9 +135,9 @@ test "a flawed guide is refused, with the reason" with scenarios {
 
 test "a technician can list the guides and read each revision" with scenarios {
   with_server(() => {
-    (boss, ann) = (log_in("boss"), sign_up("ann"))
-    _ = boss.post("/guides", washer_json())
-    _ = boss.post("/guides", washer_json().replace("PUMP-7", "PUMP-8"))
+    ann = sign_up("ann")
+    publish(washer_json())
+    publish(washer_json().replace("PUMP-7", "PUMP-8"))
 
     first = ann.get("/guides?limit=1")
     expect first.json_at("guides") == `[{"model":"wm-200","revision":1}]`
@@ -446,14 +444,35 @@ test "a retried invitation makes no second code" with scenarios {
   })
 }
 
-// Publishes the washer's guide, starts a repair of one part, and returns the repair's path.
-fn start_repair(technician: TestClient, target: Str = "pump") -> Text {
-  _ = log_in("boss").post("/guides", washer_json())
-  body = json.object()
-    .put("model", "wm-200")
-    .put("targets", [target])
-    .put("reference", "job of {technician.name}")
-  "/repairs/{technician.post("/repairs", body.finish()).text_at("id")}"
+// The admin publishes it.
+fn publish(guide_json: Str) {
+  expect log_in("boss").post("/guides", guide_json).status() == 201
+}
+
+// A field that's none isn't sent.
+data NewRepair is Json { model: Text, targets: List<Text>, tray_size: Int?, reference: Text? }
+
+// The model's guide has to be published already.
+fn start_repair(
+  technician: TestClient,
+  model: Str = "wm-200",
+  targets: List<Text> = ["pump"],
+  tray_size: Int? = none,
+  reference: Text? = none,
+) -> Reply {
+  technician.post("/repairs", json.encode(NewRepair { model, targets, tray_size, reference }))
+}
+
+fn path_of(started: Reply) -> Text { "/repairs/{started.text_at("id")}" }
+
+// Most scenes begin here: the washer's guide is published, and Ann has started a repair of one of
+// its parts. The scene is given her client and the repair's path.
+fn with_repair(target: Str = "pump", scene: fn(TestClient, Str)) {
+  with_server(() => {
+    publish(washer_json())
+    ann = sign_up("ann")
+    scene(ann, path_of(start_repair(ann, targets: [target])))
+  })
 }
 
 // Returns the reply to the last step, or to the first that's refused.
@@ -478,9 +497,7 @@ fn take_back(
 }
 
 test "a step gets its compartment, or the reason that it's refused" with scenarios {
-  with_server(() => {
-    ann = sign_up("ann")
-    path = start_repair(ann)
+  with_repair((ann, path) => {
     blocked = report(ann, path, "remove pump")
     expect blocked.status() == 409 and blocked.text_at("error") == "blocked"
     expect blocked.text_at("message") == "pump has no clear way in. rear-panel is still on."
@@ -489,27 +506,23 @@ test "a step gets its compartment, or the reason that it's refused" with scenari
     expect report(ann, path, "unfasten lid screws 2").json_at("place")
       == `{"tray":1,"compartment":1}`
 
-    expect ann.post("/repairs", `{"model":"wm-200","targets":["drum"]}`).status() == 400
-    expect ann.post("/repairs", `{"model":"wm-2","targets":[]}`).status() == 404
+    expect start_repair(ann, targets: ["drum"]).status() == 400
+    expect start_repair(ann, model: "wm-2", targets: []).status() == 404
     expect ann.get("/repairs").int_at("repairs.size") == 1
   })
 }
 
 test "a repair keeps the revision that it began with" with scenarios {
-  with_server(() => {
-    ann = sign_up("ann")
-    path = start_repair(ann)
-    _ = log_in("boss").post("/guides", washer_json().replace(`"lid"`, `"worktop"`))
+  with_repair((ann, path) => {
+    publish(washer_json().replace(`"lid"`, `"worktop"`))
     expect report(ann, path, lid_off).status() == 200
-    expect ann.post("/repairs", `{"model":"wm-200","targets":["worktop"]}`).status() == 201
+    expect start_repair(ann, targets: ["worktop"]).status() == 201
     expect ann.get("/repairs").int_at("repairs.0.revision") == 2
   })
 }
 
 test "a repair is hidden from other technicians and from the admin" with scenarios {
-  with_server(() => {
-    ann = sign_up("ann")
-    path = start_repair(ann)
+  with_repair((ann, path) => {
     _ = report(ann, path, "add_target heater")
     for other in [sign_up("bo"), log_in("boss")] {
       replies = [
@@ -526,9 +539,7 @@ test "a repair is hidden from other technicians and from the admin" with scenari
 }
 
 test "only a closed repair can be deleted" with scenarios {
-  with_server(() => {
-    ann = sign_up("ann")
-    path = start_repair(ann)
+  with_repair((ann, path) => {
     expect ann.delete(path).status() == 409
     expect report(ann, path, "abandon").text_at("status") == "abandoned"
     expect ann.delete(path).status() == 204
@@ -537,9 +548,7 @@ test "only a closed repair can be deleted" with scenarios {
 }
 
 test "of two steps at once, where one would cover the other, only one is taken" with scenarios {
-  with_server(() => {
-    ann = sign_up("ann")
-    path = start_repair(ann)
+  with_repair((ann, path) => {
     _ = report(ann, path, "drop_target pump, {lid_off}")
     rivals = ["refit lid", "unfasten rear-panel screws 1"]
     statuses =
@@ -549,9 +558,7 @@ test "of two steps at once, where one would cover the other, only one is taken" 
 }
 
 test "two sets that come out at once get a compartment each" with scenarios {
-  with_server(() => {
-    ann = sign_up("ann")
-    path = start_repair(ann)
+  with_repair((ann, path) => {
     rivals = ["unfasten lid screws 2", "unfasten door hinge-bolts 2"]
     told = simulate(only: [], () => {
       tasks.map_index(2, i => report(ann, path, rivals[i]).int_at("place.compartment"))
@@ -564,9 +571,7 @@ test "two sets that come out at once get a compartment each" with scenarios {
 }
 
 test "the plan and the counts follow a seized screw, and outlast a crash" with scenarios {
-  with_server(() => {
-    ann = sign_up("ann")
-    path = start_repair(ann)
+  with_repair((ann, path) => {
     expect ann.get("{path}/plan").text_at("steps.0.text") == """
       Read this before you loosen lid: Unplug the machine. Slide the lid back, then lift it.
       Move the screws (2 x T20-12) from lid to tray 1, compartment 1.
@@ -587,16 +592,20 @@ test "the plan and the counts follow a seized screw, and outlast a crash" with s
 }
 
 test "sending back each plan's first step finishes the repair" with scenarios {
-  with_server(() => {
-    ann = sign_up("ann")
-    path = start_repair(ann)
-    for _ in 0..ann.get("{path}/plan").int_at("steps.size") {
-      next = ann.get("{path}/plan").json_at("steps.0.step")
-      expect ann.post("{path}/steps", next).status() == 200
+  with_repair((ann, path) => {
+    follow_plan(ann, path)
+    expect ann.get(path).json_at("tests") == `{"leak":"passed","drain":"passed"}`
+  })
+}
+
+test "a plan that's fetched just once can be sent back to its end" with scenarios {
+  with_repair(target: each("pump", "heater"), (ann, path) => {
+    plan = ann.get("{path}/plan")
+    for at in 0..plan.int_at("steps.size") {
+      expect ann.post("{path}/steps", plan.json_at("steps.{at}.step")).status() == 200
     }
 
     expect ann.get(path).text_at("status") == "finished"
-    expect ann.get(path).json_at("tests") == `{"leak":"passed","drain":"passed"}`
   })
 }
 
@@ -611,14 +620,8 @@ fn planned_tests(technician: TestClient, path: Str) -> Text {
 }
 
 test "a plan shows a test as passed only while it won't run it again" with scenarios {
-  with_server(() => {
-    ann = sign_up("ann")
-    path = start_repair(ann)
-    plan = ann.get("{path}/plan")
-    for at in 0..plan.int_at("steps.size") - 1 {
-      expect ann.post("{path}/steps", plan.json_at("steps.{at}.step")).status() == 200
-    }
-
+  with_repair((ann, path) => {
+    follow_plan(ann, path, steps_left: 1)
     expect planned_tests(ann, path) == "leak passed, drain passed"
     _ = report(ann, path, "add_target heater")
     expect planned_tests(ann, path) == "leak due, drain due, insulation due"
@@ -648,9 +651,7 @@ fn take_out_one_screw(technician: TestClient, path: Str, key: Int) -> Reply {
 
 test "whatever fails, an acknowledged screw is counted, and a retry doesn't count it twice"
     with scenarios {
-  with_server(() => {
-    ann = sign_up("ann")
-    path = start_repair(ann)
+  with_repair((ann, path) => {
     _ = report(ann, path, "{lid_off}, unfasten rear-panel screws 1")
 
     replies = simulate(() => tasks.map_index(2, key => take_out_one_screw(ann, path, key)))
@@ -664,9 +665,8 @@ test "whatever fails, an acknowledged screw is counted, and a retry doesn't coun
 }
 
 test "each accepted step gets a number, and the history lists them in pages" with scenarios {
-  with_server(() => {
-    ann = sign_up("ann")
-    (path, other) = (start_repair(ann), start_repair(ann))
+  with_repair((ann, path) => {
+    other = path_of(start_repair(ann))
     expect report(ann, other, "add_target heater").int_at("number") == 1
     expect ann.get("{path}/history").body == `{"steps":[]}`
     expect report(ann, path, "remove lid").status() == 409
@@ -701,9 +701,9 @@ test "each accepted step gets a number, and the history lists them in pages" wit
 
 test "a history outlasts its repair's closing, and goes with the repair or the account"
     with scenarios {
-  with_server(() => {
-    (ann, bo) = (sign_up("ann"), sign_up("bo"))
-    (path, other, bos) = (start_repair(ann), start_repair(ann), start_repair(bo))
+  with_repair((ann, path) => {
+    bo = sign_up("bo")
+    (other, bos) = (path_of(start_repair(ann)), path_of(start_repair(bo)))
     _ = report(ann, path, "{lid_off}, abandon")
     _ = report(ann, other, lid_off)
     _ = report(bo, bos, "abandon")
@@ -738,9 +738,7 @@ fn correct(technician: TestClient, path: Str, numbers: List<Int>) -> Text {
 
 test "a correction needs 1 to 50 different steps and a reason, or it changes nothing"
     with scenarios {
-  with_server(() => {
-    ann = sign_up("ann")
-    path = start_repair(ann)
+  with_repair((ann, path) => {
     _ = report(ann, path, lid_off)
     bad_lists: List<List<Int>> = [[], [0], [-1], [2, 2], [2, 1, 2], List.filled_by(51, i => i + 1)]
     for numbers in bad_lists { expect take_back(ann, path, numbers).status() == 400 }
@@ -766,9 +764,7 @@ test "a correction needs 1 to 50 different steps and a reason, or it changes not
 
 test "a correction gets the first error that applies, whatever the order of its numbers"
     with scenarios {
-  with_server(() => {
-    ann = sign_up("ann")
-    path = start_repair(ann)
+  with_repair((ann, path) => {
     _ = report(ann, path, "{lid_off}, add_target heater")
     expect correct(ann, path, [3]) == "returned"
     expect correct(ann, path, [1]) == "step_depends 2"
@@ -784,9 +780,7 @@ test "a correction gets the first error that applies, whatever the order of its 
 
 test "taking back a part's removal lets off its seal and test, and outlasts a crash"
     with scenarios {
-  with_server(() => {
-    ann = sign_up("ann")
-    path = start_repair(ann)
+  with_repair((ann, path) => {
     _ = report(ann, path, "{lid_off}, unfasten door hinge-bolts 2, remove door")
     _ = report(ann, path, "unfasten front-panel screws 4, remove front-panel")
     for owed in ["BOOT-4", "door-leak"] { expect ann.get("{path}/plan").contains(owed) }
@@ -813,9 +807,7 @@ test "taking back a part's removal lets off its seal and test, and outlasts a cr
 }
 
 test "a step is taken back only along with those that depend on it" with scenarios {
-  with_server(() => {
-    ann = sign_up("ann")
-    path = start_repair(ann)
+  with_repair((ann, path) => {
     _ = report(ann, path, "{lid_off}, {rear_off}")
     expect correct(ann, path, [2]) == "step_depends 3"
     expect take_back(ann, path, [2]).text_at("message")
@@ -832,9 +824,7 @@ test "a step is taken back only along with those that depend on it" with scenari
 }
 
 test "a correction leaves screws where they lie, and frees an emptied compartment" with scenarios {
-  with_server(() => {
-    ann = sign_up("ann")
-    path = start_repair(ann)
+  with_repair((ann, path) => {
     _ = report(ann, path, "unfasten door hinge-bolts 2, {lid_off}")
     expect correct(ann, path, [1]) == "returned"
     expect ann.get(path).int_at("fasteners.0.place.compartment") == 2
@@ -849,9 +839,7 @@ test "a correction leaves screws where they lie, and frees an emptied compartmen
 }
 
 test "screws that weren't lost return to their compartment, unless it's taken" with scenarios {
-  with_server(() => {
-    ann = sign_up("ann")
-    path = start_repair(ann)
+  with_repair((ann, path) => {
     _ = report(ann, path, "unfasten lid screws 2, lose lid screws 2")
     expect ann.get("{path}/plan").json_at("replacements").contains(`"T20-12","needed":2`)
     expect take_back(ann, path, [2]).body
@@ -866,14 +854,8 @@ test "screws that weren't lost return to their compartment, unless it's taken" w
 }
 
 test "tests pass again once the step that undid them is taken back" with scenarios {
-  with_server(() => {
-    ann = sign_up("ann")
-    path = start_repair(ann, target: "heater")
-    plan = ann.get("{path}/plan")
-    for at in 0..16 {
-      _ = ann.post("{path}/steps", plan.json_at("steps.{at}.step"))
-    }
-
+  with_repair(target: "heater", (ann, path) => {
+    follow_plan(ann, path, steps_left: 1)
     _ = report(ann, path, "unfasten lid screws 1")
     expect planned_tests(ann, path) == "leak due, insulation due"
 
@@ -890,9 +872,7 @@ test "tests pass again once the step that undid them is taken back" with scenari
 
 test "of a correction and a step that depends on what it takes back, only one is taken"
     with scenarios {
-  with_server(() => {
-    ann = sign_up("ann")
-    path = start_repair(ann)
+  with_repair((ann, path) => {
     _ = report(ann, path, "unfasten lid screws 2")
     statuses = simulate(only: [], () => tasks.map_index(3, i => {
       (if i == 0 { report(ann, path, "remove lid") } else { take_back(ann, path, [1]) }).status()
@@ -906,9 +886,8 @@ test "of a correction and a step that depends on what it takes back, only one is
 
 test "whatever fails, a correction is saved whole or not at all, and a retry counts once"
     with scenarios {
-  with_server(() => {
-    ann = sign_up("ann")
-    (path, keyed) = (start_repair(ann), ann.with_header("idempotency-key", "key"))
+  with_repair((ann, path) => {
+    keyed = ann.with_header("idempotency-key", "key")
     _ = report(ann, path, "{lid_off}, lose lid screws 2")
 
     reply = simulate(() => take_back(keyed, path, [2, 3]))
@@ -937,20 +916,19 @@ fn takes_off(technician: TestClient, path: Str, parts: Str) -> Bool {
   planned_steps(technician, path, `"remove"`) == steps(removals.join(","))
 }
 
-// Sends back each plan's first step, for as many steps as the first plan has.
-fn follow_plan(technician: TestClient, path: Str) {
-  for _ in 0..technician.get("{path}/plan").int_at("steps.size") {
+// Sends back each plan's first step, until all but `steps_left` of the first plan's number are
+// done.
+fn follow_plan(technician: TestClient, path: Str, steps_left: Int = 0) {
+  for _ in 0..technician.get("{path}/plan").int_at("steps.size") - steps_left {
     next = technician.get("{path}/plan").json_at("steps.0.step")
     expect technician.post("{path}/steps", next).status() == 200
   }
 
-  expect technician.get(path).text_at("status") == "finished"
+  expect technician.get(path).text_at("status") == if steps_left == 0 { "finished" } else { "open" }
 }
 
 test "the plan goes by the front if the rear panel is to be left on" with scenarios {
-  with_server(() => {
-    ann = sign_up("ann")
-    path = start_repair(ann)
+  with_repair((ann, path) => {
     expect ann.post("{path}/steps", `{"action": "leave_on", "part": "rear-panel"}`).body
       == `{"number":1,"status":"open"}`
     expect ann.get(path).json_at("left_on") == `["rear-panel"]`
@@ -965,9 +943,7 @@ test "the plan goes by the front if the rear panel is to be left on" with scenar
 }
 
 test "the plan drills sooner than take off a marked part" with scenarios {
-  with_server(() => {
-    ann = sign_up("ann")
-    path = start_repair(ann)
+  with_repair((ann, path) => {
     _ = report(ann, path, "{lid_off}, seize rear-panel screws 1")
     expect takes_off(ann, path, "door front-panel pump")
 
@@ -987,9 +963,7 @@ fn planned_compartment(technician: TestClient, path: Str, words: Str) -> Int {
 }
 
 test "a marked part's loose screws go back before it's covered" with scenarios {
-  with_server(() => {
-    ann = sign_up("ann")
-    path = start_repair(ann)
+  with_repair((ann, path) => {
     _ = report(ann, path, "{lid_off}, unfasten rear-panel screws 2, leave_on rear-panel")
     expect takes_off(ann, path, "door front-panel pump")
     expect planned_steps(ann, path, "rear-panel") == steps("fasten rear-panel screws 2")
@@ -1001,9 +975,7 @@ test "a marked part's loose screws go back before it's covered" with scenarios {
 }
 
 test "a mark outlasts a restart, and can be taken back like any step" with scenarios {
-  with_server(() => {
-    ann = sign_up("ann")
-    path = start_repair(ann)
+  with_repair((ann, path) => {
     _ = report(ann, path, "leave_on rear-panel, {lid_off}")
     power_loss()
     start([])
@@ -1018,9 +990,7 @@ test "a mark outlasts a restart, and can be taken back like any step" with scena
 }
 
 test "a marked part that's taken off anyway keeps its mark, and goes back" with scenarios {
-  with_server(() => {
-    ann = sign_up("ann")
-    path = start_repair(ann)
+  with_repair((ann, path) => {
     expect report(ann, path, "leave_on rear-panel, {lid_off}, {rear_off}").int_at("number") == 5
     expect ann.get(path).json_at("left_on") == `["rear-panel"]`
     expect takes_off(ann, path, "pump")
@@ -1032,9 +1002,7 @@ test "a marked part that's taken off anyway keeps its mark, and goes back" with 
 
 test "a second bad part that's only behind a marked one still gets a plan, which says why"
     with scenarios {
-  with_server(() => {
-    ann = sign_up("ann")
-    path = start_repair(ann)
+  with_repair((ann, path) => {
     expect report(ann, path, "leave_on rear-panel, leave_on door, drop_target pump").status() == 200
     expect report(ann, path, "add_target heater").status() == 200
     expect ann.get("{path}/plan").text_at("steps.0.text")
@@ -1062,9 +1030,8 @@ test "a plan whose search is cut short still lifts no mark that it needn't" with
 
   with_server(() => {
     ann = sign_up("ann")
-    _ = log_in("boss").post("/guides", json.encode(guide_of(copy parts)))
-    body = json.object().put("model", "sample").put("targets", targets + ["y"])
-    path = "/repairs/{ann.post("/repairs", body.finish()).text_at("id")}"
+    publish(json.encode(guide_of(copy parts)))
+    path = path_of(start_repair(ann, "sample", targets + ["y"]))
     _ = report(ann, path, "leave_on a, leave_on b")
     expect planned_steps(ann, path, "allow_off") == steps("allow_off a")
     expect planned_steps(ann, path, `"b"`).is_empty()
@@ -1076,9 +1043,7 @@ test "a plan whose search is cut short still lifts no mark that it needn't" with
 }
 
 test "a part can be marked twice, and one step lifts its mark" with scenarios {
-  with_server(() => {
-    ann = sign_up("ann")
-    path = start_repair(ann)
+  with_repair((ann, path) => {
     first_plan = ann.get("{path}/plan").body
     expect ann.get(path).json_at("left_on") == "[]"
     for number in 1..=2 {
@@ -1102,14 +1067,8 @@ test "a part can be marked twice, and one step lifts its mark" with scenarios {
 }
 
 test "marking parts leaves the tests passed" with scenarios {
-  with_server(() => {
-    ann = sign_up("ann")
-    path = start_repair(ann, target: "heater")
-    plan = ann.get("{path}/plan")
-    for at in 0..plan.int_at("steps.size") - 1 {
-      expect ann.post("{path}/steps", plan.json_at("steps.{at}.step")).status() == 200
-    }
-
+  with_repair(target: "heater", (ann, path) => {
+    follow_plan(ann, path, steps_left: 1)
     _ = report(ann, path, "leave_on front-panel, leave_on door")
     expect ann.get(path).json_at("left_on") == `["front-panel","door"]`
     expect ann.get(path).json_at("tests") == `{"leak":"passed","insulation":"passed"}`
@@ -1124,9 +1083,7 @@ test "marking parts leaves the tests passed" with scenarios {
 
 test "of two steps that lift one mark at once, only one is taken, and no other mark is lost"
     with scenarios {
-  with_server(() => {
-    ann = sign_up("ann")
-    path = start_repair(ann)
+  with_repair((ann, path) => {
     _ = report(ann, path, "leave_on door")
     rivals = ["allow_off door", "allow_off door", "leave_on heater"]
     statuses =
@@ -1136,9 +1093,7 @@ test "of two steps that lift one mark at once, only one is taken, and no other m
 }
 
 test "an abandon that was a mistake can be taken back, even after a restart" with scenarios {
-  with_server(() => {
-    ann = sign_up("ann")
-    path = start_repair(ann)
+  with_repair((ann, path) => {
     _ = report(ann, path, "{lid_off}, {rear_off}")
     plan = ann.get("{path}/plan").body
     expect report(ann, path, "abandon").int_at("number") == 5
@@ -1160,9 +1115,7 @@ test "an abandon that was a mistake can be taken back, even after a restart" wit
 }
 
 test "only the standing abandon reopens a repair, and other steps can go with it" with scenarios {
-  with_server(() => {
-    ann = sign_up("ann")
-    path = start_repair(ann)
+  with_repair((ann, path) => {
     _ = report(ann, path, "{lid_off}, {rear_off}, abandon")
     expect correct(ann, path, [3, 4, 5]) == "returned"
     shown = ann.get(path)
@@ -1181,9 +1134,7 @@ test "only the standing abandon reopens a repair, and other steps can go with it
 }
 
 test "of a deletion and two corrections of one abandon at once, only one is taken" with scenarios {
-  with_server(() => {
-    ann = sign_up("ann")
-    path = start_repair(ann)
+  with_repair((ann, path) => {
     _ = report(ann, path, "abandon")
     statuses = simulate(only: [], () => tasks.map_index(3, i => {
       (if i == 0 { ann.delete(path) } else { take_back(ann, path, [1]) }).status()
@@ -1197,11 +1148,6 @@ test "of a deletion and two corrections of one abandon at once, only one is take
   })
 }
 
-fn spoil_seal(technician: TestClient, path: Str, seal: Str) -> Reply {
-  body = json.object().put("action", "spoil_seal").put("seal", seal)
-  technician.post("{path}/steps", body.finish())
-}
-
 fn is_refused(reply: Reply, code: Str) -> Bool {
   reply.status() == 409 and reply.text_at("error") == code
 }
@@ -1212,17 +1158,15 @@ fn lists_gaskets(technician: TestClient, path: Str, needed: Int, used: Int) -> B
 }
 
 test "a new seal that's spoiled is owed again, and both are counted" with scenarios {
-  with_server(() => {
-    ann = sign_up("ann")
-    path = start_repair(ann)
+  with_repair((ann, path) => {
     _ = report(ann, path, "{lid_off}, {rear_off}, {pump_off}, replace pump")
-    expect is_refused(spoil_seal(ann, path, "pump-gasket"), "no_new_seal")
+    expect is_refused(report(ann, path, "spoil_seal pump-gasket"), "no_new_seal")
     expect report(ann, path, "fit_seal pump-gasket").int_at("number") == 9
     for seal in ["door-boot", "drum-seal"] {
-      expect is_refused(spoil_seal(ann, path, seal), "no_new_seal")
+      expect is_refused(report(ann, path, "spoil_seal {seal}"), "no_new_seal")
     }
 
-    expect spoil_seal(ann, path, "pump-gasket").body == `{"number":10,"status":"open"}`
+    expect report(ann, path, "spoil_seal pump-gasket").body == `{"number":10,"status":"open"}`
     kill()
     start([])
     expect ann.get(path).json_at("seals_to_replace") == `["pump-gasket"]`
@@ -1235,7 +1179,7 @@ test "a new seal that's spoiled is owed again, and both are counted" with scenar
     expect lists_gaskets(ann, path, needed: 2, used: 2)
     expect correct(ann, path, [10]) == "step_depends 11"
     expect report(ann, path, "refit pump").status() == 200
-    expect is_refused(spoil_seal(ann, path, "pump-gasket"), "no_new_seal")
+    expect is_refused(report(ann, path, "spoil_seal pump-gasket"), "no_new_seal")
     follow_plan(ann, path)
     expect lists_gaskets(ann, path, needed: 2, used: 2)
   })
@@ -1243,12 +1187,10 @@ test "a new seal that's spoiled is owed again, and both are counted" with scenar
 
 test "a new seal outlasts its part's exchange, unless a report that it's spoiled stands"
     with scenarios {
-  with_server(() => {
-    ann = sign_up("ann")
-    path = start_repair(ann)
+  with_repair((ann, path) => {
     _ = report(ann, path, "{lid_off}, {rear_off}, {pump_off}, fit_seal pump-gasket, replace pump")
     expect lists_gaskets(ann, path, needed: 1, used: 1)
-    expect spoil_seal(ann, path, "pump-gasket").status() == 200
+    expect report(ann, path, "spoil_seal pump-gasket").status() == 200
     expect lists_gaskets(ann, path, needed: 2, used: 1)
     expect correct(ann, path, [10]) == "returned"
     expect lists_gaskets(ann, path, needed: 1, used: 1)
@@ -1257,13 +1199,11 @@ test "a new seal outlasts its part's exchange, unless a report that it's spoiled
 }
 
 // A plan shows only a guide's words, so for a leak of one to be noticed, they name the customer.
-fn start_own_model(technician: TestClient) -> Text {
-  model = "wm-{technician.name.size}{technician.name.bytes.sum(byte => Int(byte))}"
-  guide = washer_json().replace("wm-200", model).replace("Drain the sump", "Ask {technician.name}")
-  expect log_in("boss").post("/guides", guide).status() == 201
-
-  body = json.object().put("model", model).put("targets", ["pump"])
-  "/repairs/{technician.post("/repairs", body.finish()).text_at("id")}"
+// Returns the model.
+fn publish_guide_naming(customer: Str) -> Text {
+  model = "wm-{customer.size}{customer.bytes.sum(byte => Int(byte))}"
+  publish(washer_json().replace("wm-200", model).replace("Drain the sump", "Ask {customer}"))
+  model
 }
 
 const each_kind_of_step = """
@@ -1278,9 +1218,8 @@ const each_kind_of_step = """
 
 test "each kind of step is refused to others, just when its technician could take it"
     with scenarios {
-  with_server(() => {
-    (ann, others) = (sign_up("ann"), [sign_up("bo"), log_in("boss")])
-    path = start_repair(ann)
+  with_repair((ann, path) => {
+    others = [sign_up("bo"), log_in("boss")]
     for step in each_kind_of_step.split(',') {
       before = ann.get(path).body
       for other in others { expect report(other, path, step).status() == 404 }
@@ -1295,7 +1234,11 @@ test "each kind of step is refused to others, just when its technician could tak
 // The tests below find each route by themselves, and copy these requests where they need to.
 fn set_up_customer(name: Str) -> Customer {
   (owner, spare) = (sign_up(name), log_in(name))
-  (open, closed, deleted) = (start_repair(owner), start_repair(owner), start_repair(owner))
+  [open, closed, deleted, finished] = List.filled_by(4, _ => {
+    publish(washer_json())
+    path_of(start_repair(owner, reference: "job of {name}"))
+  }) else panic("there are four")
+
   _ = owner.get("/guides/wm-200/1")
   _ = report(owner, open, "{lid_off}, seize rear-panel screws 1, add_target heater")
   _ = report(owner, open, "lose lid screws 2")
@@ -1303,8 +1246,8 @@ fn set_up_customer(name: Str) -> Customer {
   _ = owner.get("{open}/history")
   for path in [closed, deleted] { _ = report(owner, path, "abandon") }
   _ = owner.delete(deleted)
-  _ = owner.get("{start_own_model(owner)}/plan")
-  expect report(owner, start_repair(owner), each_kind_of_step).text_at("status") == "finished"
+  _ = owner.get("{path_of(start_repair(owner, publish_guide_naming(name)))}/plan")
+  expect report(owner, finished, each_kind_of_step).text_at("status") == "finished"
 
   joined = join("former-{name}", new_code())
   role_path = "/members/{joined.text_at("id")}/role"
@@ -1346,20 +1289,18 @@ fn try_each_route(client: TestClient, path: Str) {
 const box_json = `{"model":"box","parts":{"lid":{"part_number":"lid",`
   + `"fasteners":{"screws":{"part_number":"screws","count":2}}}}}`
 
-fn start_box(technician: TestClient) -> Reply {
-  technician.post("/repairs", `{"model":"box","targets":["lid"]}`)
-}
-
-fn path_of(started: Reply) -> Text { "/repairs/{started.text_at("id")}" }
-
 test "nobody else can tell that Ann has started a repair" with scenarios {
   set_time_limit(5m)
   two_worlds.run(with_server, worlds => {
     boss = log_in("boss")
     (ann, bo) = (sign_up("ann", boss), sign_up("bo", boss))
     _ = boss.post("/guides", box_json)
-    own = path_of(start_box(bo))
-    started = worlds.secretly(owner: ann, outsiders: [bo, boss, anonymous()], () => start_box(ann))
+    own = path_of(start_repair(bo, "box", ["lid"]))
+    started = worlds.secretly(
+      owner: ann,
+      outsiders: [bo, boss, anonymous()],
+      () => start_repair(ann, "box", ["lid"]),
+    )
 
     for other in [bo, boss] { try_each_route(other, path_of(started)) }
     try_each_route(bo, own)
@@ -1372,7 +1313,8 @@ test "nobody else can tell whether Ann's repair is closed" with scenarios {
     boss = log_in("boss")
     (ann, bo) = (sign_up("ann", boss), sign_up("bo", boss))
     _ = boss.post("/guides", box_json)
-    (path, own) = (path_of(start_box(ann)), path_of(start_box(bo)))
+    path = path_of(start_repair(ann, "box", ["lid"]))
+    own = path_of(start_repair(bo, "box", ["lid"]))
     _ = worlds.secretly_either(
       owner: ann,
       outsiders: [bo, boss, anonymous()],
@@ -1391,7 +1333,7 @@ test "nobody else can tell whether Ann took a step back or reported another" wit
     boss = log_in("boss")
     (ann, bo) = (sign_up("ann", boss), sign_up("bo", boss))
     _ = boss.post("/guides", `{"model":"box","parts":{"lid":{"part_number":"lid"}}}`)
-    paths = [ann, bo].map(technician => path_of(start_box(technician)))
+    paths = [ann, bo].map(technician => path_of(start_repair(technician, "box", ["lid"])))
 
     _ = report(ann, paths[0], "remove lid")
     _ = worlds.secretly_either(

@@ -123,8 +123,7 @@ test "a flawed guide is refused, with the reason" with scenarios {
   with_server(() => {
     boss = log_in("boss")
     reply = boss.post("/guides", washer_json().replace(`["drain"]`, `["spin"]`))
-    expect reply.status() == 400 and reply.text_at("error") == "flawed_guide"
-    expect reply.text_at("message") == "spin isn't one of the guide's tests."
+    expect is_refused(reply, 400, "flawed_guide", "spin isn't one of the guide's tests.")
 
     // Neither a misspelled field nor a name that's used twice may quietly drop something.
     expect boss.post("/guides", washer_json().replace("single_use", "singleuse")).status() == 400
@@ -248,10 +247,6 @@ test "only an admin gets an invitation's code" with scenarios {
   })
 }
 
-fn is_bad_invitation(reply: Reply) -> Bool {
-  reply.status() == 403 and reply.text_at("error") == "bad_invitation"
-}
-
 fn can_log_in(name: Str) -> Bool {
   anonymous().post("/login", "name={name}&password={name}+password", :form).status() == 200
 }
@@ -259,7 +254,7 @@ fn can_log_in(name: Str) -> Bool {
 test "a stranger gets no account, and doesn't learn which names are taken" with scenarios {
   with_server(() => {
     refusal = anonymous().post("/join", `{"name":"eve","password":"eve password"}`)
-    expect is_bad_invitation(refusal)
+    expect is_refused(refusal, 403, "bad_invitation")
     for body in [
       `{"name":"eve","password":"eve password","invitation":"made-up"}`,
       `{"name":"boss","password":"eve password","invitation":"made-up"}`,
@@ -282,17 +277,17 @@ test "a stranger gets no account, and doesn't learn which names are taken" with 
 test "a code outlasts a refused name or password, and then admits one technician" with scenarios {
   with_server(() => {
     code = new_code()
-    expect join("boss", code).status() == 409 and join("boss", code).text_at("error") == "taken"
-    expect join("", code).text_at("error") == "bad_name"
+    expect is_refused(join("boss", code), 409, "taken")
+    expect is_refused(join("", code), 400, "bad_name")
 
     ann_with = json.object().put("name", "ann").put("invitation", code)
     weak = anonymous().post("/join", (copy ann_with).put("password", "x").finish())
-    expect weak.status() == 400 and weak.text_at("error") == "bad_password"
+    expect is_refused(weak, 400, "bad_password")
 
     joined = anonymous().post("/join", ann_with.put("password", "ann password").finish())
     expect joined.status() == 200 and joined.text_at("name") == "ann" and joined.int_at("role") == 0
     expect as_user("ann").with_login(joined).get("/guides").status() == 200
-    expect is_bad_invitation(join("bob", code))
+    expect is_refused(join("bob", code), 403, "bad_invitation")
   })
 }
 
@@ -303,10 +298,10 @@ test "a code outlasts a restart, and stays used even once its account is deleted
     power_loss()
     start([])
 
-    expect is_bad_invitation(join("cy", first))
+    expect is_refused(join("cy", first), 403, "bad_invitation")
     expect join("cy", second).status() == 200
     expect leave(bob).status() == 204
-    expect is_bad_invitation(join("bob", first))
+    expect is_refused(join("bob", first), 403, "bad_invitation")
   })
 }
 
@@ -318,7 +313,7 @@ test "a code lasts seven days, and an old or used one is refused like any other"
 
     wait(minute * 2)
     refusal = join("bo", second)
-    expect is_bad_invitation(refusal)
+    expect is_refused(refusal, 403, "bad_invitation")
     for code in [first, second, "made-up"] { expect join("boss", code).body == refusal.body }
   })
 }
@@ -339,7 +334,9 @@ test "of two joins with one code at once, one succeeds" with scenarios {
     code = new_code()
     replies = simulate(only: [], () => tasks.map_index(2, i => join(joiners[i], code)))
     expect replies.count(reply => reply.status() == 200) == 1
-    for i, reply in replies { expect can_log_in(joiners[i]) != is_bad_invitation(reply) }
+    for i, reply in replies {
+      expect can_log_in(joiners[i]) != is_refused(reply, 403, "bad_invitation")
+    }
   })
 }
 
@@ -390,7 +387,7 @@ fn Doorkeeper.expect_answer(edit self, attempt: Attempt) {
   password = if attempt.has_good_password { "{name}+password" } else { "x" }
   reply = anonymous().post("/join", "name={name}&password={password}&invitation={code}", :form)
   if (@days_left.get(code) else 0) <= 0 {
-    expect is_bad_invitation(reply)
+    expect is_refused(reply, 403, "bad_invitation")
   } else if not attempt.has_good_password {
     expect reply.status() == 400
   } else if @names.has(name) {
@@ -439,7 +436,7 @@ test "a retried invitation makes no second code" with scenarios {
   with_server(() => {
     boss = log_in("boss").with_header("idempotency-key", "key")
     expect boss.post("/invitations", "").status() == 201
-    expect boss.post("/invitations", "").text_at("error") == "already_done"
+    expect is_refused(boss.post("/invitations", ""), 409, "already_done")
     expect stored_rows("invitations").size == 1
   })
 }
@@ -499,10 +496,9 @@ fn take_back(
 test "a step gets its compartment, or the reason that it's refused" with scenarios {
   with_repair((ann, path) => {
     blocked = report(ann, path, "remove pump")
-    expect blocked.status() == 409 and blocked.text_at("error") == "blocked"
-    expect blocked.text_at("message") == "pump has no clear way in. rear-panel is still on."
-    expect report(ann, path, "remove drum").status() == 400
-    expect report(ann, path, "unfasten lid screws 3").text_at("error") == "too_few"
+    expect is_refused(blocked, 409, "blocked", "pump has no clear way in. rear-panel is still on.")
+    expect is_refused(report(ann, path, "remove drum"), 400, "unknown_part")
+    expect is_refused(report(ann, path, "unfasten lid screws 3"), 409, "too_few")
     expect report(ann, path, "unfasten lid screws 2").json_at("place")
       == `{"tray":1,"compartment":1}`
 
@@ -540,7 +536,7 @@ test "a repair is hidden from other technicians and from the admin" with scenari
 
 test "only a closed repair can be deleted" with scenarios {
   with_repair((ann, path) => {
-    expect ann.delete(path).status() == 409
+    expect is_refused(ann.delete(path), 409, "still_open")
     expect report(ann, path, "abandon").text_at("status") == "abandoned"
     expect ann.delete(path).status() == 204
     expect ann.get("/repairs").int_at("repairs.size") == 0
@@ -810,8 +806,8 @@ test "a step is taken back only along with those that depend on it" with scenari
   with_repair((ann, path) => {
     _ = report(ann, path, "{lid_off}, {rear_off}")
     expect correct(ann, path, [2]) == "step_depends 3"
-    expect take_back(ann, path, [2]).text_at("message")
-      == "Step 3 would have been refused: rear-panel has no clear way in. lid is still on."
+    why = "Step 3 would have been refused: rear-panel has no clear way in. lid is still on."
+    expect is_refused(take_back(ann, path, [2]), 409, "step_depends", why)
     expect correct(ann, path, [1, 4]) == "step_depends 2"
     expect ann.get(path).json_at("parts_off") == `["lid","rear-panel"]`
     expect not ann.get("{path}/history").contains("taken_back")
@@ -1054,10 +1050,8 @@ test "a part can be marked twice, and one step lifts its mark" with scenarios {
     expect report(ann, path, "allow_off rear-panel").int_at("number") == 3
     expect ann.get(path).json_at("left_on") == "[]" and ann.get("{path}/plan").body == first_plan
 
-    again = report(ann, path, "allow_off rear-panel")
-    expect again.status() == 409 and again.text_at("error") == "not_left_on"
-    unknown = report(ann, path, "leave_on drum")
-    expect unknown.status() == 400 and unknown.text_at("error") == "unknown_part"
+    expect is_refused(report(ann, path, "allow_off rear-panel"), 409, "not_left_on")
+    expect is_refused(report(ann, path, "leave_on drum"), 400, "unknown_part")
 
     listed = ann.get("{path}/history")
     expect listed.int_at("steps.size") == 3
@@ -1076,8 +1070,7 @@ test "marking parts leaves the tests passed" with scenarios {
     expect ann.get("{path}/plan").int_at("steps.size") == 1
     expect ann.get("{path}/plan").text_at("steps.0.step.action") == "finish"
 
-    late = report(ann, path, "finish, allow_off door")
-    expect late.status() == 409 and late.text_at("error") == "closed"
+    expect is_refused(report(ann, path, "finish, allow_off door"), 409, "closed")
   })
 }
 
@@ -1107,8 +1100,7 @@ test "an abandon that was a mistake can be taken back, even after a restart" wit
     expect take_back(ann, path, [5]).body == `{"returned":[]}`
     expect ann.get(path).text_at("status") == "open" and ann.get("{path}/plan").body == plan
     expect ann.get("{path}/history").text_at("steps.4.taken_back.reason") == "Wrong tap"
-    refused = ann.delete(path)
-    expect refused.status() == 409 and refused.text_at("error") == "still_open"
+    expect is_refused(ann.delete(path), 409, "still_open")
     next = report(ann, path, "unfasten pump bolts 3")
     expect next.int_at("number") == 6 and next.int_at("place.compartment") == 3
   })
@@ -1148,8 +1140,11 @@ test "of a deletion and two corrections of one abandon at once, only one is take
   })
 }
 
-fn is_refused(reply: Reply, code: Str) -> Bool {
-  reply.status() == 409 and reply.text_at("error") == code
+// The message is compared only if one is given.
+fn is_refused(reply: Reply, status: Int, code: Str, message: Str? = none) -> Bool {
+  reply.status() == status
+    and reply.text_at("error") == code
+    and (message is none or message == reply.text_at("message"))
 }
 
 fn lists_gaskets(technician: TestClient, path: Str, needed: Int, used: Int) -> Bool {
@@ -1160,10 +1155,10 @@ fn lists_gaskets(technician: TestClient, path: Str, needed: Int, used: Int) -> B
 test "a new seal that's spoiled is owed again, and both are counted" with scenarios {
   with_repair((ann, path) => {
     _ = report(ann, path, "{lid_off}, {rear_off}, {pump_off}, replace pump")
-    expect is_refused(report(ann, path, "spoil_seal pump-gasket"), "no_new_seal")
+    expect is_refused(report(ann, path, "spoil_seal pump-gasket"), 409, "no_new_seal")
     expect report(ann, path, "fit_seal pump-gasket").int_at("number") == 9
     for seal in ["door-boot", "drum-seal"] {
-      expect is_refused(report(ann, path, "spoil_seal {seal}"), "no_new_seal")
+      expect is_refused(report(ann, path, "spoil_seal {seal}"), 409, "no_new_seal")
     }
 
     expect report(ann, path, "spoil_seal pump-gasket").body == `{"number":10,"status":"open"}`
@@ -1172,14 +1167,14 @@ test "a new seal that's spoiled is owed again, and both are counted" with scenar
     expect ann.get(path).json_at("seals_to_replace") == `["pump-gasket"]`
     expect planned_steps(ann, path, "")[..1] == steps("fit_seal pump-gasket")
     expect lists_gaskets(ann, path, needed: 2, used: 1)
-    expect is_refused(report(ann, path, "refit pump"), "needs_seal")
+    expect is_refused(report(ann, path, "refit pump"), 409, "needs_seal")
     expect correct(ann, path, [9]) == "step_depends 10"
 
     expect report(ann, path, "fit_seal pump-gasket").int_at("number") == 11
     expect lists_gaskets(ann, path, needed: 2, used: 2)
     expect correct(ann, path, [10]) == "step_depends 11"
     expect report(ann, path, "refit pump").status() == 200
-    expect is_refused(report(ann, path, "spoil_seal pump-gasket"), "no_new_seal")
+    expect is_refused(report(ann, path, "spoil_seal pump-gasket"), 409, "no_new_seal")
     follow_plan(ann, path)
     expect lists_gaskets(ann, path, needed: 2, used: 2)
   })

@@ -59,28 +59,6 @@ test "guides that are published at once get a revision each, and outlast a crash
   })
 }
 
-test "an old session needs the password to delete the account" with scenarios {
-  with_server(() => {
-    ann = sign_up("ann")
-    wait(day)
-    expect ann.delete("/me").status() == 403
-    expect ann.call("DELETE", "/me", `{"password":"ann password"}`).status() == 204
-  })
-}
-
-test "a new session needs the password to delete the account too" with scenarios {
-  with_repair((ann, path) => {
-    before = ann.get(path).body
-    for body in ["", `{}`, `{"password": "not my password"}`] {
-      expect ann.call("DELETE", "/me", body).status() == 403
-      expect ann.get(path).body == before
-    }
-
-    expect ann.call("DELETE", "/me", `{"password":"ann password"}`).status() == 204
-    expect not can_log_in("ann")
-  })
-}
-
 // None of these has Ann's password.
 const wrong_bodies: List<Text> = [
   "",
@@ -89,6 +67,7 @@ const wrong_bodies: List<Text> = [
   `{"password":null}`,
   `{"password":7}`,
   `{"password":["ann password"]}`,
+  `{"password": "not my password"}`,
   `{"password":"boss password"}`,
   `{"password":"Ann password"}`,
   `{"password":"ann password "}`,
@@ -96,15 +75,16 @@ const wrong_bodies: List<Text> = [
 ]
 
 test "whatever a session's age, only its member's password deletes the account" with scenarios {
-  // A session seems to come from the future if the clock has been set back.
   (age, body) = (each(0s - 1h, 0s, 1m, 11m, 24h), each(wrong_bodies))
-  with_server(() => {
-    ann = sign_up("ann")
-    move_clock(age)
-    before = stored_rows()
-    expect ann.call("DELETE", "/me", body).status() == 403
-    expect stored_rows() == before
+  with_repair((ann, path) => {
+    // A session seems to come from the future if the clock has been set back.
+    if age < 0s { move_clock(age) } else { wait(age) }
+    (rows, shown) = (stored_rows(), ann.get(path).body)
+    expect ann.delete("/me").status() == 403 and ann.call("DELETE", "/me", body).status() == 403
+    expect stored_rows() == rows and ann.get(path).body == shown
+
     expect ann.call("DELETE", "/me", `{"password":"ann password"}`).status() == 204
+    expect not can_log_in("ann")
   })
 }
 
@@ -369,7 +349,7 @@ data Attempt { who: Newcomer, code: Few, has_good_password: Bool }
 
 type Happening = invite | join(Attempt) | leave(Newcomer) | days_pass(Few) | restart
 
-// Who should have an account, by the ticket's words.
+// Who should have an account, by rule 9 in NOTES.md and the seven days that a code lasts.
 data Doorkeeper {
   names: Set<Text> = Set.of(["boss"]),
   codes: List<Text> = [],

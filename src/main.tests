@@ -1,5 +1,5 @@
 // These tests run the real server on a simulated network, disk and clock.
-import json { Json }
+import json
 import tasks
 import server/access_test { Customer }
 import server/request_search
@@ -10,32 +10,14 @@ import server/scenarios {
 import server/two_worlds
 import ./guide { Id, Part }
 import ./samples { Few, behind, guide_of, lid_off, pump_off, rear_off, steps, washer_json }
-import ./step { Step }
+import ./scenes/helpers {
+  can_log_in, correct, follow_plan, is_refused, join, leave, log_in, new_code, path_of,
+  planned_steps, planned_tests, publish, report, sign_up, start_repair, take_back, with_repair,
+}
 
 const admin_settings: List<Text> = ["ADMIN_NAME=boss", "ADMIN_PASSWORD=boss password"]
 
-fn with_server(scenario: fn()) { scenarios.run(main, settings: admin_settings, scenario) }
-
-fn new_code(admin: TestClient? = none) -> Text {
-  (admin else log_in("boss")).post("/invitations", "").text_at("code")
-}
-
-fn join(name: Str, code: Str) -> Reply {
-  anonymous().post("/join", "name={name}&password={name}+password&invitation={code}", :form)
-}
-
-fn sign_up(name: Str, admin: TestClient? = none) -> TestClient {
-  as_user(name).with_login(join(name, new_code(admin)))
-}
-
-fn log_in(name: Str) -> TestClient {
-  as_user(name)
-    .with_login(anonymous().post("/login", "name={name}&password={name}+password", :form))
-}
-
-fn leave(member: TestClient) -> Reply {
-  member.call("DELETE", "/me", "password={member.name}+password", :form)
-}
+pub fn with_server(scenario: fn()) { scenarios.run(main, settings: admin_settings, scenario) }
 
 test "a technician can't publish a guide" with scenarios {
   with_server(() => {
@@ -225,10 +207,6 @@ test "only an admin gets an invitation's code" with scenarios {
     expect invited.status() == 201
     expect invited.text_at("code").size >= 32 and invited.text_at("code") != new_code()
   })
-}
-
-fn can_log_in(name: Str) -> Bool {
-  anonymous().post("/login", "name={name}&password={name}+password", :form).status() == 200
 }
 
 test "a stranger gets no account, and doesn't learn which names are taken" with scenarios {
@@ -421,58 +399,6 @@ test "a retried invitation makes no second code" with scenarios {
   })
 }
 
-// The admin publishes it.
-fn publish(guide_json: Str) {
-  expect log_in("boss").post("/guides", guide_json).status() == 201
-}
-
-// A field that's none isn't sent.
-data NewRepair is Json { model: Text, targets: List<Text>, tray_size: Int?, reference: Text? }
-
-// The model's guide has to be published already.
-fn start_repair(
-  technician: TestClient,
-  model: Str = "wm-200",
-  targets: List<Text> = ["pump"],
-  tray_size: Int? = none,
-  reference: Text? = none,
-) -> Reply {
-  technician.post("/repairs", json.encode(NewRepair { model, targets, tray_size, reference }))
-}
-
-fn path_of(started: Reply) -> Text { "/repairs/{started.text_at("id")}" }
-
-// Most scenes begin here: the washer's guide is published, and Ann has started a repair of one of
-// its parts. The scene is given her client and the repair's path.
-fn with_repair(target: Str = "pump", scene: fn(TestClient, Str)) {
-  with_server(() => {
-    publish(washer_json())
-    ann = sign_up("ann")
-    scene(ann, path_of(start_repair(ann, targets: [target])))
-  })
-}
-
-// Returns the reply to the last step, or to the first that's refused.
-fn report(technician: TestClient, path: Str, script: Str) -> Reply {
-  all = steps(script)
-  for at, step in all {
-    reply = technician.post("{path}/steps", json.encode(step))
-    if at == all.size - 1 or reply.end is not :status(200) { return reply }
-  }
-
-  panic("a script has a step")
-}
-
-fn take_back(
-  technician: TestClient,
-  path: Str,
-  numbers: List<Int>,
-  reason: Str = "Wrong tap",
-) -> Reply {
-  body = json.object().put("take_back", numbers).put("reason", reason)
-  technician.post("{path}/corrections", body.finish())
-}
-
 test "a step gets its compartment, or the reason that it's refused" with scenarios {
   with_repair((ann, path) => {
     blocked = report(ann, path, "remove pump")
@@ -585,16 +511,6 @@ test "a plan that's fetched just once can be sent back to its end" with scenario
   })
 }
 
-// The plan's tests, as in "leak passed, drain due".
-fn planned_tests(technician: TestClient, path: Str) -> Text {
-  plan = technician.get("{path}/plan")
-  List
-    .filled_by(plan.int_at("tests.size"), at => {
-      "{plan.text_at("tests.{at}.test")} {plan.text_at("tests.{at}.outcome")}"
-    })
-    .join(", ")
-}
-
 test "a plan shows a test as passed only while it won't run it again" with scenarios {
   with_repair((ann, path) => {
     follow_plan(ann, path, steps_left: 1)
@@ -692,24 +608,6 @@ test "a history outlasts its repair's closing, and goes with the repair or the a
     for name in ["jobs", "steps", "origins"] { expect stored_rows(name).size == 1 }
     expect bo.get("{bos}/history").int_at("steps.size") == 1
   })
-}
-
-// Takes steps back, and sums up the reply, as in "returned lid screws 1" or "step_depends 3".
-fn correct(technician: TestClient, path: Str, numbers: List<Int>) -> Text {
-  reply = take_back(technician, path, numbers)
-  if reply.status() == 409 {
-    code = reply.text_at("error")
-    return if code == "step_depends" { "{code} {reply.int_at("number")}" } else { code }
-  }
-
-  expect reply.status() == 200
-  var words = "returned"
-  for at in 0..reply.int_at("returned.size") {
-    for field in ["part", "fastener"] { words.add(" {reply.text_at("returned.{at}.{field}")}") }
-    words.add(" {reply.int_at("returned.{at}.place.compartment")}")
-  }
-
-  words
 }
 
 test "a correction needs 1 to 50 different steps and a reason, or it changes nothing"
@@ -878,29 +776,9 @@ test "whatever fails, a correction is saved whole or not at all, and a retry cou
   })
 }
 
-// The plan's steps whose JSON contains this text.
-fn planned_steps(technician: TestClient, path: Str, text: Str) -> List<Step> {
-  plan = technician.get("{path}/plan")
-  List
-    .filled_by(plan.int_at("steps.size"), at => plan.json_at("steps.{at}.step"))
-    .filter(step => step.contains(text))
-    .map(step => json.try_decode<Step>(step) else panic("a bad step"))
-}
-
 fn takes_off(technician: TestClient, path: Str, parts: Str) -> Bool {
   removals = parts.words().map(part => "remove {part}")
   planned_steps(technician, path, `"remove"`) == steps(removals.join(","))
-}
-
-// Sends back each plan's first step, until all but `steps_left` of the first plan's number are
-// done.
-fn follow_plan(technician: TestClient, path: Str, steps_left: Int = 0) {
-  for _ in 0..technician.get("{path}/plan").int_at("steps.size") - steps_left {
-    next = technician.get("{path}/plan").json_at("steps.0.step")
-    expect technician.post("{path}/steps", next).status() == 200
-  }
-
-  expect technician.get(path).text_at("status") == if steps_left == 0 { "finished" } else { "open" }
 }
 
 test "the plan goes by the front if the rear panel is to be left on" with scenarios {
@@ -1118,13 +996,6 @@ test "of a deletion and two corrections of one abandon at once, only one is take
       expect statuses.sorted() == [200, 409, 409] and ann.get(path).text_at("status") == "open"
     }
   })
-}
-
-// The message is compared only if one is given.
-fn is_refused(reply: Reply, status: Int, code: Str, message: Str? = none) -> Bool {
-  reply.status() == status
-    and reply.text_at("error") == code
-    and (message is none or message == reply.text_at("message"))
 }
 
 fn lists_gaskets(technician: TestClient, path: Str, needed: Int, used: Int) -> Bool {

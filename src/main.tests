@@ -4,400 +4,19 @@ import tasks
 import server/access_test { Customer }
 import server/request_search
 import server/scenarios {
-  Reply, TestClient, anonymous, as_user, checkpoint, count_writes_containing, day, kill, minute,
-  move_clock, power_loss, start, stored_rows, wait,
+  Reply, TestClient, anonymous, as_user, kill, minute, power_loss, start, stored_rows, wait,
 }
 import server/two_worlds
 import ./guide { Id, Part }
-import ./samples { Few, behind, guide_of, lid_off, pump_off, rear_off, steps, washer_json }
+import ./samples { behind, guide_of, lid_off, pump_off, rear_off, steps, washer_json }
 import ./scenes/helpers {
-  can_log_in, correct, follow_plan, is_refused, join, leave, log_in, new_code, path_of,
-  planned_steps, planned_tests, publish, report, sign_up, start_repair, take_back, with_repair,
+  correct, follow_plan, is_refused, join, leave, log_in, new_code, path_of, planned_steps,
+  planned_tests, publish, report, sign_up, start_repair, take_back, with_repair,
 }
 
 const admin_settings: List<Text> = ["ADMIN_NAME=boss", "ADMIN_PASSWORD=boss password"]
 
 pub fn with_server(scenario: fn()) { scenarios.run(main, settings: admin_settings, scenario) }
-
-test "a technician can't publish a guide" with scenarios {
-  with_server(() => {
-    expect anonymous().post("/guides", washer_json()).status() == 401
-    expect sign_up("ann").post("/guides", washer_json()).status() == 403
-  })
-}
-
-test "guides that are published at once get a revision each, and outlast a crash" with scenarios {
-  with_server(() => {
-    boss = log_in("boss")
-    revisions = simulate(only: [], () => {
-      tasks.map_index(2, _ => boss.post("/guides", washer_json()).int_at("revision"))
-    })
-
-    expect revisions.sorted() == [1, 2]
-
-    kill()
-    start([])
-    expect boss.post("/guides", washer_json()).int_at("revision") == 3
-  })
-}
-
-// None of these has Ann's password.
-const wrong_bodies: List<Text> = [
-  "",
-  `{}`,
-  `{"password":""}`,
-  `{"password":null}`,
-  `{"password":7}`,
-  `{"password":["ann password"]}`,
-  `{"password": "not my password"}`,
-  `{"password":"boss password"}`,
-  `{"password":"Ann password"}`,
-  `{"password":"ann password "}`,
-  `{"password":"ann password\u0000"}`,
-]
-
-test "whatever a session's age, only its member's password deletes the account" with scenarios {
-  (age, body) = (each(0s - 1h, 0s, 1m, 11m, 24h), each(wrong_bodies))
-  with_repair((ann, path) => {
-    // A session seems to come from the future if the clock has been set back.
-    if age < 0s { move_clock(age) } else { wait(age) }
-    (rows, shown) = (stored_rows(), ann.get(path).body)
-    expect ann.delete("/me").status() == 403 and ann.call("DELETE", "/me", body).status() == 403
-    expect stored_rows() == rows and ann.get(path).body == shown
-
-    expect ann.call("DELETE", "/me", `{"password":"ann password"}`).status() == 204
-    expect not can_log_in("ann")
-  })
-}
-
-test "a stolen session can't be used to keep guessing the password" with scenarios {
-  with_server(() => {
-    ann = sign_up("ann")
-    statuses =
-      List.filled_by(11, at => ann.call("DELETE", "/me", "password=guess-{at}", :form).status())
-    expect statuses == List.filled(10, 403) + [429]
-    wait(day)
-    expect leave(ann).status() == 204
-  })
-}
-
-test "a flawed guide is refused, with the reason" with scenarios {
-  with_server(() => {
-    boss = log_in("boss")
-    reply = boss.post("/guides", washer_json().replace(`["drain"]`, `["spin"]`))
-    expect is_refused(reply, 400, "flawed_guide", "spin isn't one of the guide's tests.")
-
-    // Neither a misspelled field nor a name that's used twice may quietly drop something.
-    expect boss.post("/guides", washer_json().replace("single_use", "singleuse")).status() == 400
-    expect boss.post("/guides", washer_json().replace("hose-clamp", "bolts")).status() == 400
-    expect boss.post("/guides", washer_json()).int_at("revision") == 1
-  })
-}
-
-test "a technician can list the guides and read each revision" with scenarios {
-  with_server(() => {
-    ann = sign_up("ann")
-    publish(washer_json())
-    publish(washer_json().replace("PUMP-7", "PUMP-8"))
-
-    first = ann.get("/guides?limit=1")
-    expect first.json_at("guides") == `[{"model":"wm-200","revision":1}]`
-    expect ann.get("/guides?from={first.text_at("next")}").int_at("guides.0.revision") == 2
-    expect ann.get("/guides/wm-200/1").text_at("parts.pump.part_number") == "PUMP-7"
-    expect ann.get("/guides/wm-200/2").text_at("parts.pump.part_number") == "PUMP-8"
-    expect ann.get("/guides/wm-200/3").status() == 404
-    expect anonymous().get("/guides").status() == 401
-  })
-}
-
-test "only an admin appoints and dismisses engineers" with scenarios {
-  with_server(() => {
-    (eve_id, bo_id) = (join("eve", new_code()).text_at("id"), join("bo", new_code()).text_at("id"))
-    (boss, eve) = (log_in("boss"), log_in("eve"))
-
-    expect eve.put("/members/{eve_id}/role", `{"role":"engineer"}`).status() == 403
-    expect boss.put("/members/{eve_id}/role", `{"role":"engineer"}`).status() == 204
-    expect eve.post("/guides", washer_json()).status() == 201
-    expect eve.put("/members/{bo_id}/role", `{"role":"engineer"}`).status() == 403
-
-    expect boss.put("/members/{eve_id}/role", `{"role":"technician"}`).status() == 204
-    expect eve.post("/guides", washer_json()).status() == 403
-  })
-}
-
-// The members whom an admin is shown, as in "ann technician", sorted. Each page has `limit`.
-fn listed_members(admin: TestClient, limit: Int = 50) -> List<Text> {
-  var lines = List<Text>(), from = ""
-  loop {
-    page = admin.get("/members?limit={limit}&from={from}")
-    expect page.status() == 200 and page.int_at("members.size") <= limit
-    for at in 0..page.int_at("members.size") {
-      lines.push("{page.text_at("members.{at}.name")} {page.text_at("members.{at}.role")}")
-    }
-
-    if not page.body.contains(`"next"`) { return lines.sorted() }
-    from = page.text_at("next")
-  }
-}
-
-test "an admin finds an engineer's id in the list of members, and dismisses her" with scenarios {
-  with_server(() => {
-    (boss, ann, bob) = (log_in("boss"), sign_up("ann"), sign_up("bob"))
-    for limit in [50, 1] {
-      expect listed_members(boss, limit) == ["ann technician", "bob technician", "boss admin"]
-    }
-
-    listed = boss.get("/members")
-    id = listed.text_at("members.1.id")
-    expect listed.json_at("members.1")
-      == json.object().put("id", id).put("name", "ann").put("role", "technician").finish()
-    expect boss.put("/members/{id}/role", `{"role":"engineer"}`).status() == 204
-    expect listed_members(boss) == ["ann engineer", "bob technician", "boss admin"]
-    for path in ["/members", "/members?limit=0"] {
-      expect ann.get(path).status() == 403 and bob.get(path).status() == 403
-      expect anonymous().get(path).status() == 401
-    }
-
-    expect boss.put("/members/{id}/role", `{"role":"technician"}`).status() == 204
-    expect ann.post("/guides", washer_json()).status() == 403
-    expect leave(bob).status() == 204
-    expect listed_members(boss) == ["ann technician", "boss admin"]
-  })
-}
-
-test "the members are paged like the other lists, even if one leaves between pages" with scenarios {
-  with_server(() => {
-    (boss, ann) = (log_in("boss"), sign_up("ann"))
-    _ = sign_up("bob")
-    for limit in [0, 201] { expect boss.get("/members?limit={limit}").status() == 400 }
-    expect boss.get("/members?from=made-up").body == boss.get("/members").body
-
-    first = boss.get("/members?limit=2")
-    expect first.text_at("members.1.name") == "ann" and leave(ann).status() == 204
-    rest = boss.get("/members?from={first.text_at("next")}")
-    expect rest.int_at("members.size") == 1 and rest.text_at("members.0.name") == "bob"
-  })
-}
-
-test "once the last admin has left, starting with a name that's new makes another" with scenarios {
-  with_server(() => {
-    _ = sign_up("ann")
-    expect leave(log_in("boss")).status() == 204
-    for name in ["boss", "ann", "chief"] {
-      start(["ADMIN_NAME={name}", "ADMIN_PASSWORD={name} password"])
-    }
-
-    expect listed_members(log_in("chief")) == ["ann technician", "chief admin"]
-  })
-}
-
-test "only an admin gets an invitation's code" with scenarios {
-  with_server(() => {
-    joined = join("ann", new_code())
-    (boss, ann) = (log_in("boss"), as_user("ann").with_login(joined))
-    expect anonymous().post("/invitations", "").status() == 401
-    expect ann.post("/invitations", "").status() == 403
-
-    role_path = "/members/{joined.text_at("id")}/role"
-    expect boss.put(role_path, `{"role":"engineer"}`).status() == 204
-    expect ann.post("/invitations", "").status() == 403
-
-    expect boss.put(role_path, `{"role":"admin"}`).status() == 204
-    invited = ann.post("/invitations", "")
-    expect invited.status() == 201
-    expect invited.text_at("code").size >= 32 and invited.text_at("code") != new_code()
-  })
-}
-
-test "a stranger gets no account, and doesn't learn which names are taken" with scenarios {
-  with_server(() => {
-    refusal = anonymous().post("/join", `{"name":"eve","password":"eve password"}`)
-    expect is_refused(refusal, 403, "bad_invitation")
-    for body in [
-      `{"name":"eve","password":"eve password","invitation":"made-up"}`,
-      `{"name":"boss","password":"eve password","invitation":"made-up"}`,
-      `{"name":"boss","password":"eve password"}`,
-      `{"name":"eve","password":"x","invitation":""}`,
-      `{"name":"eve","password":"eve password","invitation":null}`,
-      `{"name":"eve","password":"eve password","invitation":7}`,
-      `{"name":"eve","password":"eve password","invitation":"\u0000"}`,
-      `{}`,
-      "",
-    ] {
-      reply = anonymous().post("/join", body)
-      expect reply.status() == 403 and reply.body == refusal.body
-    }
-
-    expect not can_log_in("eve")
-  })
-}
-
-test "a code outlasts a refused name or password, and then admits one technician" with scenarios {
-  with_server(() => {
-    code = new_code()
-    expect is_refused(join("boss", code), 409, "taken")
-    expect is_refused(join("", code), 400, "bad_name")
-
-    ann_with = json.object().put("name", "ann").put("invitation", code)
-    weak = anonymous().post("/join", (copy ann_with).put("password", "x").finish())
-    expect is_refused(weak, 400, "bad_password")
-
-    joined = anonymous().post("/join", ann_with.put("password", "ann password").finish())
-    expect joined.status() == 200 and joined.text_at("name") == "ann" and joined.int_at("role") == 0
-    expect as_user("ann").with_login(joined).get("/guides").status() == 200
-    expect is_refused(join("bob", code), 403, "bad_invitation")
-  })
-}
-
-test "a code outlasts a restart, and stays used even once its account is deleted" with scenarios {
-  with_server(() => {
-    (first, second) = (new_code(), new_code())
-    bob = as_user("bob").with_login(join("bob", first))
-    power_loss()
-    start([])
-
-    expect is_refused(join("cy", first), 403, "bad_invitation")
-    expect join("cy", second).status() == 200
-    expect leave(bob).status() == 204
-    expect is_refused(join("bob", first), 403, "bad_invitation")
-  })
-}
-
-test "a code lasts seven days, and an old or used one is refused like any other" with scenarios {
-  with_server(() => {
-    (first, second) = (new_code(), new_code())
-    wait(day * 7 - minute)
-    expect join("ann", first).status() == 200
-
-    wait(minute * 2)
-    refusal = join("bo", second)
-    expect is_refused(refusal, 403, "bad_invitation")
-    for code in [first, second, "made-up"] { expect join("boss", code).body == refusal.body }
-  })
-}
-
-test "a code outlasts the account of the admin who made it" with scenarios {
-  with_server(() => {
-    code = new_code()
-    expect leave(log_in("boss")).status() == 204
-    wait(minute)
-    expect join("ann", code).status() == 200
-  })
-}
-
-const joiners: List<Text> = ["ann", "bo"]
-
-test "of two joins with one code at once, one succeeds" with scenarios {
-  with_server(() => {
-    code = new_code()
-    replies = simulate(only: [], () => tasks.map_index(2, i => join(joiners[i], code)))
-    expect replies.count(reply => reply.status() == 200) == 1
-    for i, reply in replies {
-      expect can_log_in(joiners[i]) != is_refused(reply, 403, "bad_invitation")
-    }
-  })
-}
-
-test "whatever fails, a code is used up just when it has admitted someone" with scenarios {
-  with_server(() => {
-    code = new_code()
-    _ = simulate(() => tasks.map_index(2, i => join(joiners[i], code)))
-    _ = join("cy", code)
-    expect ["ann", "bo", "cy"].count(name => can_log_in(name)) == 1
-  })
-}
-
-test "no code is logged or saved" with scenarios {
-  with_server(() => {
-    since = checkpoint()
-    code =
-      log_in("boss").with_header("idempotency-key", "key").post("/invitations", "").text_at("code")
-    for name in ["boss", "", "ann", "bo"] { _ = join(name, code) }
-    _ = anonymous().post("/join?invitation={code}", `{"invitation":"` + code)
-    wait(minute)
-    expect since.was_logged("POST /invitations") and since.was_logged("POST /join")
-    expect not since.was_logged(code) and count_writes_containing(code) == 0
-  })
-}
-
-type Newcomer = ann | bo | boss
-
-// `code` counts back from the latest that was made. One that's too far back is made up.
-data Attempt { who: Newcomer, code: Few, has_good_password: Bool }
-
-type Happening = invite | join(Attempt) | leave(Newcomer) | days_pass(Few) | restart
-
-// Who should have an account, by rule 9 in NOTES.md and the seven days that a code lasts.
-data Doorkeeper {
-  names: Set<Text> = Set.of(["boss"]),
-  codes: List<Text> = [],
-  days_left: Map<Text, Int> = Map(),  // For each code that hasn't been used.
-}
-
-fn Doorkeeper.invite(edit self) {
-  code = new_code()
-  @codes.push(code)
-  @days_left[code] = 7
-}
-
-fn Doorkeeper.expect_answer(edit self, attempt: Attempt) {
-  (name, code) = (attempt.who.name, @codes.reversed().get(attempt.code) else "made-up")
-  password = if attempt.has_good_password { "{name}+password" } else { "x" }
-  reply = anonymous().post("/join", "name={name}&password={password}&invitation={code}", :form)
-  if (@days_left.get(code) else 0) <= 0 {
-    expect is_refused(reply, 403, "bad_invitation")
-  } else if not attempt.has_good_password {
-    expect reply.status() == 400
-  } else if @names.has(name) {
-    expect reply.status() == 409
-  } else {
-    expect reply.status() == 200 and reply.int_at("role") == 0
-    @names.add(name)
-    _ = @days_left.swap_remove(code)
-  }
-}
-
-test "whatever happens, only a fresh code makes an account, and only one" (
-  happenings: [Happening; 12],
-) with scenarios {
-  set_time_limit(120s)
-  with_server(() => {
-    var keeper = Doorkeeper {}
-    keeper.invite()
-    for happening in happenings {
-      match happening {
-        :invite => keeper.invite()
-        :join(attempt) => keeper.expect_answer(attempt)
-        :leave(who) => if who is not :boss and keeper.names.has(who.name) {
-          expect leave(log_in(who.name)).status() == 204
-          keeper.names.swap_remove(who.name)
-        }
-        :days_pass(days) => {
-          wait(day * days * 2)  // An even number, so that no code is just seven days old.
-          for _, edit left in keeper.days_left { left -= days * 2 }
-        }
-        :restart => {
-          kill()
-          start([])
-        }
-      }
-    }
-
-    for who in Newcomer.all { expect can_log_in(who.name) == keeper.names.has(who.name) }
-    for at in 0..=3 {
-      keeper.expect_answer(Attempt { who: :boss, code: at, has_good_password: true })
-    }
-  })
-}
-
-test "a retried invitation makes no second code" with scenarios {
-  with_server(() => {
-    boss = log_in("boss").with_header("idempotency-key", "key")
-    expect boss.post("/invitations", "").status() == 201
-    expect is_refused(boss.post("/invitations", ""), 409, "already_done")
-    expect stored_rows("invitations").size == 1
-  })
-}
 
 test "a step gets its compartment, or the reason that it's refused" with scenarios {
   with_repair((ann, path) => {

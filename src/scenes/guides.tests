@@ -1,0 +1,57 @@
+// Publishing and reading guides.
+import tasks
+import server/scenarios { anonymous, kill, start }
+import ../main { with_server }
+import ../samples { washer_json }
+import ./helpers { is_refused, log_in, publish, sign_up }
+
+test "a technician can't publish a guide" with scenarios {
+  with_server(() => {
+    expect anonymous().post("/guides", washer_json()).status() == 401
+    expect sign_up("ann").post("/guides", washer_json()).status() == 403
+  })
+}
+
+test "a flawed guide is refused, with the reason" with scenarios {
+  with_server(() => {
+    boss = log_in("boss")
+    reply = boss.post("/guides", washer_json().replace(`["drain"]`, `["spin"]`))
+    expect is_refused(reply, 400, "flawed_guide", "spin isn't one of the guide's tests.")
+
+    // Neither a misspelled field nor a name that's used twice may quietly drop something.
+    expect boss.post("/guides", washer_json().replace("single_use", "singleuse")).status() == 400
+    expect boss.post("/guides", washer_json().replace("hose-clamp", "bolts")).status() == 400
+    expect boss.post("/guides", washer_json()).int_at("revision") == 1
+  })
+}
+
+test "a technician can list the guides and read each revision" with scenarios {
+  with_server(() => {
+    ann = sign_up("ann")
+    publish(washer_json())
+    publish(washer_json().replace("PUMP-7", "PUMP-8"))
+
+    first = ann.get("/guides?limit=1")
+    expect first.json_at("guides") == `[{"model":"wm-200","revision":1}]`
+    expect ann.get("/guides?from={first.text_at("next")}").int_at("guides.0.revision") == 2
+    expect ann.get("/guides/wm-200/1").text_at("parts.pump.part_number") == "PUMP-7"
+    expect ann.get("/guides/wm-200/2").text_at("parts.pump.part_number") == "PUMP-8"
+    expect ann.get("/guides/wm-200/3").status() == 404
+    expect anonymous().get("/guides").status() == 401
+  })
+}
+
+test "guides that are published at once get a revision each, and outlast a crash" with scenarios {
+  with_server(() => {
+    boss = log_in("boss")
+    revisions = simulate(only: [], () => {
+      tasks.map_index(2, _ => boss.post("/guides", washer_json()).int_at("revision"))
+    })
+
+    expect revisions.sorted() == [1, 2]
+
+    kill()
+    start([])
+    expect boss.post("/guides", washer_json()).int_at("revision") == 3
+  })
+}

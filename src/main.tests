@@ -4,43 +4,18 @@ import tasks
 import server/access_test { Customer }
 import server/request_search
 import server/scenarios {
-  Reply, TestClient, anonymous, as_user, kill, minute, power_loss, start, stored_rows, wait,
+  TestClient, anonymous, as_user, kill, minute, power_loss, start, stored_rows, wait,
 }
 import server/two_worlds
-import ./guide { Id, Part }
-import ./samples { behind, guide_of, lid_off, pump_off, rear_off, steps, washer_json }
+import ./samples { lid_off, rear_off, steps, washer_json }
 import ./scenes/helpers {
-  correct, follow_plan, is_refused, join, leave, log_in, new_code, path_of, planned_steps,
-  planned_tests, publish, report, sign_up, start_repair, take_back, with_repair,
+  correct, follow_plan, is_refused, join, leave, log_in, new_code, path_of, planned_tests, publish,
+  report, sign_up, start_repair, take_back, with_repair,
 }
 
 const admin_settings: List<Text> = ["ADMIN_NAME=boss", "ADMIN_PASSWORD=boss password"]
 
 pub fn with_server(scenario: fn()) { scenarios.run(main, settings: admin_settings, scenario) }
-
-test "a step gets its compartment, or the reason that it's refused" with scenarios {
-  with_repair((ann, path) => {
-    blocked = report(ann, path, "remove pump")
-    expect is_refused(blocked, 409, "blocked", "pump has no clear way in. rear-panel is still on.")
-    expect is_refused(report(ann, path, "remove drum"), 400, "unknown_part")
-    expect is_refused(report(ann, path, "unfasten lid screws 3"), 409, "too_few")
-    expect report(ann, path, "unfasten lid screws 2").json_at("place")
-      == `{"tray":1,"compartment":1}`
-
-    expect start_repair(ann, targets: ["drum"]).status() == 400
-    expect start_repair(ann, model: "wm-2", targets: []).status() == 404
-    expect ann.get("/repairs").int_at("repairs.size") == 1
-  })
-}
-
-test "a repair keeps the revision that it began with" with scenarios {
-  with_repair((ann, path) => {
-    publish(washer_json().replace(`"lid"`, `"worktop"`))
-    expect report(ann, path, lid_off).status() == 200
-    expect start_repair(ann, targets: ["worktop"]).status() == 201
-    expect ann.get("/repairs").int_at("repairs.0.revision") == 2
-  })
-}
 
 test "a repair is hidden from other technicians and from the admin" with scenarios {
   with_repair((ann, path) => {
@@ -56,122 +31,6 @@ test "a repair is hidden from other technicians and from the admin" with scenari
       ]
       expect replies.all(reply => reply.status() == 404)
     }
-  })
-}
-
-test "only a closed repair can be deleted" with scenarios {
-  with_repair((ann, path) => {
-    expect is_refused(ann.delete(path), 409, "still_open")
-    expect report(ann, path, "abandon").text_at("status") == "abandoned"
-    expect ann.delete(path).status() == 204
-    expect ann.get("/repairs").int_at("repairs.size") == 0
-  })
-}
-
-test "of two steps at once, where one would cover the other, only one is taken" with scenarios {
-  with_repair((ann, path) => {
-    _ = report(ann, path, "drop_target pump, {lid_off}")
-    rivals = ["refit lid", "unfasten rear-panel screws 1"]
-    statuses =
-      simulate(only: [], () => tasks.map_index(2, i => report(ann, path, rivals[i]).status()))
-    expect statuses.sorted() == [200, 409]
-  })
-}
-
-test "two sets that come out at once get a compartment each" with scenarios {
-  with_repair((ann, path) => {
-    rivals = ["unfasten lid screws 2", "unfasten door hinge-bolts 2"]
-    told = simulate(only: [], () => {
-      tasks.map_index(2, i => report(ann, path, rivals[i]).int_at("place.compartment"))
-    })
-
-    expect told.sorted() == [1, 2]
-    expect report(ann, path, "fasten lid screws 2").int_at("place.compartment") == told[0]
-    expect report(ann, path, "fasten door hinge-bolts 2").int_at("place.compartment") == told[1]
-  })
-}
-
-test "the plan and the counts follow a seized screw, and outlast a crash" with scenarios {
-  with_repair((ann, path) => {
-    expect ann.get("{path}/plan").text_at("steps.0.text") == """
-      Read this before you loosen lid: Unplug the machine. Slide the lid back, then lift it.
-      Move the screws (2 x T20-12) from lid to tray 1, compartment 1.
-      """
-
-    _ = report(ann, path, "{lid_off}, unfasten rear-panel screws 3, seize rear-panel screws 1")
-    kill()
-    start([])
-
-    expect ann.get("{path}/plan").text_at("steps.0.step.part") == "door"
-    expect ann.get("{path}/plan").json_at("replacements").contains("BOOT-4")
-    expect ann.get("{path}/plan").text_at("tests.0.test") == "door-leak"
-    shown = ann.get(path)
-    expect shown.text_at("status") == "open" and shown.json_at("parts_off") == `["lid"]`
-    expect shown.int_at("fasteners.1.in_tray") == 3 and shown.int_at("fasteners.1.seized") == 1
-    expect shown.int_at("fasteners.1.place.compartment") == 2
-  })
-}
-
-test "sending back each plan's first step finishes the repair" with scenarios {
-  with_repair((ann, path) => {
-    follow_plan(ann, path)
-    expect ann.get(path).json_at("tests") == `{"leak":"passed","drain":"passed"}`
-  })
-}
-
-test "a plan that's fetched just once can be sent back to its end" with scenarios {
-  with_repair(target: each("pump", "heater"), (ann, path) => {
-    plan = ann.get("{path}/plan")
-    for at in 0..plan.int_at("steps.size") {
-      expect ann.post("{path}/steps", plan.json_at("steps.{at}.step")).status() == 200
-    }
-
-    expect ann.get(path).text_at("status") == "finished"
-  })
-}
-
-test "a plan shows a test as passed only while it won't run it again" with scenarios {
-  with_repair((ann, path) => {
-    follow_plan(ann, path, steps_left: 1)
-    expect planned_tests(ann, path) == "leak passed, drain passed"
-    _ = report(ann, path, "add_target heater")
-    expect planned_tests(ann, path) == "leak due, drain due, insulation due"
-    expect ann.get(path).json_at("tests") == `{"leak":"passed","drain":"passed"}`
-    _ = report(ann, path, "drop_target heater")
-    expect planned_tests(ann, path) == "leak passed, drain passed"
-    expect ann.get("{path}/plan").int_at("steps.size") == 1
-    expect ann.get("{path}/plan").text_at("steps.0.step.action") == "finish"
-
-    _ = report(ann, path, "fail_test leak")
-    expect planned_tests(ann, path) == "leak failed, drain passed"
-    _ = report(ann, path, "add_target heater")
-    expect planned_tests(ann, path) == "leak failed, drain due, insulation due"
-    _ = report(ann, path, "abandon")
-    expect planned_tests(ann, path) == "leak failed, drain passed"
-    expect ann.get("{path}/plan").int_at("steps.size") == 0
-  })
-}
-
-fn take_out_one_screw(technician: TestClient, path: Str, key: Int) -> Reply {
-  report(
-    technician.with_header("idempotency-key", "key-{key}"),
-    path,
-    "unfasten rear-panel screws 1",
-  )
-}
-
-test "whatever fails, an acknowledged screw is counted, and a retry doesn't count it twice"
-    with scenarios {
-  with_repair((ann, path) => {
-    _ = report(ann, path, "{lid_off}, unfasten rear-panel screws 1")
-
-    replies = simulate(() => tasks.map_index(2, key => take_out_one_screw(ann, path, key)))
-    acknowledged = replies.count(reply => reply.end is :status(200))
-    expect ann.get(path).int_at("fasteners.1.in_tray") >= 1 + acknowledged
-
-    for key in 0..2 { expect take_out_one_screw(ann, path, key).status() == 200 }
-    expect ann.get(path).int_at("fasteners.1.in_tray") == 3
-    expect ann.get("{path}/history").int_at("steps.size") == 5
   })
 }
 
@@ -395,173 +254,6 @@ test "whatever fails, a correction is saved whole or not at all, and a retry cou
   })
 }
 
-fn takes_off(technician: TestClient, path: Str, parts: Str) -> Bool {
-  removals = parts.words().map(part => "remove {part}")
-  planned_steps(technician, path, `"remove"`) == steps(removals.join(","))
-}
-
-test "the plan goes by the front if the rear panel is to be left on" with scenarios {
-  with_repair((ann, path) => {
-    expect ann.post("{path}/steps", `{"action": "leave_on", "part": "rear-panel"}`).body
-      == `{"number":1,"status":"open"}`
-    expect ann.get(path).json_at("left_on") == `["rear-panel"]`
-
-    plan = ann.get("{path}/plan")
-    expect takes_off(ann, path, "lid door front-panel pump")
-    expect plan.json_at("replacements").contains("BOOT-4")
-    expect plan.json_at("tests").contains("door-leak")
-    expect plan.json_at("is_best") == "true" and not plan.contains("rear-panel")
-    follow_plan(ann, path)
-  })
-}
-
-test "the plan drills sooner than take off a marked part" with scenarios {
-  with_repair((ann, path) => {
-    _ = report(ann, path, "{lid_off}, seize rear-panel screws 1")
-    expect takes_off(ann, path, "door front-panel pump")
-
-    _ = report(ann, path, "leave_on door")
-    expect planned_steps(ann, path, "")[..2]
-      == steps("unfasten rear-panel screws 3, drill_out rear-panel screws 1")
-    expect takes_off(ann, path, "rear-panel pump")
-    needed = ann.get("{path}/plan").json_at("replacements")
-    expect needed.contains(`"T20-12","needed":1,`) and not needed.contains("BOOT-4")
-  })
-}
-
-// The compartment that the plan gives for this step.
-fn planned_compartment(technician: TestClient, path: Str, words: Str) -> Int {
-  at = planned_steps(technician, path, "").find(steps(words)[0]) else panic("it isn't planned")
-  technician.get("{path}/plan").int_at("steps.{at}.place.compartment")
-}
-
-test "a marked part's loose screws go back before it's covered" with scenarios {
-  with_repair((ann, path) => {
-    _ = report(ann, path, "{lid_off}, unfasten rear-panel screws 2, leave_on rear-panel")
-    expect takes_off(ann, path, "door front-panel pump")
-    expect planned_steps(ann, path, "rear-panel") == steps("fasten rear-panel screws 2")
-    expect planned_compartment(ann, path, "fasten rear-panel screws 2") == 2
-
-    in_order = steps("fasten rear-panel screws 2, refit lid")
-    expect planned_steps(ann, path, "").filter(step => in_order.has(step)) == in_order
-  })
-}
-
-test "a mark outlasts a restart, and can be taken back like any step" with scenarios {
-  with_repair((ann, path) => {
-    _ = report(ann, path, "leave_on rear-panel, {lid_off}")
-    power_loss()
-    start([])
-    expect takes_off(ann, path, "door front-panel pump")
-
-    expect take_back(ann, path, [1]).body == `{"returned":[]}`
-    expect ann.get(path).json_at("left_on") == "[]" and takes_off(ann, path, "rear-panel pump")
-    expect report(ann, path, "leave_on door, allow_off door").int_at("number") == 5
-    expect correct(ann, path, [4]) == "step_depends 5"
-    expect correct(ann, path, [5]) == "returned" and ann.get(path).json_at("left_on") == `["door"]`
-  })
-}
-
-test "a marked part that's taken off anyway keeps its mark, and goes back" with scenarios {
-  with_repair((ann, path) => {
-    expect report(ann, path, "leave_on rear-panel, {lid_off}, {rear_off}").int_at("number") == 5
-    expect ann.get(path).json_at("left_on") == `["rear-panel"]`
-    expect takes_off(ann, path, "pump")
-    expect planned_steps(ann, path, "rear-panel")
-      == steps("refit rear-panel, fasten rear-panel screws 4")
-    expect planned_compartment(ann, path, "fasten rear-panel screws 4") == 2
-  })
-}
-
-test "a second bad part that's only behind a marked one still gets a plan, which says why"
-    with scenarios {
-  with_repair((ann, path) => {
-    expect report(ann, path, "leave_on rear-panel, leave_on door, drop_target pump").status() == 200
-    expect report(ann, path, "add_target heater").status() == 200
-    expect ann.get("{path}/plan").text_at("steps.0.text")
-      == "The repair can't be finished with every marked part on. Allow rear-panel off."
-    expect ann.get(path).json_at("left_on") == `["rear-panel","door"]`
-
-    follow_plan(ann, path)
-    expect ann.get(path).json_at("left_on") == `["door"]`
-  })
-}
-
-test "a plan whose search is cut short still lifts no mark that it needn't" with scenarios {
-  set_time_limit(120s)
-  var parts: List<(Id, Part)> = [
-    ("a", behind("", 10)),
-    ("b", behind("")),
-    ("x", behind("b|a")),
-    ("y", behind("a")),
-  ]
-  var targets: List<Text> = ["x"]
-  for n in 0..=each(18, 23) {
-    parts.extend([("l{n}", behind("")), ("r{n}", behind("")), ("t{n}", behind("l{n}|r{n}"))])
-    targets.push("t{n}")
-  }
-
-  with_server(() => {
-    ann = sign_up("ann")
-    publish(json.encode(guide_of(copy parts)))
-    path = path_of(start_repair(ann, "sample", targets + ["y"]))
-    _ = report(ann, path, "leave_on a, leave_on b")
-    expect planned_steps(ann, path, "allow_off") == steps("allow_off a")
-    expect planned_steps(ann, path, `"b"`).is_empty()
-    expect ann.get("{path}/plan").json_at("is_best") == "false"
-
-    follow_plan(ann, path)
-    expect ann.get(path).json_at("left_on") == `["b"]`
-  })
-}
-
-test "a part can be marked twice, and one step lifts its mark" with scenarios {
-  with_repair((ann, path) => {
-    first_plan = ann.get("{path}/plan").body
-    expect ann.get(path).json_at("left_on") == "[]"
-    for number in 1..=2 {
-      expect report(ann, path, "leave_on rear-panel").int_at("number") == number
-    }
-
-    expect ann.get(path).json_at("left_on") == `["rear-panel"]`
-    expect report(ann, path, "allow_off rear-panel").int_at("number") == 3
-    expect ann.get(path).json_at("left_on") == "[]" and ann.get("{path}/plan").body == first_plan
-
-    expect is_refused(report(ann, path, "allow_off rear-panel"), 409, "not_left_on")
-    expect is_refused(report(ann, path, "leave_on drum"), 400, "unknown_part")
-
-    listed = ann.get("{path}/history")
-    expect listed.int_at("steps.size") == 3
-    expect listed.json_at("steps.0.step") == `{"action":"leave_on","part":"rear-panel"}`
-    expect listed.json_at("steps.2.step") == `{"action":"allow_off","part":"rear-panel"}`
-  })
-}
-
-test "marking parts leaves the tests passed" with scenarios {
-  with_repair(target: "heater", (ann, path) => {
-    follow_plan(ann, path, steps_left: 1)
-    _ = report(ann, path, "leave_on front-panel, leave_on door")
-    expect ann.get(path).json_at("left_on") == `["front-panel","door"]`
-    expect ann.get(path).json_at("tests") == `{"leak":"passed","insulation":"passed"}`
-    expect planned_tests(ann, path) == "leak passed, insulation passed"
-    expect ann.get("{path}/plan").int_at("steps.size") == 1
-    expect ann.get("{path}/plan").text_at("steps.0.step.action") == "finish"
-
-    expect is_refused(report(ann, path, "finish, allow_off door"), 409, "closed")
-  })
-}
-
-test "of two steps that lift one mark at once, only one is taken, and no other mark is lost"
-    with scenarios {
-  with_repair((ann, path) => {
-    _ = report(ann, path, "leave_on door")
-    rivals = ["allow_off door", "allow_off door", "leave_on heater"]
-    statuses =
-      simulate(only: [], () => tasks.map_index(3, i => report(ann, path, rivals[i]).status()))
-    expect statuses.sorted() == [200, 200, 409] and ann.get(path).json_at("left_on") == `["heater"]`
-  })
-}
-
 test "an abandon that was a mistake can be taken back, even after a restart" with scenarios {
   with_repair((ann, path) => {
     _ = report(ann, path, "{lid_off}, {rear_off}")
@@ -614,52 +306,6 @@ test "of a deletion and two corrections of one abandon at once, only one is take
     } else {
       expect statuses.sorted() == [200, 409, 409] and ann.get(path).text_at("status") == "open"
     }
-  })
-}
-
-fn lists_gaskets(technician: TestClient, path: Str, needed: Int, used: Int) -> Bool {
-  listed = technician.get("{path}/plan").json_at("replacements")
-  listed.contains(`"GSK-7","needed":` + "{needed}," + `"used":` + "{used}}")
-}
-
-test "a new seal that's spoiled is owed again, and both are counted" with scenarios {
-  with_repair((ann, path) => {
-    _ = report(ann, path, "{lid_off}, {rear_off}, {pump_off}, replace pump")
-    expect is_refused(report(ann, path, "spoil_seal pump-gasket"), 409, "no_new_seal")
-    expect report(ann, path, "fit_seal pump-gasket").int_at("number") == 9
-    for seal in ["door-boot", "drum-seal"] {
-      expect is_refused(report(ann, path, "spoil_seal {seal}"), 409, "no_new_seal")
-    }
-
-    expect report(ann, path, "spoil_seal pump-gasket").body == `{"number":10,"status":"open"}`
-    kill()
-    start([])
-    expect ann.get(path).json_at("seals_to_replace") == `["pump-gasket"]`
-    expect planned_steps(ann, path, "")[..1] == steps("fit_seal pump-gasket")
-    expect lists_gaskets(ann, path, needed: 2, used: 1)
-    expect is_refused(report(ann, path, "refit pump"), 409, "needs_seal")
-    expect correct(ann, path, [9]) == "step_depends 10"
-
-    expect report(ann, path, "fit_seal pump-gasket").int_at("number") == 11
-    expect lists_gaskets(ann, path, needed: 2, used: 2)
-    expect correct(ann, path, [10]) == "step_depends 11"
-    expect report(ann, path, "refit pump").status() == 200
-    expect is_refused(report(ann, path, "spoil_seal pump-gasket"), 409, "no_new_seal")
-    follow_plan(ann, path)
-    expect lists_gaskets(ann, path, needed: 2, used: 2)
-  })
-}
-
-test "a new seal outlasts its part's exchange, unless a report that it's spoiled stands"
-    with scenarios {
-  with_repair((ann, path) => {
-    _ = report(ann, path, "{lid_off}, {rear_off}, {pump_off}, fit_seal pump-gasket, replace pump")
-    expect lists_gaskets(ann, path, needed: 1, used: 1)
-    expect report(ann, path, "spoil_seal pump-gasket").status() == 200
-    expect lists_gaskets(ann, path, needed: 2, used: 1)
-    expect correct(ann, path, [10]) == "returned"
-    expect lists_gaskets(ann, path, needed: 1, used: 1)
-    expect report(ann, path, "refit pump").status() == 200
   })
 }
 

@@ -72,6 +72,17 @@ pub const pump_on =
 pub const rear_on = "refit rear-panel, fasten rear-panel screws 4"
 pub const lid_on = "refit lid, fasten lid screws 2"
 
+// Finishes a repair of the pump, with every action but `abandon`.
+pub const each_kind_of_step = """
+  drop_target pump, add_target lid, seize lid screws 2, free lid screws 1, drill_out lid screws 1,
+  unfasten lid screws 1, remove lid, replace lid, unfasten rear-panel screws 4, remove rear-panel,
+  unfasten heater nut 1, remove heater, lose heater nut 1, fit_seal heater-gasket,
+  spoil_seal heater-gasket, fit_seal heater-gasket, refit heater,
+  fasten_new heater nut 1, refit rear-panel, fasten rear-panel screws 4, refit lid,
+  fasten lid screws 1, fasten_new lid screws 1, fail_test leak, pass_test leak,
+  leave_on door, allow_off door, finish
+  """
+
 // The makings of a generated guide, whose parts are p0 to p5. A mask has a bit for each of them.
 pub type Mask = Int where 0 <= it < 64
 pub type Few = Int where 0 <= it <= 3

@@ -1,9 +1,11 @@
-// Roles, the list of members, and deleting an account.
+// Roles, the list of members, logging out, and deleting an account.
 import json
-import server/scenarios { TestClient, anonymous, day, move_clock, start, stored_rows, wait }
+import server/scenarios {
+  Reply, TestClient, anonymous, kill, day, move_clock, start, stored_rows, wait,
+}
 import ../main { with_server }
 import ../samples { washer_json }
-import ./helpers { can_log_in, join, leave, log_in, new_code, sign_up, with_repair }
+import ./helpers { can_log_in, is_refused, join, leave, log_in, new_code, sign_up, with_repair }
 
 // None of these has Ann's password.
 const wrong_bodies: List<Text> = [
@@ -20,7 +22,11 @@ const wrong_bodies: List<Text> = [
   `{"password":"ann password\u0000"}`,
 ]
 
-// The members whom an admin is shown, as in "ann technician", sorted. Each page has `limit`.
+fn set_role(caller: TestClient, id: Str, role: Str) -> Reply {
+  caller.put("/members/{id}/role", json.object().put("role", role).finish())
+}
+
+// The members whom an admin is shown, as in "ann technician". Each page has `limit`.
 fn listed_members(admin: TestClient, limit: Int = 50) -> List<Text> {
   var lines = List<Text>(), from = ""
   loop {
@@ -30,7 +36,7 @@ fn listed_members(admin: TestClient, limit: Int = 50) -> List<Text> {
       lines.push("{page.text_at("members.{at}.name")} {page.text_at("members.{at}.role")}")
     }
 
-    if not page.body.contains(`"next"`) { return lines.sorted() }
+    if not page.body.contains(`"next"`) { return lines }
     from = page.text_at("next")
   }
 }
@@ -40,13 +46,52 @@ test "only an admin appoints and dismisses engineers" with scenarios {
     (eve_id, bo_id) = (join("eve", new_code()).text_at("id"), join("bo", new_code()).text_at("id"))
     (boss, eve) = (log_in("boss"), log_in("eve"))
 
-    expect eve.put("/members/{eve_id}/role", `{"role":"engineer"}`).status() == 403
-    expect boss.put("/members/{eve_id}/role", `{"role":"engineer"}`).status() == 204
+    expect set_role(eve, eve_id, "engineer").status() == 403
+    expect set_role(boss, eve_id, "engineer").status() == 204
     expect eve.post("/guides", washer_json()).status() == 201
-    expect eve.put("/members/{bo_id}/role", `{"role":"engineer"}`).status() == 403
+    expect set_role(eve, bo_id, "engineer").status() == 403
 
-    expect boss.put("/members/{eve_id}/role", `{"role":"technician"}`).status() == 204
+    expect set_role(boss, eve_id, "technician").status() == 204
     expect eve.post("/guides", washer_json()).status() == 403
+  })
+}
+
+test "an engineer is told what only an admin can do, and a technician isn't" with scenarios {
+  with_server(() => {
+    (boss, ann, bob) = (log_in("boss"), sign_up("ann"), sign_up("bob"))
+    listed = boss.get("/members")
+    bob_id = listed.text_at("members.2.id")
+    expect set_role(boss, listed.text_at("members.1.id"), "engineer").status() == 204
+
+    invited = ann.post("/invitations", "")
+    expect is_refused(invited, 403, "forbidden", "Only an admin can invite someone.")
+    appointed = set_role(ann, bob_id, "engineer")
+    expect is_refused(appointed, 403, "forbidden", "Only an admin can set roles.")
+    expect set_role(ann, bob_id, "king").status() == 400
+    for reply in [
+      ann.get("/members"),
+      bob.post("/invitations", ""),
+      set_role(bob, bob_id, "engineer"),
+      bob.get("/members"),
+      set_role(bob, bob_id, "king"),
+    ] {
+      expect is_refused(reply, 403, "forbidden", "this isn't allowed")
+    }
+  })
+}
+
+test "nobody can set an admin's role" with scenarios {
+  with_server(() => {
+    (boss, ann, _) = (log_in("boss"), sign_up("ann"), sign_up("bob"))
+    before = boss.get("/members")
+    (boss_id, ann_id) = (before.text_at("members.0.id"), before.text_at("members.1.id"))
+    expect set_role(boss, "nobody", "engineer").status() == 404
+    expect set_role(boss, ann_id, "admin").status() == 204
+    for (caller, id) in [(boss, ann_id), (boss, boss_id), (ann, boss_id)] {
+      expect is_refused(set_role(caller, id, "technician"), 403, "outranked")
+    }
+
+    expect listed_members(ann) == ["boss admin", "ann admin", "bob technician"]
   })
 }
 
@@ -54,24 +99,24 @@ test "an admin finds an engineer's id in the list of members, and dismisses her"
   with_server(() => {
     (boss, ann, bob) = (log_in("boss"), sign_up("ann"), sign_up("bob"))
     for limit in [50, 1] {
-      expect listed_members(boss, limit) == ["ann technician", "bob technician", "boss admin"]
+      expect listed_members(boss, limit) == ["boss admin", "ann technician", "bob technician"]
     }
 
     listed = boss.get("/members")
     id = listed.text_at("members.1.id")
     expect listed.json_at("members.1")
       == json.object().put("id", id).put("name", "ann").put("role", "technician").finish()
-    expect boss.put("/members/{id}/role", `{"role":"engineer"}`).status() == 204
-    expect listed_members(boss) == ["ann engineer", "bob technician", "boss admin"]
+    expect set_role(boss, id, "engineer").status() == 204
+    expect listed_members(boss) == ["boss admin", "ann engineer", "bob technician"]
     for path in ["/members", "/members?limit=0"] {
       expect ann.get(path).status() == 403 and bob.get(path).status() == 403
       expect anonymous().get(path).status() == 401
     }
 
-    expect boss.put("/members/{id}/role", `{"role":"technician"}`).status() == 204
+    expect set_role(boss, id, "technician").status() == 204
     expect ann.post("/guides", washer_json()).status() == 403
     expect leave(bob).status() == 204
-    expect listed_members(boss) == ["ann technician", "boss admin"]
+    expect listed_members(boss) == ["boss admin", "ann technician"]
   })
 }
 
@@ -98,6 +143,18 @@ test "once the last admin has left, starting with a name that's new makes anothe
     }
 
     expect listed_members(log_in("chief")) == ["ann technician", "chief admin"]
+  })
+}
+
+test "logging out ends just that session, even after a restart" with scenarios {
+  with_server(() => {
+    (first, second) = (sign_up("ann"), log_in("ann"))
+    expect second.post("/logout", "").status() == 204
+    expect second.get("/repairs").status() == 401 and first.get("/repairs").status() == 200
+
+    kill()
+    start([])
+    expect second.get("/repairs").status() == 401 and first.get("/repairs").status() == 200
   })
 }
 

@@ -180,6 +180,17 @@ test "only the standing abandon reopens a repair, and other steps can go with it
   })
 }
 
+test "screws return to the tray when their loss is taken back along with an abandon"
+    with scenarios {
+  with_repair((ann, path) => {
+    expect report(ann, path, "unfasten lid screws 2, lose lid screws 2, abandon").int_at("number")
+      == 3
+    expect take_back(ann, path, [2, 3]).body
+      == `{"returned":[{"part":"lid","fastener":"screws","place":{"tray":1,"compartment":1}}]}`
+    expect ann.get(path).text_at("status") == "open"
+  })
+}
+
 test "of a correction and a step that depends on what it takes back, only one is taken"
     with scenarios {
   with_repair((ann, path) => {

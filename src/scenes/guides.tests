@@ -1,8 +1,10 @@
 // Publishing and reading guides.
+import json
 import tasks
 import server/scenarios { anonymous, kill, start }
+import ../guide { Guide }
 import ../main { with_server }
-import ../samples { washer_json }
+import ../samples { behind, guide_of, washer_json }
 import ./helpers { is_refused, log_in, publish, sign_up }
 
 test "a technician can't publish a guide" with scenarios {
@@ -38,6 +40,32 @@ test "a technician can list the guides and read each revision" with scenarios {
     expect ann.get("/guides/wm-200/2").text_at("parts.pump.part_number") == "PUMP-8"
     expect ann.get("/guides/wm-200/3").status() == 404
     expect anonymous().get("/guides").status() == 401
+  })
+}
+
+test "a guide is shown with its defaults, and a flawed one adds no revision" with scenarios {
+  with_server(() => {
+    (boss, bob) = (log_in("boss"), sign_up("bob"))
+    box = `{"model": "box", "parts": {"lid": {"part_number": "L"}}}`
+    expect boss.post("/guides", box).int_at("revision") == 1
+    shown = bob.get("/guides/box/1")
+    expect shown.int_at("parts.lid.minutes") == 1
+    expect shown.json_at("parts.lid.ways") == `[{"name":"direct","blocked_by":[]}]`
+
+    var twice = behind("|")
+    twice.ways[1].name = twice.ways[0].name
+    for (guide, why) in [
+      (
+        guide_of([("a", behind("b")), ("b", behind("a"))]),
+        "a can never be reached, because parts block each other in a circle.",
+      ),
+      (guide_of([("a", twice)]), "Two ways in to a have the same name."),
+    ] {
+      reply = boss.post("/guides", json.encode(Guide { ..guide, model: "box" }))
+      expect is_refused(reply, 400, "flawed_guide", why)
+    }
+
+    expect bob.get("/guides/box/2").status() == 404
   })
 }
 

@@ -1,7 +1,7 @@
 // Following a plan, and how it changes as a repair goes on.
 import server/scenarios { kill, start }
 import ../samples { lid_off }
-import ./helpers { follow_plan, planned_tests, report, with_repair }
+import ./helpers { follow_plan, path_of, planned_tests, report, start_repair, with_repair }
 
 test "sending back each plan's first step finishes the repair" with scenarios {
   with_repair((ann, path) => {
@@ -18,6 +18,17 @@ test "a plan that's fetched just once can be sent back to its end" with scenario
     }
 
     expect ann.get(path).text_at("status") == "finished"
+  })
+}
+
+test "a plan goes on to a second tray when the first is full" with scenarios {
+  with_repair((ann, _) => {
+    plan = ann.get("{path_of(start_repair(ann, tray_size: 2))}/plan")
+    places = List
+      .filled_by(plan.int_at("steps.size"), at => "steps.{at}")
+      .filter(step => plan.json_at(step).contains(`"place"`))
+      .map(step => (plan.int_at("{step}.place.tray"), plan.int_at("{step}.place.compartment")))
+    expect places == [(1, 1), (1, 2), (2, 1), (2, 1), (1, 2), (1, 1)]
   })
 }
 

@@ -27,6 +27,16 @@ test "a step gets its compartment, or the reason that it's refused" with scenari
   })
 }
 
+test "a step about something that the repair doesn't have is refused" with scenarios {
+  with_repair((ann, path) => {
+    expect is_refused(report(ann, path, "unfasten lid bolts 1"), 400, "unknown_fastener")
+    expect is_refused(report(ann, path, "drop_target drum"), 409, "not_a_target")
+    expect is_refused(report(ann, path, "fit_seal drum-seal"), 409, "seal_not_disturbed")
+    expect is_refused(report(ann, path, "pass_test spin"), 409, "test_not_required")
+    expect report(ann, path, "unfasten lid screws 2").int_at("number") == 1
+  })
+}
+
 test "of two steps at once, where one would cover the other, only one is taken" with scenarios {
   with_repair((ann, path) => {
     _ = report(ann, path, "drop_target pump, {lid_off}")

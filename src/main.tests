@@ -3,7 +3,7 @@
 // helpers.tests.
 import server/access_test { Customer }
 import server/request_search
-import server/scenarios { as_user }
+import server/scenarios { TestClient, as_user }
 import ./samples { each_kind_of_step, lid_off, washer_json }
 import ./scenes/helpers {
   join, leave, log_in, new_code, path_of, publish, report, sign_up, start_repair, take_back,
@@ -21,14 +21,16 @@ fn publish_guide_naming(customer: Str) -> Text {
   model
 }
 
+// Each repair has a revision of its own, and a reference that would be noticed if it leaked.
+fn new_job_of(owner: TestClient) -> Text {
+  publish(washer_json())
+  path_of(start_repair(owner, reference: "job of {owner.name}"))
+}
+
 // The two tests below copy these requests where they need to.
 fn set_up_customer(name: Str) -> Customer {
   (owner, spare) = (sign_up(name), log_in(name))
-  [open, closed, deleted, finished] = List.filled_by(4, _ => {
-    publish(washer_json())
-    path_of(start_repair(owner, reference: "job of {name}"))
-  }) else panic("there are four")
-
+  (open, closed, deleted) = (new_job_of(owner), new_job_of(owner), new_job_of(owner))
   _ = owner.get("/guides/wm-200/1")
   _ = report(owner, open, "{lid_off}, seize rear-panel screws 1, add_target heater")
   _ = report(owner, open, "lose lid screws 2")
@@ -37,7 +39,7 @@ fn set_up_customer(name: Str) -> Customer {
   for path in [closed, deleted] { _ = report(owner, path, "abandon") }
   _ = owner.delete(deleted)
   _ = owner.get("{path_of(start_repair(owner, publish_guide_naming(name)))}/plan")
-  expect report(owner, finished, each_kind_of_step).text_at("status") == "finished"
+  expect report(owner, new_job_of(owner), each_kind_of_step).text_at("status") == "finished"
 
   joined = join("former-{name}", new_code())
   role_path = "/members/{joined.text_at("id")}/role"

@@ -23,7 +23,8 @@ data Observer {
   ways_in: Map<Id, Way> = Map(),      // The way by which the latest work on each part began.
   loose: List<(Place, Id, Id)> = [],  // Each screw in the trays.
   torn: Set<Id> = Set(),
-  spoiled: Map<Text, Int> = Map(),  // What can't be used again, by part number.
+  // How many of each part number can't be used again: fasteners, seals and replaced parts.
+  used_up: Map<Text, Int> = Map(),
   seals_fitted: Map<Text, Int> = Map(),
   tests: Set<Id> = Set(),
   passed: Set<Id> = Set(),
@@ -153,25 +154,25 @@ fn Observer.forget_outcomes(edit self) {
   @failed.clear()
 }
 
-fn Observer.count_spoiled(edit self, step: Step) {
+fn Observer.count_used_up(edit self, step: Step) {
   match step {
     :unfasten(on) | :drill_out(on) | :lose(on) => {
       fastener = @guide.parts[on.part].fasteners[on.fastener]
       if fastener.single_use or step is not :unfasten(_) {
-        @spoiled.get_or_insert(fastener.part_number, 0) += on.count
+        @used_up.get_or_insert(fastener.part_number, 0) += on.count
       }
     }
     :remove(on) => for seal in @guide.parts[on.part].seals {
-      if not @torn.has(seal) { @spoiled.increment(@guide.seals[seal].part_number) }
+      if not @torn.has(seal) { @used_up.increment(@guide.seals[seal].part_number) }
     }
-    :spoil_seal(on) => @spoiled.increment(@guide.seals[on.seal].part_number)
-    :replace(on) => @spoiled.increment(@guide.parts[on.part].part_number)
+    :spoil_seal(on) => @used_up.increment(@guide.seals[on.seal].part_number)
+    :replace(on) => @used_up.increment(@guide.parts[on.part].part_number)
     else => {}
   }
 }
 
 fn Observer.watch(edit self, step: Step, place: Place?) {
-  @count_spoiled(step)
+  @count_used_up(step)
   match step {
     :add_target(on) => @bad.add(on.part)
     :drop_target(on) => @bad.swap_remove(on.part)
@@ -322,8 +323,8 @@ fn expect_plan_to_finish(repair: Repair, now: Observer) {
 
   expect shown.steps.last()?.step == Step.finish
 
-  expect shown.replacements.size == end.spoiled.size
-  expect shown.replacements.all(line => end.spoiled.get(line.part_number) == line.needed)
+  expect shown.replacements.size == end.used_up.size
+  expect shown.replacements.all(line => end.used_up.get(line.part_number) == line.needed)
   for line in shown.replacements {
     if line.kind is :seal {
       expect line.used == (now.seals_fitted.get(line.part_number) else 0)

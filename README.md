@@ -144,8 +144,8 @@ Proved of the stored data, trusting the library's sign-in and store:
 - No route but `DELETE /me` deletes an account, and the library is never told to spare a new session its password. That a missing or wrong password is refused is only tested.
 - No route changes a published guide, or saves one that uses a name it doesn't define or has a part that can't be reached.
 - A repair begins on its model's latest guide, and keeps that model and revision. Its targets, ways in and counts are always that guide's.
-- A finished repair is never edited, and an abandoned one only by a change that marks its `abandon` as taken back.
-- No route deletes a step while its repair exists, or edits one except to mark it as taken back, once.
+- A finished repair is never edited, and an abandoned one only by a change that takes back its `abandon`.
+- No route deletes a step while its repair exists, or edits one except to record that it was taken back, once.
 - No route reads or changes a repair or its history for anyone but its technician.
 - No reply or refusal from the six routes under `/repairs/:id` gives anything away about anyone else's repairs or histories. One case is only tested: that `GET /repairs/:id/history` gives nothing away about other histories.
 
@@ -153,7 +153,7 @@ Where those proofs stop:
 - They don't promise that a request succeeds. A step or a correction that the rules allow can still fail, if the store is full (507), time runs out (422, at the sizes above) or the code panics (500).
 - They're about the repair and the plan as the server holds them. That a new repair gets the targets that were sent, and that the replies show the real targets, marks, parts, counts, compartments and planned steps, is only tested.
 - That guides are sound and that repairs follow them is proved from an empty store, and isn't checked as the server runs.
-- They don't show that a route saves and numbers each step that it accepts, and nothing else, or that a correction is given the right history and marks the right steps. That's only tested, and so is that a repair still matches its standing steps as more are reported after a correction.
+- They don't show that a route saves and numbers each step that it accepts, and nothing else, or that a correction is given the right history and records the right steps as taken back. That's only tested, and so is that a repair still matches its standing steps as more are reported after a correction.
 - They don't show that a join looks up the code that was sent, at the right time, or that a join which fails leaves no account and keeps its code. That's only tested.
 - The proof that replies give nothing away trusts each route to pass on its real caller, and says nothing of how long a reply takes.
 

@@ -21,14 +21,14 @@ pub data TakenBack { at: Moment, reason: Reason }
 pub data Entry { step: Step, place: Place?, at: Moment, taken_back: TakenBack? = none }
 pub Entry is Json
 
-pub fn Entry.marked(take self, taken_back: TakenBack) -> Entry {
+pub fn Entry.as_taken_back(take self, taken_back: TakenBack) -> Entry {
   require @taken_back is none
 
   Entry { ..self, taken_back }
 }
 
 // Whether this is `before` with the one edit that an entry ever gets.
-pub fn Entry.only_marks(self, before: Entry) -> Bool {
+pub fn Entry.only_takes_back(self, before: Entry) -> Bool {
   Entry { ..self, taken_back: none } == before
 }
 

@@ -12,7 +12,7 @@ import ./history { Entry, Numbers, Objection, Reason, TakenBack }
 import ./refusal { Refusal }
 import ./repair { Repair, Status }
 import ./replies { Paging }
-import ./state { database, mark_taken_back, Job, Reference, State, Steps }
+import ./state { database, set_taken_back, Job, Reference, State, Steps }
 import ./step { OnPart, Step }
 import ./tray { Place, TraySize }
 import ./views { Outlook, Progress }
@@ -211,7 +211,7 @@ pub fn correct(
   })
 
   state.jobs.put(viewer.key(id), Private(viewer.technician(), job))
-  mark_taken_back(edit state.steps, viewer, id, correction.take_back, TakenBack {
+  set_taken_back(edit state.steps, viewer, id, correction.take_back, TakenBack {
     at: now,
     reason: correction.reason,
   })

@@ -51,7 +51,7 @@ fn cheapest(nodes: [Node], goals: [Int], effort: Int) -> (Sequence, Bool) {
   var search = Search {
     nodes,
     best: guess(nodes, goals),
-    marks: List.filled(nodes.size, Mark.on),
+    stages: List.filled(nodes.size, Stage.on),
     effort_left: effort,
   }
 
@@ -190,19 +190,19 @@ fn joined(routes: Map<Int, Sequence>, ends: [Int]) -> List<Int> {
 
 type Task = reach(Int) | take_off(Int)
 
-// A part is `waiting` while the route clears the way to it.
-type Mark = on | waiting | off
+// How far the search has got with a part. It's `waiting` while the route clears the way to it.
+type Stage = on | waiting | off
 
 type Search {
   nodes: [Node],
-  marks: List<Mark>,
+  stages: List<Stage>,
   order: List<Int> = [],
   best: Sequence,
   effort_left: Int,
 }
 
-// Tries each way of doing `tasks`, last first, and then puts the marks and the order back.
-// allow(may-not-terminate): Each level marks one more part, and a guide has at most 500.
+// Tries each way of doing `tasks`, last first, and then puts the stages and the order back.
+// allow(may-not-terminate): Each level makes one more part wait, and a guide has at most 500.
 fn Search.explore(edit self, take tasks: List<Task>, cost: Int) {
   order_size = @order.size
   match @next_to_reach(edit tasks) {
@@ -210,16 +210,16 @@ fn Search.explore(edit self, take tasks: List<Task>, cost: Int) {
     none => @best = Sequence { parts: @order, cost }
   }
 
-  for at in @order.split_off(order_size) { @marks[at] = :waiting }
+  for at in @order.split_off(order_size) { @stages[at] = :waiting }
 }
 
 // Does the tasks that involve no choice, up to the next part that needs a way in.
 fn Search.next_to_reach(edit self, edit tasks: List<Task>) -> Int? {
   while tasks.pop() is some(task) {
     match task {
-      :reach(at) => if @marks[at] is not :off { return at }
+      :reach(at) => if @stages[at] is not :off { return at }
       :take_off(at) => {
-        @marks[at] = :off
+        @stages[at] = :off
         @order.push(at)
       }
     }
@@ -229,12 +229,12 @@ fn Search.next_to_reach(edit self, edit tasks: List<Task>) -> Int? {
 }
 
 fn Search.try_ways(edit self, at: Int, tasks: [Task], cost: Int) {
-  if @marks[at] is :waiting { return }  // It would have to come off to get at itself.
+  if @stages[at] is :waiting { return }  // It would have to come off to get at itself.
 
   // If the route has cleared a way already, no other can be better.
   ways = @nodes[at].ways
-  cleared = ways.find_where(way => way.all(blocker => @marks[blocker] is :off))
-  @marks[at] = :waiting
+  cleared = ways.find_where(way => way.all(blocker => @stages[blocker] is :off))
+  @stages[at] = :waiting
   for index, way in ways {
     if cost >= @best.cost or @effort_left <= 0 { break }
     if cleared is not none and cleared != index { continue }
@@ -242,5 +242,5 @@ fn Search.try_ways(edit self, at: Int, tasks: [Task], cost: Int) {
     @explore(tasks + [Task.take_off(at)] + way.reversed().map(blocker => Task.reach(blocker)), cost)
   }
 
-  @marks[at] = :on
+  @stages[at] = :on
 }

@@ -139,19 +139,19 @@ fn takes_back_abandon(viewer: Viewer, id: Str, before: Steps, after: Steps) -> B
     and entry.taken_back is not none
 }
 
-fn only_marks(viewer: Viewer, old_row: Private<Entry>, new_row: Private<Entry>) -> Bool {
+fn only_takes_back(viewer: Viewer, old_row: Private<Entry>, new_row: Private<Entry>) -> Bool {
   access.read_row(viewer, old_row) is some(was)
     and access.read_row(viewer, new_row) is some(entry)
-    and entry.only_marks(was)
+    and entry.only_takes_back(was)
 }
 
-spec fn has_only_marked(viewer: Viewer, before: Steps, after: Steps) -> Bool {
+spec fn has_only_taken_back(viewer: Viewer, before: Steps, after: Steps) -> Bool {
   every key: (Text, Text, Int) {
     identical(after.row(key), before.row(key))
       or (key.0 == viewer.technician()
         and before.row(key) is some(was)
         and after.row(key) is some(row)
-        and only_marks(viewer, was, row))
+        and only_takes_back(viewer, was, row))
   }
 }
 
@@ -162,22 +162,22 @@ spec fn is_taken_back(steps: Steps, viewer: Viewer, id: Str, number: Int) -> Boo
 }
 
 // Each of the steps has to stand.
-pub fn mark_taken_back(
+pub fn set_taken_back(
   edit steps: Steps,
   viewer: Viewer,
   id: Str,
   numbers: [Number],
   taken_back: TakenBack,
 ) {
-  claim has_only_marked(viewer, old steps, steps)
+  claim has_only_taken_back(viewer, old steps, steps)
   claim every number in numbers { is_taken_back(steps, viewer, id, number) }
 
   for at, number in numbers {
-    invariant has_only_marked(viewer, old steps, steps)
+    invariant has_only_taken_back(viewer, old steps, steps)
     invariant every done in numbers[..at] { is_taken_back(steps, viewer, id, done) }
 
-    marked = access.entry(steps, viewer, id, number).marked(taken_back)
-    steps.put(viewer.step_key(id, number), Private(viewer.technician(), marked))
+    entry = access.entry(steps, viewer, id, number).as_taken_back(taken_back)
+    steps.put(viewer.step_key(id, number), Private(viewer.technician(), entry))
   }
 }
 
@@ -244,7 +244,11 @@ pub State is saved_state.Stored {
 
     steps_are_kept = steps.all_changes(before.steps, ((owner, id, _), old_row, new_row) => {
       was = old_row else return true
-      if new_row is some(row) { only_marks(viewer, was, row) } else { not jobs.has((owner, id)) }
+      if new_row is some(row) {
+        only_takes_back(viewer, was, row)
+      } else {
+        not jobs.has((owner, id))
+      }
     })
 
     origins_are_kept = origins.all_changes(before.origins, (key, old_row, new_row) => {

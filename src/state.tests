@@ -16,7 +16,7 @@ fn is_allowed(
   before.jobs.put(("ann", "0"), job_of("ann", repair))
   put_origin(edit before, "ann")
   put_step(edit before, "ann", 1)
-  put_step(edit before, "ann", 2, marked(entry_of("remove lid")))
+  put_step(edit before, "ann", 2, as_taken_back(entry_of("remove lid")))
   if last_step is some(entry) { put_step(edit before, "ann", 3, entry) }
   before.invitations.put([0; 32], Invitation { made_at: Moment.epoch() - 24h })
   var after = copy before, tx = saved_state.fake_tx(user_id, Moment.epoch(), role.rank)
@@ -46,7 +46,7 @@ fn entry_of(words: Str) -> Entry {
   Entry { step: samples.steps(words)[0], place: none, at: Moment.epoch() }
 }
 
-fn marked(take entry: Entry, reason: Str = "Wrong tap") -> Entry {
+fn as_taken_back(take entry: Entry, reason: Str = "Wrong tap") -> Entry {
   Entry { ..entry, taken_back: history.TakenBack { at: Moment.epoch(), reason } }
 }
 
@@ -105,12 +105,12 @@ fn may_put_step(number: Int, entry: Entry) -> Bool {
   is_allowed("ann", :technician, state => put_step(edit state, "ann", number, entry))
 }
 
-test "a step can be marked as taken back, once and with no other edit" {
+test "a step can be taken back, once and with no other edit" {
   entry = entry_of("remove lid")
-  expect may_put_step(1, marked(entry))
-  expect not may_put_step(1, marked(entry_of("finish")))
-  expect not may_put_step(1, marked(Entry { ..entry, at: entry.at + 1s }))
-  expect not may_put_step(2, entry) and not may_put_step(2, marked(entry, "Wrong part"))
+  expect may_put_step(1, as_taken_back(entry))
+  expect not may_put_step(1, as_taken_back(entry_of("finish")))
+  expect not may_put_step(1, as_taken_back(Entry { ..entry, at: entry.at + 1s }))
+  expect not may_put_step(2, entry) and not may_put_step(2, as_taken_back(entry, "Wrong part"))
 }
 
 test "a repair's origin is never rewritten, and is deleted only with it" {
@@ -170,7 +170,7 @@ test "a closed repair is edited only by a change that takes back its abandon" {
     state => {
       put_job(edit state, "0", "wm-200", 1)
       entry = entry_of(if taken_back == 1 { "remove lid" } else { last })
-      put_step(edit state, "ann", taken_back, marked(entry))
+      put_step(edit state, "ann", taken_back, as_taken_back(entry))
     },
     repair: samples.after(washer(), closing),
     last_step: entry_of(last),
@@ -185,7 +185,7 @@ test "an abandon that was taken back earlier doesn't let a closed repair be edit
     :technician,
     state => put_job(edit state, "0", "wm-200", 1),
     repair: samples.after(washer(), "abandon"),
-    last_step: marked(entry_of("abandon")),
+    last_step: as_taken_back(entry_of("abandon")),
   )
 }
 

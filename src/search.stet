@@ -13,9 +13,9 @@ pub data Route {
 // Drilling is to be avoided, so one seized screw costs more than all the minutes in any guide.
 const drilling_cost = 1_000_000
 
-// A part that's to be left on costs more than drilling out all of the 8 million screws that a guide
-// may have, and all its minutes. So a route has one only if every route does.
-const left_on_cost = 10_000_000 * drilling_cost
+// Lifting a mark costs more than drilling out all of the 8 million screws that a guide may have,
+// and all its minutes. So the best route has a marked part only if every route does.
+const lifting_cost = 10_000_000 * drilling_cost
 
 // `effort` limits the search's work. It only affects how good the route is.
 pub fn best_route(
@@ -27,23 +27,29 @@ pub fn best_route(
 ) -> Route {
   var nodes = graph(guide, appliance, left_on)
   goals = positions_still_on(guide, appliance, targets)
-  if not left_on.is_empty() { drop_shut_ways(edit nodes, goals) }
+  drop_shut_ways(edit nodes, goals)
 
-  var (best, is_best) = cheapest(nodes, goals, effort)
+  (found, is_best) = cheapest(nodes, goals, effort)
+  chosen = if is_best { found } else { without_needless_lifts(found, nodes, goals, effort) }
+  Route { parts: chosen.parts.map(at => guide.parts.key_at(at)), is_best }
+}
 
-  // A search that's cut short may lift marks that it needn't. If so, search again with just the
-  // needed ones lifted, which shuts every way through the rest.
-  lifted = best.parts.filter(at => nodes[at].is_marked())
-  if not is_best and not lifted.is_empty() {
-    needed = needed_lifts(nodes, goals, lifted)
-    if needed.size < lifted.size {
-      for at in needed { nodes[at].cost -= left_on_cost }
-      drop_shut_ways(edit nodes, goals)
-      best = cheapest(nodes, goals, effort).0
-    }
-  }
+// A search that was cut short may lift marks that it needn't. If so, this searches again with just
+// the needed ones lifted, which shuts every way through the rest.
+fn without_needless_lifts(
+  take found: Sequence,
+  take nodes: List<Node>,
+  goals: [Int],
+  effort: Int,
+) -> Sequence {
+  lifted = found.parts.filter(at => nodes[at].is_marked)
+  if lifted.is_empty() { return found }
+  needed = needed_lifts(nodes, goals, lifted)
+  if needed.size == lifted.size { return found }
 
-  Route { parts: best.parts.map(at => guide.parts.key_at(at)), is_best }
+  for at in needed { nodes[at].is_marked = false }
+  drop_shut_ways(edit nodes, goals)
+  cheapest(nodes, goals, effort).0
 }
 
 // Returns the best that it finds, and whether it has ruled out any better.
@@ -59,18 +65,23 @@ fn cheapest(nodes: [Node], goals: [Int], effort: Int) -> (Sequence, Bool) {
   (search.best, search.effort_left > 0)
 }
 
-// A part, with the positions of the parts that still block each of its ways.
-data Node { cost: Int, ways: List<List<Int>> }
+// A part, as the search sees it.
+data Node {
+  work: Int,              // The cost of its minutes and its drilling.
+  is_marked: Bool,        // It's to be left on.
+  ways: List<List<Int>>,  // The positions of the parts that still block each of its ways.
+}
 
-fn Node.is_marked(self) -> Bool { @cost >= left_on_cost }
+fn Node.cost(self) -> Int {
+  if @is_marked { @work + lifting_cost } else { @work }
+}
 
 fn graph(guide: Guide, appliance: Appliance, left_on: [Id]) -> List<Node> {
   guide.parts.map((id, part) => {
     seized = part.fasteners.keys().sum(name => appliance.tally(id, name)?.seized else 0)
     Node {
-      cost: part.minutes
-        + seized * drilling_cost
-        + (if left_on.has(id) { left_on_cost } else { 0 }),
+      work: part.minutes + seized * drilling_cost,
+      is_marked: left_on.has(id),
       ways: part.ways.map(way => positions_still_on(guide, appliance, way.blocked_by)),
     }
   })
@@ -82,9 +93,10 @@ fn positions_still_on(guide: Guide, appliance: Appliance, ids: [Id]) -> List<Int
     .map(id => guide.parts.position(id) else panic("a blocker or a target is in the guide"))
 }
 
-// Drops each way that can't be cleared without a part that's to be left on, unless a goal needs
-// one. Otherwise the search could spend all its effort on the choices in front of such a part.
+// Drops each way that can't be cleared without a marked part, unless a goal needs one.
+// Otherwise the search could spend all its effort on the choices in front of such a part.
 fn drop_shut_ways(edit nodes: List<Node>, goals: [Int]) {
+  if not nodes.any(node => node.is_marked) { return }
   can_come_off = Reach(nodes).can_come_off(lifted: [])
   if not goals.all(goal => can_come_off[goal]) { return }
   for edit node in nodes {
@@ -117,7 +129,7 @@ data WayIn { part: Int, blocker_count: Int }
 
 fn Reach.new(nodes: [Node]) -> Reach {
   var reach = Reach {
-    is_marked: nodes.map(node => node.is_marked()),
+    is_marked: nodes.map(node => node.is_marked),
     ways_behind: List.filled(nodes.size, List<Int>()),
   }
 
@@ -179,7 +191,7 @@ fn guess(nodes: [Node], goals: [Int]) -> Sequence {
 data Sequence { parts: List<Int>, cost: Int }
 
 fn priced(nodes: [Node], take parts: List<Int>) -> Sequence {
-  Sequence { cost: parts.sum(at => nodes[at].cost), parts }
+  Sequence { cost: parts.sum(at => nodes[at].cost()), parts }
 }
 
 fn joined(routes: Map<Int, Sequence>, ends: [Int]) -> List<Int> {
@@ -206,7 +218,7 @@ type Search {
 fn Search.explore(edit self, take tasks: List<Task>, cost: Int) {
   order_size = @order.size
   match @next_to_reach(edit tasks) {
-    some(at) => @try_ways(at, tasks, cost + @nodes[at].cost)
+    some(at) => @try_ways(at, tasks, cost + @nodes[at].cost())
     none => @best = Sequence { parts: @order, cost }
   }
 

@@ -5,9 +5,7 @@ import server/members
 import server/private_rows { Private, Reader }
 import server/saved_state { Tx }
 import server/verbs
-import ./history { Entry }
-import ./repair { Repair }
-import ./state { Job, State, Steps }
+import ./state { Job, State }
 
 const admin_rank = 2
 
@@ -64,26 +62,15 @@ pub fn read_row<T>(viewer: Viewer, stored: Private<T>) -> read T? {
   stored.read(viewer.reader)
 }
 
+// A row that only this viewer can read.
+pub fn own_row<T>(viewer: Viewer, take row: T) -> Private<T> { Private(viewer.technician(), row) }
+
 // Someone else's repair gets 404, as if it didn't exist.
 pub fn job(state: State, viewer: Viewer, id: Str) -> Job {
   stored = error.found(state.jobs.get(viewer.key(id)))
   error.found(read_row(viewer, stored))
 }
 
-// The number has to be one in the repair's history.
-pub fn entry(steps: Steps, viewer: Viewer, id: Str, number: Int) -> Entry {
-  stored = steps.get(viewer.step_key(id, number)) else panic("a history has no gaps")
-  read_row(viewer, stored) else panic("a step is kept under its owner's id")
-}
-
-// A repair's whole history, oldest first.
-pub fn entries(steps: Steps, viewer: Viewer, id: Str) -> List<Entry> {
-  numbers = List.filled_by(steps.count_under(viewer.key(id)), at => at + 1)
-  numbers.map(number => entry(steps, viewer, id, number))
-}
-
-// Returns none for a repair whose history is empty.
-pub fn origin(state: State, viewer: Viewer, id: Str) -> Repair? {
-  stored = try state.origins.get(viewer.key(id))
-  read_row(viewer, stored) else panic("an origin is kept under its owner's id")
+pub fn save_job(edit state: State, viewer: Viewer, id: Str, take changed: Job) {
+  state.jobs.put(viewer.key(id), own_row(viewer, changed))
 }

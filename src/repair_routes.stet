@@ -4,7 +4,6 @@ import error
 import format { Flat }
 import json { Json }
 import server/http { Created, Reply, Request, Response, SignedIn }
-import server/private_rows { Private }
 import server/verbs { Verbs }
 import ./access { Viewer }
 import ./guide { Id, Ids }
@@ -12,7 +11,8 @@ import ./history { Entry, Numbers, Objection, Reason, TakenBack }
 import ./refusal { Refusal }
 import ./repair { Repair, Status }
 import ./replies { Paging }
-import ./state { database, set_taken_back, Job, Reference, State, Steps }
+import ./saved_history
+import ./state { database, Job, Reference, State, Steps }
 import ./step { OnPart, Step }
 import ./tray { Place, TraySize }
 import ./views { Outlook, Progress }
@@ -78,8 +78,8 @@ fn start(caller: SignedIn<Text>, request: Request, new: NewRepair) -> Response {
       _ = job.repair.apply(guide, :add_target(OnPart { part })) catch e { return refused(e) }
     }
 
-    id = tx.new_id()
-    state.jobs.insert(access.writer_for(tx).key(id), Private(tx.user_id, job))
+    (viewer, id) = (access.writer_for(tx), tx.new_id())
+    state.jobs.insert(viewer.key(id), access.own_row(viewer, job))
     Created(summary(id, job)).respond()
   })
 }
@@ -154,15 +154,17 @@ fn take_step(caller: SignedIn<Text>, request: Request, id: Str, step: Step) -> R
 
 pub fn record(edit state: State, viewer: Viewer, id: Str, step: Step, now: Moment) -> Response {
   var job = access.job(state, viewer, id)
-  number = state.steps.count_under(viewer.key(id)) + 1
-  origin = if number == 1 { some(Private(viewer.technician(), job.repair)) } else { none }
-  place = job.repair.apply(state.guide_for(job), step) catch e { return refused(e) }
+  number = saved_history.size(state.steps, viewer, id) + 1
 
-  if origin is some(row) { state.origins.insert(viewer.key(id), row) }
-  entry = Entry { step, place, at: now }
-  state.steps.insert(viewer.step_key(id, number), Private(viewer.technician(), entry))
+  // A correction replays the history from the origin. That's saved with step 1, and not when the
+  // repair starts, so that a repair from before there were histories gets one too.
+  origin = if number == 1 { some(job.repair) } else { none }
+  place = job.repair.apply(state.guide_for(job), step) catch e { return refused(e) }
   receipt = Receipt { number, status: job.repair.status, place }
-  state.jobs.put(viewer.key(id), Private(viewer.technician(), job))
+
+  if origin is some(repair) { saved_history.add_origin(edit state, viewer, id, repair) }
+  saved_history.add_entry(edit state.steps, viewer, id, number, Entry { step, place, at: now })
+  access.save_job(edit state, viewer, id, job)
   http.json_of(200, receipt)
 }
 
@@ -193,8 +195,11 @@ pub fn correct(
   now: Moment,
 ) -> Response {
   var job = access.job(state, viewer, id)
-  entries = access.entries(state.steps, viewer, id)
-  origin = access.origin(state, viewer, id) else job.repair
+  entries = saved_history.entries(state.steps, viewer, id)
+
+  // A repair with no steps has no origin yet, and is still as it will be before step 1. It goes on
+  // to `take_back`, which picks the refusal.
+  origin = saved_history.origin(state, viewer, id) else job.repair
   returning = history.take_back(
     edit job.repair,
     state.guide_for(job),
@@ -210,12 +215,9 @@ pub fn correct(
     Returned { part, fastener, place }
   })
 
-  state.jobs.put(viewer.key(id), Private(viewer.technician(), job))
-  set_taken_back(edit state.steps, viewer, id, correction.take_back, TakenBack {
-    at: now,
-    reason: correction.reason,
-  })
-
+  taken_back = TakenBack { at: now, reason: correction.reason }
+  access.save_job(edit state, viewer, id, job)
+  saved_history.set_taken_back(edit state.steps, viewer, id, correction.take_back, taken_back)
   http.json_of(200, Corrected { returned })
 }
 
@@ -235,7 +237,6 @@ pub fn discard(edit state: State, viewer: Viewer, id: Str) -> Response {
   }
 
   state.jobs.remove(viewer.key(id))
-  state.origins.remove(viewer.key(id))
-  _ = state.steps.remove_range(:under(viewer.key(id)))
+  saved_history.delete(edit state, viewer, id)
   http.empty(204)
 }

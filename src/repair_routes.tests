@@ -1,5 +1,6 @@
 // No request can make the rows that an older build saved, so these tests call the routes'
 // functions.
+import server/private_rows { Private }
 import server/saved_state
 import ./samples { after, lid_off, steps, washer }
 

@@ -6,7 +6,7 @@ import server/store
 import ./access { Role, Viewer }
 import ./guide { Guide, Id }
 import ./guide_check
-import ./history { Entry, Number, TakenBack }
+import ./history { Entry }
 import ./repair { Repair }
 
 // The technician's own words for a job, such as a serial number or a work order.
@@ -139,46 +139,10 @@ fn takes_back_abandon(viewer: Viewer, id: Str, before: Steps, after: Steps) -> B
     and entry.taken_back is not none
 }
 
-fn only_takes_back(viewer: Viewer, old_row: Private<Entry>, new_row: Private<Entry>) -> Bool {
+pub fn only_takes_back(viewer: Viewer, old_row: Private<Entry>, new_row: Private<Entry>) -> Bool {
   access.read_row(viewer, old_row) is some(was)
     and access.read_row(viewer, new_row) is some(entry)
     and entry.only_takes_back(was)
-}
-
-spec fn has_only_taken_back(viewer: Viewer, before: Steps, after: Steps) -> Bool {
-  every key: (Text, Text, Int) {
-    identical(after.row(key), before.row(key))
-      or (key.0 == viewer.technician()
-        and before.row(key) is some(was)
-        and after.row(key) is some(row)
-        and only_takes_back(viewer, was, row))
-  }
-}
-
-spec fn is_taken_back(steps: Steps, viewer: Viewer, id: Str, number: Int) -> Bool {
-  steps.row(viewer.step_key(id, number)) is some(row)
-    and access.read_row(viewer, row) is some(entry)
-    and entry.taken_back is not none
-}
-
-// Each of the steps has to stand.
-pub fn set_taken_back(
-  edit steps: Steps,
-  viewer: Viewer,
-  id: Str,
-  numbers: [Number],
-  taken_back: TakenBack,
-) {
-  claim has_only_taken_back(viewer, old steps, steps)
-  claim every number in numbers { is_taken_back(steps, viewer, id, number) }
-
-  for at, number in numbers {
-    invariant has_only_taken_back(viewer, old steps, steps)
-    invariant every done in numbers[..at] { is_taken_back(steps, viewer, id, done) }
-
-    entry = access.entry(steps, viewer, id, number).as_taken_back(taken_back)
-    steps.put(viewer.step_key(id, number), Private(viewer.technician(), entry))
-  }
 }
 
 pub State is saved_state.Stored {

@@ -14,12 +14,12 @@ import ./views { Outlook }
 
 // Each route under /repairs/:id. Add a case for each new one.
 pub type Ask =
-  | show
+  | show_repair
   | show_plan
   | show_history(Paging)
-  | take_step(step: Step, now: Moment)
-  | take_back(correction: Correction, now: Moment)
-  | delete
+  | record_step(step: Step, now: Moment)
+  | correct_repair(correction: Correction, now: Moment)
+  | delete_repair
 
 type Outcome =
   | details(Details)
@@ -33,13 +33,14 @@ fn outcome_of(state: State, viewer: Viewer, id: Str, ask: Ask) -> Outcome {
   var scratch = copy state
   {
     match ask {
-      :show => Outcome.details(repair_routes.details(scratch, viewer, id))
-      :show_plan => :outlook(repair_routes.outlook(scratch, viewer, id))
-      :show_history(paging) => :history(repair_routes.history_page(scratch, viewer, id, paging))
-      :take_step(step, now) => :response(repair_routes.record(edit scratch, viewer, id, step, now))
-      :take_back(correction, now) =>
-        :response(repair_routes.correct(edit scratch, viewer, id, correction, now))
-      :delete => :response(repair_routes.discard(edit scratch, viewer, id))
+      :show_repair => Outcome.details(repair_routes.show_repair(scratch, viewer, id))
+      :show_plan => :outlook(repair_routes.show_plan(scratch, viewer, id))
+      :show_history(paging) => :history(repair_routes.show_history(scratch, viewer, id, paging))
+      :record_step(step, now) =>
+        :response(repair_routes.record_step(edit scratch, viewer, id, step, now))
+      :correct_repair(correction, now) =>
+        :response(repair_routes.correct_repair(edit scratch, viewer, id, correction, now))
+      :delete_repair => :response(repair_routes.delete_repair(edit scratch, viewer, id))
     }
   } catch refusal {
     :refused(refusal)

@@ -1,5 +1,5 @@
-// The routes for each technician's repairs. A handler for one repair only calls a public function
-// here, which privacy.stet's proof covers, so put any new logic in that.
+// The routes for each technician's repairs. Under /repairs/:id, `handle_x` only calls `x`, which
+// privacy.stet's proof covers, so put any new logic in that.
 import error
 import format { Flat }
 import json { Json }
@@ -18,14 +18,14 @@ import ./tray { Place, TraySize }
 import ./views { Outlook, Progress }
 
 pub fn add_routes(edit router: http.Router<Text>) {
-  router.write("POST /repairs", start)
-  router.read("GET /repairs", list)
-  router.read("GET /repairs/:id", show)
-  router.read("GET /repairs/:id/plan", show_plan)
-  router.read("GET /repairs/:id/history", show_history)
-  router.write("POST /repairs/:id/steps", take_step)
-  router.write("POST /repairs/:id/corrections", take_back)
-  router.write("DELETE /repairs/:id", delete)
+  router.write("POST /repairs", handle_start_repair)
+  router.read("GET /repairs", handle_list_repairs)
+  router.read("GET /repairs/:id", handle_show_repair)
+  router.read("GET /repairs/:id/plan", handle_show_plan)
+  router.read("GET /repairs/:id/history", handle_show_history)
+  router.write("POST /repairs/:id/steps", handle_record_step)
+  router.write("POST /repairs/:id/corrections", handle_correct_repair)
+  router.write("DELETE /repairs/:id", handle_delete_repair)
 }
 
 pub data Summary is Json {
@@ -59,7 +59,7 @@ data NewRepair is Json {
   reference: Reference = "",
 }
 
-fn start(caller: SignedIn<Text>, request: Request, new: NewRepair) -> Response {
+fn handle_start_repair(caller: SignedIn<Text>, request: Request, new: NewRepair) -> Response {
   database.write(request, caller, (state, tx) => {
     revision = state.latest_revision(new.model)
     guide =
@@ -86,7 +86,7 @@ fn start(caller: SignedIn<Text>, request: Request, new: NewRepair) -> Response {
 
 data Summaries is Json { repairs: List<Summary>, next: Text? }
 
-fn list(caller: SignedIn<Text>, request: Request, paging: Paging) -> Summaries {
+fn handle_list_repairs(caller: SignedIn<Text>, request: Request, paging: Paging) -> Summaries {
   database.read(request, state => {
     viewer = access.viewer_for(caller)
     newest_first = state.jobs.all().under(viewer.technician()).reversed()
@@ -100,21 +100,21 @@ fn list(caller: SignedIn<Text>, request: Request, paging: Paging) -> Summaries {
 
 pub data Details is Json { summary: Flat<Summary>, progress: Flat<Progress> }
 
-fn show(caller: SignedIn<Text>, request: Request, id: Str) -> Details {
-  database.read(request, state => details(state, access.viewer_for(caller), id))
+fn handle_show_repair(caller: SignedIn<Text>, request: Request, id: Str) -> Details {
+  database.read(request, state => show_repair(state, access.viewer_for(caller), id))
 }
 
-pub fn details(state: State, viewer: Viewer, id: Str) -> Details {
+pub fn show_repair(state: State, viewer: Viewer, id: Str) -> Details {
   job = access.job(state, viewer, id)
   progress = views.progress(state.guide_for(job), job.repair)
   Details { summary: Flat(summary(id, job)), progress: Flat(progress) }
 }
 
-fn show_plan(caller: SignedIn<Text>, request: Request, id: Str) -> Outlook {
-  database.read(request, state => outlook(state, access.viewer_for(caller), id))
+fn handle_show_plan(caller: SignedIn<Text>, request: Request, id: Str) -> Outlook {
+  database.read(request, state => show_plan(state, access.viewer_for(caller), id))
 }
 
-pub fn outlook(state: State, viewer: Viewer, id: Str) -> Outlook {
+pub fn show_plan(state: State, viewer: Viewer, id: Str) -> Outlook {
   job = access.job(state, viewer, id)
   views.outlook(state.guide_for(job), job.repair)
 }
@@ -122,11 +122,16 @@ pub fn outlook(state: State, viewer: Viewer, id: Str) -> Outlook {
 pub data Numbered is Json { number: Int, entry: Flat<Entry> }
 pub data HistoryPage is Json { steps: List<Numbered>, next: Text? }
 
-fn show_history(caller: SignedIn<Text>, request: Request, id: Str, paging: Paging) -> HistoryPage {
-  database.read(request, state => history_page(state, access.viewer_for(caller), id, paging))
+fn handle_show_history(
+  caller: SignedIn<Text>,
+  request: Request,
+  id: Str,
+  paging: Paging,
+) -> HistoryPage {
+  database.read(request, state => show_history(state, access.viewer_for(caller), id, paging))
 }
 
-pub fn history_page(state: State, viewer: Viewer, id: Str, paging: Paging) -> HistoryPage {
+pub fn show_history(state: State, viewer: Viewer, id: Str, paging: Paging) -> HistoryPage {
   _ = access.job(state, viewer, id)
   page_of(state.steps, viewer, id, paging)
 }
@@ -144,15 +149,21 @@ fn page_of(steps: Steps, viewer: Viewer, id: Str, paging: Paging) -> HistoryPage
 // The new plan isn't in here, because other writers would have to wait for its search.
 data Receipt is Json { number: Int, status: Status, place: Place? }
 
-fn take_step(caller: SignedIn<Text>, request: Request, id: Str, step: Step) -> Response {
+fn handle_record_step(caller: SignedIn<Text>, request: Request, id: Str, step: Step) -> Response {
   database.write(
     request,
     caller,
-    (state, tx) => record(edit state, access.writer_for(tx), id, step, tx.now),
+    (state, tx) => record_step(edit state, access.writer_for(tx), id, step, tx.now),
   )
 }
 
-pub fn record(edit state: State, viewer: Viewer, id: Str, step: Step, now: Moment) -> Response {
+pub fn record_step(
+  edit state: State,
+  viewer: Viewer,
+  id: Str,
+  step: Step,
+  now: Moment,
+) -> Response {
   var job = access.job(state, viewer, id)
   number = saved_history.size(state.steps, viewer, id) + 1
 
@@ -174,7 +185,7 @@ pub Correction is Json
 data Returned { part: Id, fastener: Id, place: Place }
 data Corrected is Json { returned: List<Returned> }
 
-fn take_back(
+fn handle_correct_repair(
   caller: SignedIn<Text>,
   request: Request,
   id: Str,
@@ -183,11 +194,11 @@ fn take_back(
   database.write(
     request,
     caller,
-    (state, tx) => correct(edit state, access.writer_for(tx), id, correction, tx.now),
+    (state, tx) => correct_repair(edit state, access.writer_for(tx), id, correction, tx.now),
   )
 }
 
-pub fn correct(
+pub fn correct_repair(
   edit state: State,
   viewer: Viewer,
   id: Str,
@@ -198,7 +209,7 @@ pub fn correct(
   entries = saved_history.entries(state.steps, viewer, id)
 
   // A repair with no steps has no origin yet, and is still as it will be before step 1. It goes on
-  // to `take_back`, which picks the refusal.
+  // to `history.take_back`, which picks the refusal.
   origin = saved_history.origin(state, viewer, id) else job.repair
   returning = history.take_back(
     edit job.repair,
@@ -227,11 +238,15 @@ fn objected(objection: Objection) -> Response {
   replies.refused(409, code, message, number)
 }
 
-fn delete(caller: SignedIn<Text>, request: Request, id: Str) -> Response {
-  database.write(request, caller, (state, tx) => discard(edit state, access.writer_for(tx), id))
+fn handle_delete_repair(caller: SignedIn<Text>, request: Request, id: Str) -> Response {
+  database.write(
+    request,
+    caller,
+    (state, tx) => delete_repair(edit state, access.writer_for(tx), id),
+  )
 }
 
-pub fn discard(edit state: State, viewer: Viewer, id: Str) -> Response {
+pub fn delete_repair(edit state: State, viewer: Viewer, id: Str) -> Response {
   if access.job(state, viewer, id).repair.status is :open {
     fail error.conflict("Finish or abandon this repair first.", code: "still_open")
   }

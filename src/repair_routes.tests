@@ -19,7 +19,7 @@ fn state_with(take repair: Repair) -> State {
 
 fn correct_old(edit state: State, take numbers: Numbers) -> Response {
   correction = Correction { take_back: numbers, reason: "Wrong tap" }
-  correct(edit state, ann(), "old", correction, Moment.epoch())
+  correct_repair(edit state, ann(), "old", correction, Moment.epoch())
 }
 
 fn body_of(response: Response) -> Text {
@@ -29,11 +29,11 @@ fn body_of(response: Response) -> Text {
 test "a repair that was saved without a history keeps its earlier work" {
   saved = after(washer(), "add_target pump, {lid_off}")
   var state = state_with(saved)
-  expect history_page(state, ann(), "old", Paging {}).steps.is_empty()
+  expect show_history(state, ann(), "old", Paging {}).steps.is_empty()
   expect body_of(correct_old(edit state, [1])).contains("unknown_step")
 
   step = steps("unfasten rear-panel screws 4")[0]
-  expect body_of(record(edit state, ann(), "old", step, Moment.epoch()))
+  expect body_of(record_step(edit state, ann(), "old", step, Moment.epoch()))
     == `{"number":1,"status":"open","place":{"tray":1,"compartment":2}}`
 
   expect correct_old(edit state, [1]).status == 200
@@ -57,9 +57,9 @@ test "a repair that was saved without marks has none, and its steps can be taken
     state.steps.put(ann().step_key("old", at + 1), Private("ann", entry))
   }
 
-  expect json.encode(details(state, ann(), "old")).contains(`"left_on":[]`)
-  expect outlook(state, ann(), "old").steps == first_plan[2..]
+  expect json.encode(show_repair(state, ann(), "old")).contains(`"left_on":[]`)
+  expect show_plan(state, ann(), "old").steps == first_plan[2..]
 
   expect correct_old(edit state, [1, 2]).status == 200
-  expect outlook(state, ann(), "old").steps == first_plan
+  expect show_plan(state, ann(), "old").steps == first_plan
 }

@@ -1,7 +1,6 @@
 // Who may do what.
 import error
 import server/http
-import server/members
 import server/private_rows { Private, Reader }
 import server/saved_state { Tx }
 import server/verbs
@@ -21,15 +20,18 @@ pub fn Role.of_rank(rank: Int) -> Role {
 }
 
 pub type Engineer = http.Staff<Text>
+
+// "Only an admin" has two shapes, because their refusals differ. For an `Admin`, the library
+// refuses everyone else in its own words, before it reads the request's inputs. Use this one in a
+// new route.
 pub type Admin = verbs.HasRole<Text, admin_rank>
 
-pub fn permission_to_set_roles(caller: Engineer) -> members.Permission {
-  if caller.role < Role.admin.rank { fail error.forbidden("Only an admin can set roles.") }
-  members.as_staff(caller)
-}
+// This one lets an engineer in too, so its handler has to begin with `check_admin`. An engineer is
+// then told what only an admin can do, or gets 400 first if their input is bad.
+pub type UncheckedAdmin = http.Staff<Text>
 
-pub fn check_may_invite(caller: Engineer) {
-  if caller.role < Role.admin.rank { fail error.forbidden("Only an admin can invite someone.") }
+pub fn check_admin(caller: UncheckedAdmin, take refusal: error.Sentence) {
+  if caller.role < Role.admin.rank { fail error.forbidden(refusal) }
 }
 
 // Who is asking. The field is private, so that handlers can't read a row by themselves.

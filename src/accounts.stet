@@ -8,7 +8,7 @@ import server/http { Anyone, NoLimit, Request, Response, SignedIn }
 import server/members
 import server/saved_state { Draft }
 import server/verbs { Verbs }
-import ./access { Admin, Engineer, Role }
+import ./access { Admin, Role, UncheckedAdmin }
 import ./replies { Paging }
 import ./state { database, Invitation, State }
 
@@ -33,8 +33,8 @@ pub fn add_routes(edit router: http.Router<Text>) {
 }
 
 // Only the code's hash is saved, so this reply is the one place where it's shown.
-fn invite(caller: Engineer, request: Request) -> Response {
-  access.check_may_invite(caller)
+fn invite(caller: UncheckedAdmin, request: Request) -> Response {
+  access.check_admin(caller, "Only an admin can invite someone.")
   code = auth.new_token()
   database.write(request, caller, (state, tx) => {
     state.invitations.insert(code.hash, Invitation { made_at: tx.now })
@@ -86,8 +86,9 @@ fn list(_: Admin, paging: Paging) -> MemberPage {
 
 data NewRole is Json { role: Role }
 
-fn set_role(caller: Engineer, request: Request, id: Str, new: NewRole) -> Response {
-  permission = access.permission_to_set_roles(caller)
+fn set_role(caller: UncheckedAdmin, request: Request, id: Str, new: NewRole) -> Response {
+  access.check_admin(caller, "Only an admin can set roles.")
+  permission = members.as_staff(caller)
   database.write(request, caller, (_, tx) => {
     members.set_role(edit tx, id, new.role.rank, permission, database)
     http.empty(204)

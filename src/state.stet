@@ -106,29 +106,144 @@ pub fn State.remove_member(edit self, edit tx: Tx, _member_id: Str) -> Bool {
   @steps.remove_range(:under(tx.user_id), steps_per_batch).size == steps_per_batch
 }
 
-// A new repair begins on its model's latest guide. A saved one keeps its model and revision. It
-// isn't edited once it's finished, and if it's abandoned, only by a change that takes that back.
-fn State.may_save(
-  self,
-  before: State,
-  viewer: Viewer,
-  id: Str,
-  old_row: Private<Job>?,
-  new_row: Private<Job>,
-) -> Bool {
-  job = access.read_row(viewer, new_row) else return false
-  if old_row is some(row) {
-    was = access.read_row(viewer, row) else return false
-    was.model == job.model and was.revision == job.revision and match was.repair.status {
-      :open => true
-      :finished => false
-      :abandoned => takes_back_abandon(viewer, id, before.steps, @steps)
+pub State is saved_state.Stored {
+  keeps_members = true
+
+  fn rules(before: State, after: State, edit tx: Tx) {
+    // A new table won't compile until it's listed here.
+    State { guides: _, invitations: _, jobs: _, steps: _, origins: _ } = after
+
+    guide_rules(before, after, edit tx)
+    invitation_rules(before, after, edit tx)
+    job_rules(before, after, edit tx)
+    history_rules(before, after, edit tx)
+
+    // These would be too slow to check while other writers wait, so they're only proved.
+    if not tx.skips_proof {
+      proved require if before.has_sound_guides() { after.has_sound_guides() }
+      proved require if before.repairs_follow_guides() { after.repairs_follow_guides() }
     }
-  } else {
-    job.revision == @latest_revision(job.model) and @guides.has((job.model, job.revision))
   }
 }
 
+inline fn guide_rules(before: State, after: State, edit tx: Tx) {
+  are_fixed = after.guides.all_old_rows(before.guides, _ => false)
+  kept_fixed = tx.keeps_rule("a published guide never changes", are_fixed)
+  proved require kept_fixed
+
+  by_engineer = after.guides.all_changes(before.guides, (_, _, _) => tx.role >= Role.engineer.rank)
+  tx.guard_rule("only an engineer publishes a guide", by_engineer)
+}
+
+inline fn invitation_rules(before: State, after: State, edit tx: Tx) {
+  by_admin = after.invitations.all_changes(before.invitations, (_, old_row, new_row) => {
+    new_row is none
+      or (old_row is none and new_row?.made_at == tx.now and tx.role >= Role.admin.rank)
+  })
+
+  tx.guard_rule("only an admin makes an invitation, and nobody extends one", by_admin)
+}
+
+inline fn job_rules(before: State, after: State, edit tx: Tx) {
+  are_own = after.jobs.all_changes(before.jobs, (key, _, row) => is_own(tx.user_id, key.0, row))
+  kept_own = tx.keeps_rule("a technician can change only their own repairs", are_own)
+  proved require kept_own
+
+  // Each pass over `jobs` slows the steps of a large repair. So the next two rules share one, and
+  // make their own only to tell which of them was broken.
+  viewer = access.writer_for(tx)
+  both_hold = after.jobs.all_changes(before.jobs, ((_, id), was, row) => {
+    keeps_guide(after, viewer, was, row) and stays_closed(before, after, viewer, id, was, row)
+  })
+
+  kept_guide = tx.keeps_rule(
+    "a repair keeps the guide that was latest when it began",
+    both_hold or after.jobs.all_changes(before.jobs, (_, was, row) => {
+      keeps_guide(after, viewer, was, row)
+    }),
+  )
+  proved require kept_guide
+
+  kept_closed = tx.keeps_rule(
+    "a finished repair never changes, and an abandoned one only by taking back its abandon",
+    both_hold or after.jobs.all_changes(before.jobs, ((_, id), was, row) => {
+      stays_closed(before, after, viewer, id, was, row)
+    }),
+  )
+  proved require kept_closed
+
+  tx.guard_rule(
+    "a technician's repairs are within their quota",
+    after.jobs.count_under(tx.user_id) <= max(max_jobs, before.jobs.count_under(tx.user_id)),
+    message: "You have too many repairs. Delete some that are closed.",
+  )
+}
+
+inline fn history_rules(before: State, after: State, edit tx: Tx) {
+  are_own = after.steps.all_changes(before.steps, (key, _, row) => is_own(tx.user_id, key.0, row))
+    and after.origins.all_changes(before.origins, (key, _, row) => is_own(tx.user_id, key.0, row))
+  kept_own = tx.keeps_rule("a technician can change only their own histories", are_own)
+  proved require kept_own
+
+  viewer = access.writer_for(tx)
+  steps_are_kept = after.steps.all_changes(before.steps, ((owner, id, _), old_row, new_row) => {
+    was = old_row else return true
+    row = new_row else return not after.jobs.has((owner, id))
+    only_takes_back(viewer, was, row)
+  })
+
+  origins_are_kept = after.origins.all_changes(before.origins, (key, old_row, new_row) => {
+    old_row is none or (new_row is none and not after.jobs.has(key))
+  })
+
+  kept_whole = tx.keeps_rule(
+    "a history never loses or rewrites a step, or its origin",
+    steps_are_kept and origins_are_kept,
+  )
+  proved require kept_whole
+}
+
+// The row's key is this user's, and so is the row, unless it was deleted.
+fn is_own<T>(user_id: Str, key_owner: Str, new_row: Private<T>?) -> Bool {
+  key_owner == user_id and (new_row is none or new_row?.owner == user_id)
+}
+
+// A new repair begins on its model's latest guide, and a saved one keeps its model and revision.
+fn keeps_guide(
+  after: State,
+  viewer: Viewer,
+  old_row: Private<Job>?,
+  new_row: Private<Job>?,
+) -> Bool {
+  job = access.read_row(viewer, new_row else return true) else return false
+  if old_row is some(row) {
+    was = access.read_row(viewer, row) else return false
+    was.model == job.model and was.revision == job.revision
+  } else {
+    job.revision == after.latest_revision(job.model) and after.guides.has((job.model, job.revision))
+  }
+}
+
+// A finished repair is never edited, and an abandoned one only by a change that takes back its
+// `abandon`. Either may be deleted.
+fn stays_closed(
+  before: State,
+  after: State,
+  viewer: Viewer,
+  id: Str,
+  old_row: Private<Job>?,
+  new_row: Private<Job>?,
+) -> Bool {
+  if new_row is none { return true }
+  was = access.read_row(viewer, old_row else return true) else return false
+  match was.repair.status {
+    :open => true
+    :finished => false
+    :abandoned => takes_back_abandon(viewer, id, before.steps, after.steps)
+  }
+}
+
+// This judges what `history.take_back` decides, so the two mustn't be merged.
 fn takes_back_abandon(viewer: Viewer, id: Str, before: Steps, after: Steps) -> Bool {
   last = viewer.step_key(id, before.count_under(viewer.key(id)))
   old_row = before.get(last) else return false
@@ -143,92 +258,4 @@ pub fn only_takes_back(viewer: Viewer, old_row: Private<Entry>, new_row: Private
   access.read_row(viewer, old_row) is some(was)
     and access.read_row(viewer, new_row) is some(entry)
     and entry.only_takes_back(was)
-}
-
-pub State is saved_state.Stored {
-  keeps_members = true
-
-  fn rules(before: State, after: State, edit tx: Tx) {
-    // A new table won't compile until it's listed here.
-    State { guides, jobs, steps, origins, invitations } = after
-
-    guides_are_fixed = guides.all_old_rows(before.guides, _ => false)
-    kept_guides_are_fixed = tx.keeps_rule("a published guide never changes", guides_are_fixed)
-    proved require kept_guides_are_fixed
-
-    by_engineer = guides.all_changes(before.guides, (_, _, _) => tx.role >= Role.engineer.rank)
-    tx.guard_rule("only an engineer publishes a guide", by_engineer)
-
-    invited_by_admin = invitations.all_changes(before.invitations, (_, old_row, new_row) => {
-      new_row is none
-        or (old_row is none and new_row?.made_at == tx.now and tx.role >= Role.admin.rank)
-    })
-
-    tx.guard_rule("only an admin makes an invitation, and nobody extends one", invited_by_admin)
-
-    // Each pass over `jobs` costs a step more the larger its repair is, so there are just two.
-    only_own_jobs = jobs.all_changes(before.jobs, ((owner, _), _, row) => {
-      owner == tx.user_id and (row is none or row?.owner == tx.user_id)
-    })
-
-    kept_only_own_jobs =
-      tx.keeps_rule("a technician can change only their own repairs", only_own_jobs)
-    proved require kept_only_own_jobs
-
-    viewer = access.writer_for(tx)
-    jobs_stay_true = jobs.all_changes(before.jobs, ((_, id), old_row, new_row) => {
-      after.may_save(before, viewer, id, old_row, new_row else return true)
-    })
-
-    kept_jobs_stay_true = tx.keeps_rule(
-      "a repair keeps the guide that was latest when it began, and stays closed while that step stands",
-      jobs_stay_true,
-    )
-    proved require kept_jobs_stay_true
-
-    tx.guard_rule(
-      "a technician's repairs are within their quota",
-      jobs.count_under(tx.user_id) <= max(max_jobs, before.jobs.count_under(tx.user_id)),
-      message: "You have too many repairs. Delete some that are closed.",
-    )
-
-    only_own_steps = steps.all_changes(before.steps, ((owner, _, _), _, row) => {
-      owner == tx.user_id and (row is none or row?.owner == tx.user_id)
-    })
-
-    only_own_origins = origins.all_changes(before.origins, ((owner, _), _, row) => {
-      owner == tx.user_id and (row is none or row?.owner == tx.user_id)
-    })
-
-    kept_only_own_histories = tx.keeps_rule(
-      "a technician can change only their own histories",
-      only_own_steps and only_own_origins,
-    )
-    proved require kept_only_own_histories
-
-    steps_are_kept = steps.all_changes(before.steps, ((owner, id, _), old_row, new_row) => {
-      was = old_row else return true
-      if new_row is some(row) {
-        only_takes_back(viewer, was, row)
-      } else {
-        not jobs.has((owner, id))
-      }
-    })
-
-    origins_are_kept = origins.all_changes(before.origins, (key, old_row, new_row) => {
-      old_row is none or (new_row is none and not jobs.has(key))
-    })
-
-    kept_histories = tx.keeps_rule(
-      "a history never loses or rewrites a step, or its origin",
-      steps_are_kept and origins_are_kept,
-    )
-    proved require kept_histories
-
-    // These would be too slow to check while other writers wait, so they're only proved.
-    if not tx.skips_proof {
-      proved require if before.has_sound_guides() { after.has_sound_guides() }
-      proved require if before.repairs_follow_guides() { after.repairs_follow_guides() }
-    }
-  }
 }

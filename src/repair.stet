@@ -1,4 +1,6 @@
 // One repair. Every step goes through `Repair.apply`, whether it's reported, replayed or planned.
+part repair_claims
+
 import server/store
 import ./appliance { Appliance }
 import ./checklist { Checklist, Outcome }
@@ -56,173 +58,24 @@ pub spec fn Repair.follows(self, guide: Guide) -> Bool {
   @appliance.follows(guide) and every target in @targets { guide.parts.has(target) }
 }
 
-// Just the reported number have moved. A set that was never touched starts as its guide says.
-spec fn Repair.has_moved(self, before: Repair, guide: Guide, move: Move, on: OnFasteners) -> Bool {
-  guide.parts.get(on.part) is some(part)
-    and part.fasteners.get(on.fastener) is some(fastener)
-    and @appliance.tally(on.part, on.fastener) is some(tally)
-    and tally.is_after(
-      before.appliance.tally(on.part, on.fastener) else Tally(fastener),
-      move,
-      on.count,
-    )
-}
-
-spec fn Repair.has_replaced(self, before: Repair, guide: Guide, id: Id) -> Bool {
-  @appliance.is_off(id)
-    and before.targets.has(id)
-    and not @targets.has(id)
-    and @new_parts.get(id) is some(times)
-    and times == min((before.new_parts.get(id) else 0) + 1, Int.max_value())
-    and guide.parts.get(id) is some(part)
-    and every test in part.tests { @checklist.tests.get(test) == Outcome.due }
-}
-
 // Takes a step, and returns the compartment that its fasteners went into or came out of. A repair
 // has to be given the same guide at every step.
 pub fn Repair.apply(edit self, guide: Guide, step: Step) -> Place? {
   claim if fails { identical(self, old self) }
-  claim if old @status is not :open { fails }
   claim if (old self).follows(guide) { @follows(guide) }
-  claim if succeeds {
-    match step {
-      :finish => @status is :finished
-      :abandon => @status is :abandoned
-      else => @status is :open
-    }
-  }
 
-  // The way to unfinished work, which Appliance keeps clear, isn't swapped for another.
-  claim @appliance.keeps_ways_of(old @appliance)
-
-  // No part is taken to have come off or gone back, unless this step reports just that.
-  claim every id: Id {
-    if @appliance.is_off(id) != (old @appliance).is_off(id) {
-      match step {
-        :remove(on) => on.part == id and @appliance.is_off(id)
-        :refit(on) => on.part == id and not @appliance.is_off(id)
-        else => false
-      }
-    }
-  }
-
-  // A part comes off only when it's free, and that adds each of its seals and their tests.
-  claim if old @status is :open and step is :remove(on) and guide.parts.get(on.part) is some(part) {
-    if (old @appliance).is_free(on.part, part) { succeeds and @appliance.is_off(on.part) }
-  }
-
-  claim every id: Id {
-    if @appliance.is_off(id) and not (old @appliance).is_off(id) {
-      guide.parts.get(id) is some(part)
-        and (old @appliance).is_free(id, part)
-        and every seal in part.seals { @checklist.owes(guide, seal) }
-    }
-  }
-
-  // A part goes back only if it's good, its seals are new, and it buries no target.
-  claim every id: Id {
-    if (old @appliance).is_off(id) and not @appliance.is_off(id) {
-      not @targets.has(id)
-        and covering.buries_none(guide, old @appliance, @targets, id)
-        and guide.parts.get(id) is some(part)
-        and every seal in part.seals { not @checklist.broken_seals.has(seal) }
-    }
-  }
-
-  // A target leaves the list only when it's dropped, or replaced while it's off. A new part adds
-  // its tests.
-  claim if succeeds and step is :add_target(on) { @targets.has(on.part) }
-  claim every target in old @targets {
-    @targets.has(target) or (step is :drop_target(on) | :replace(on) and on.part == target)
-  }
-
-  claim if succeeds and step is :replace(on) { @has_replaced(old self, guide, on.part) }
-
-  // Opening the appliance makes every test due again, and none passes until it's together.
-  claim if succeeds and step is :unfasten(_) | :drill_out(_) | :remove(_) {
-    @checklist.are_all_due()
-  }
-
-  claim if succeeds and step is :pass_test(_) { @appliance.is_together() }
-
-  // A failure that's reported undoes an earlier pass.
-  claim if succeeds and step is :fail_test(on) { @checklist.tests.get(on.test) == Outcome.failed }
-
-  // A seal is owed until a new one is fitted, and a test until it's reported to have passed.
-  claim every seal in old @checklist.broken_seals {
-    @checklist.broken_seals.has(seal) or (step is :fit_seal(on) and on.seal == seal)
-  }
-
-  claim every test, _ in old @checklist.tests { @checklist.tests.has(test) }
-  claim every test, outcome in @checklist.tests {
-    if outcome is :passed {
-      (old @checklist.tests).get(test) == Outcome.passed
-        or (step is :pass_test(on) and on.test == test)
-    }
-  }
-
-  // A seal that's owed can be fitted. Each one that's fitted is counted, and nothing else is.
-  claim if old @status is :open and step is :fit_seal(on) {
-    succeeds == (old @checklist.broken_seals).has(on.seal)
-  }
-
-  claim if succeeds and step is :fit_seal(on) {
-    @checklist.counts_one_more(old @checklist, on.seal)
-  } else {
-    identical(@checklist.new_seals, old @checklist.new_seals)
-  }
-
-  // A seal can be spoiled just while it's new and a part that has it is off. It's then owed again.
-  claim if old @status is :open and step is :spoil_seal(on) {
-    succeeds
-      == (not (old @checklist.broken_seals).has(on.seal)
-        and any id, part in guide.parts { part.seals.has(on.seal) and (old @appliance).is_off(id) })
-  }
-
-  claim if succeeds and step is :spoil_seal(on) { @checklist.owes(guide, on.seal) }
-
-  // The counts of a set of fasteners change only by a step that names it, and by the number that
-  // it reports.
-  claim if succeeds and step.report() is some((move, on)) { @has_moved(old self, guide, move, on) }
-  claim every part: Id {
-    every fastener: Id {
-      step.names(part, fastener)
-        or @appliance.tally(part, fastener) == (old @appliance).tally(part, fastener)
-    }
-  }
-
-  // A set keeps its compartment for as long as it has one, and that's the one that is named.
+  // These are in repair_claims.stet, under the rule in NOTES.md that each one keeps.
+  claim @moves_only_reported_part(old self, step)
+  claim @takes_off_just_free_parts(old self, guide, step, succeeds)
+  claim @covers_no_unfinished_work(old self, guide)
+  claim @tracks_targets(old self, guide, step, succeeds)
+  claim @counts_fasteners(old self, guide, step, succeeds)
+  claim @tracks_seals(old self, guide, step, succeeds)
+  claim @tracks_tests(old self, step, succeeds)
   claim @trays.has_moved_nothing_since(old @trays)
-  claim if succeeds {
-    match step {
-      :unfasten(on) => result == @trays.place((on.part, on.fastener))
-      :fasten(on) | :lose(on) =>
-        result is not none and result == (old @trays).place((on.part, on.fastener))
-      else => result is none
-    }
-  }
-
-  // Marking a part or lifting its mark changes nothing else, and no other step changes a mark.
-  claim match step {
-    :leave_on(_) | :allow_off(_) => identical(self, Repair { ..old self, left_on: @left_on })
-    else => @left_on == old @left_on
-  }
-
-  // Any of the guide's parts can be marked. It's listed once, after those marked before it.
-  claim if old @status is :open and step is :leave_on(on) {
-    succeeds == guide.parts.has(on.part)
-      and @left_on
-        == if fails or (old @left_on).has(on.part) {
-          old @left_on
-        } else {
-          old @left_on + [on.part]
-        }
-  }
-
-  claim if old @status is :open and step is :allow_off(on) {
-    succeeds == (old @left_on).has(on.part)
-      and if succeeds { @left_on == (old @left_on).filter(id => id != on.part) }
-  }
+  claim if succeeds { @names_compartment(old self, step, result) }
+  claim @tracks_marks(old self, guide, step, succeeds)
+  claim @closes_as_reported(old self, step, succeeds)
 
   if @status is not :open { fail Refusal.closed }
 

@@ -149,28 +149,30 @@ inline fn job_rules(before: State, after: State, edit tx: Tx) {
   kept_own = tx.keeps_rule("a technician can change only their own repairs", are_own)
   proved require kept_own
 
-  // Each pass over `jobs` slows the steps of a large repair. So the next two rules share one, and
-  // make their own only to tell which of them was broken.
+  // Each pass over `jobs` slows the steps of a large repair. So the next two rules share one,
+  // which is proved. They make their own only to tell which of them was broken.
   viewer = access.writer_for(tx)
   both_hold = after.jobs.all_changes(before.jobs, ((_, id), was, row) => {
     keeps_guide(after, viewer, was, row) and stays_closed(before, after, viewer, id, was, row)
   })
 
-  kept_guide = tx.keeps_rule(
-    "a repair keeps the guide that was latest when it began",
-    both_hold or after.jobs.all_changes(before.jobs, (_, was, row) => {
-      keeps_guide(after, viewer, was, row)
-    }),
-  )
-  proved require kept_guide
+  if not tx.skips_proof {
+    proved require both_hold
+  }
 
-  kept_closed = tx.keeps_rule(
-    "a finished repair never changes, and an abandoned one only by taking back its abandon",
-    both_hold or after.jobs.all_changes(before.jobs, ((_, id), was, row) => {
-      stays_closed(before, after, viewer, id, was, row)
-    }),
-  )
-  proved require kept_closed
+  if not both_hold {
+    tx.guard_rule(
+      "a repair keeps the guide that was latest when it began",
+      after.jobs.all_changes(before.jobs, (_, was, row) => keeps_guide(after, viewer, was, row)),
+    )
+
+    tx.guard_rule(
+      "a finished repair never changes, and an abandoned one only by taking back its abandon",
+      after.jobs.all_changes(before.jobs, ((_, id), was, row) => {
+        stays_closed(before, after, viewer, id, was, row)
+      }),
+    )
+  }
 
   tx.guard_rule(
     "a technician's repairs are within their quota",

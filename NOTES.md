@@ -1,7 +1,7 @@
 # Notes
 
 ## Rules that must always hold
-These are in a technician's words. They speak of the steps that stand, which are those that I haven't taken back.
+These are in a technician's words. They speak of the steps that stand, which are those that I haven't taken back. Comments cite them by number, so `grep -rnw 'Rule 4' src` finds the claims on seals.
 
 1. **Taking off.** I'm never told, or allowed, to take a part off while another part blocks it or a fastener holds it.
 2. **Putting back.** I'm never told, or allowed, to put a part back over unfinished work.

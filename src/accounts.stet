@@ -44,6 +44,7 @@ fn invite(caller: UncheckedAdmin, request: Request) -> Response {
 
 // server/members limits these two itself. A bad code is refused before that, but costs one lookup.
 fn join(_: Anyone<NoLimit>, request: Request) -> Response {
+  // Rule 9: nobody joins without using up an invitation.
   claim if succeeds { State.use_invitation returned _ }
 
   // A code that isn't text is as bad as any other.

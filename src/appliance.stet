@@ -35,8 +35,8 @@ pub spec fn Work.follows(self, part: Part) -> Bool {
 }
 
 pub type Appliance { pub readonly work: Map<Id, Work> = Map(), changes: Int = 0 }
-  // Unfinished work is never covered: the way to it is still clear. The parts on that way came off
-  // earlier, so the latest work can always be finished.
+  // Rule 2: unfinished work is never covered, so the way to it is still clear. The parts on that
+  // way came off earlier, so the latest work can always be finished.
   claim every _, work in @work {
     if work.is_unfinished() {
       every blocker in work.way.blocked_by {

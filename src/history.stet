@@ -72,7 +72,8 @@ spec fn replay(guide: Guide, origin: Repair, entries: [Entry], left_out: [Number
   after_step(before, guide, last.step)
 }
 
-// A finished repair never changes, and an abandoned one changes only by taking back its abandon.
+// Rule 12: a finished repair never changes, and an abandoned one changes only by taking back its
+// abandon.
 spec fn may_change(status: Status, entries: [Entry], numbers: [Number]) -> Bool {
   match status {
     :open => true
@@ -93,6 +94,7 @@ pub fn take_back(
   entries: [Entry],
   numbers: [Number],
 ) -> List<Label> {
+  // Rule 10: the repair becomes just what its standing steps make it, if the rules allow them.
   claim succeeds
     == (may_change(old repair.status, entries, numbers)
       and (every number in numbers {
@@ -116,7 +118,7 @@ pub fn take_back(
 
   claim if succeeds and origin.follows(guide) { repair.follows(guide) }
 
-  // Screws that stay in the tray are still where their technician put them.
+  // Rule 5: screws that stay in the tray are still where their technician put them.
   claim repair.trays.has_moved_nothing_since(old repair.trays)
 
   reopens = repair.status is :abandoned

@@ -18,14 +18,17 @@ import ./privacy
 import ./repair_routes
 import ./state { database }
 
-// With the claims in access.stet, this means that a saved repair is only read for its technician.
+// Rule 7: with the claims in access.stet, this means that a saved repair is only read for its
+// technician.
 claim never uses private_rows.read_as except [access.viewer_for, access.writer_for]
 
-// With the claim on `join`, this means that any account but the first admin's takes an invitation.
+// Rule 9: with the claim on `join`, this means that any account but the first admin's takes an
+// invitation.
 claim never uses account.sign_up_with_rules except [accounts.join]
 claim never uses members.add_account except [members.add_admin_from_env]
 
-// Only one route deletes an account, and it has the library check the password of every session.
+// Rule 9: only one route deletes an account, and it has the library check the password of every
+// session.
 claim never uses members.remove_account except [accounts.leave]
 claim before members.delete_account(password_grace: grace) { grace == 0s }
 

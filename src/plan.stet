@@ -14,7 +14,8 @@ pub type Plan {
   pub readonly is_best: Bool,
 }
 
-// No step loosens a marked part or takes it off, unless an earlier one has lifted its mark.
+// Rule 11: no step loosens a marked part or takes it off, unless an earlier one has lifted its
+// mark.
 spec fn respects_marks(steps: [Planned], left_on: [Id]) -> Bool {
   every at, planned in steps {
     if planned.step.part_opened() is some(part) and left_on.has(part) {
@@ -33,7 +34,8 @@ spec fn Plan.only_opens(self, parts: [Id], earlier: [Planned]) -> Bool {
 }
 
 pub fn Plan.new(guide: Guide, repair: Repair) -> Plan {
-  // It panics sooner than return a plan that stops short. That it never has to is only tested.
+  // Rule 6: it panics sooner than return a plan that stops short. That it never has to is only
+  // tested.
   claim if repair.status is :open {
     result.end.status is :finished and result.steps.last()?.step == Step.finish
   }

@@ -1,5 +1,5 @@
-// Proves that a request about one repair reveals nothing of anyone else's, not even by a refusal.
-// Nothing calls this code.
+// Rule 7: a request about one repair reveals nothing of anyone else's, not even by a refusal.
+// This code is only here to prove that, and nothing calls it.
 import error
 import server/http { Response }
 import server/private_rows { Private }

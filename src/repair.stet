@@ -22,7 +22,7 @@ pub type Repair {
   pub readonly trays: Trays,
   pub readonly left_on: List<Id> = [],  // The marked parts, oldest mark first. They may be off.
 }
-  // A set of fasteners has a compartment exactly while some of it is loose.
+  // Rule 5: a set of fasteners has a compartment exactly while some of it is loose.
   claim every (part, fastener), _ in @trays.slots {
     @appliance.tally(part, fastener) is some(tally) and tally.in_tray > 0
   }
@@ -31,14 +31,15 @@ pub type Repair {
       tally.in_tray == 0 or @trays.slots.has((part, fastener))
     }
   }
-  // A finished repair has every part on, and every removed fastener counted back in or replaced.
+  // Rule 3: a finished repair has every part on, and every removed fastener counted back in or
+  // replaced.
   claim if @status is :finished {
     every _, work in @appliance.work {
       not work.is_off
         and every _, tally in work.tallies { tally.removed == tally.counted_back + tally.replaced }
     }
   }
-  // It owes no part, seal or test.
+  // Rule 4: it owes no part, seal or test.
   claim if @status is :finished {
     @targets.is_empty()
       and @checklist.broken_seals.is_empty()
@@ -72,10 +73,12 @@ pub fn Repair.apply(edit self, guide: Guide, step: Step) -> Place? {
   claim @counts_fasteners(old self, guide, step, succeeds)
   claim @tracks_seals(old self, guide, step, succeeds)
   claim @tracks_tests(old self, step, succeeds)
-  claim @trays.has_moved_nothing_since(old @trays)
   claim if succeeds { @names_compartment(old self, step, result) }
   claim @tracks_marks(old self, guide, step, succeeds)
   claim @closes_as_reported(old self, step, succeeds)
+
+  // Rule 5: a set keeps its compartment for as long as it has one.
+  claim @trays.has_moved_nothing_since(old @trays)
 
   if @status is not :open { fail Refusal.closed }
 

@@ -2,7 +2,8 @@
 // these, `self` is the repair after the step, and `is_accepted` is false if the step was refused.
 part of repair
 
-// Rules 1 and 2: no part is taken to have come off or gone back, unless the step reports just that.
+// Rule 1, Rule 2: no part is taken to have come off or gone back, unless the step reports just
+// that.
 spec fn Repair.moves_only_reported_part(self, before: Repair, step: Step) -> Bool {
   every id: Id {
     if @appliance.is_off(id) != before.appliance.is_off(id) {
@@ -168,7 +169,7 @@ spec fn Repair.tracks_seals(
     and refit_waits
 }
 
-// Rules 4 and 8: a test is owed until it's reported to have passed.
+// Rule 4, Rule 8: a test is owed until it's reported to have passed.
 spec fn Repair.tracks_tests(self, before: Repair, step: Step, is_accepted: Bool) -> Bool {
   none_is_dropped = every test, _ in before.checklist.tests { @checklist.tests.has(test) }
   passes_by_report = every test, outcome in @checklist.tests {
@@ -192,8 +193,7 @@ spec fn Repair.tracks_tests(self, before: Repair, step: Step, is_accepted: Bool)
   none_is_dropped and passes_by_report and follows_step
 }
 
-// Rule 5: a step names the compartment that its set has. `has_moved_nothing_since` says that a set
-// keeps that for as long as it has one.
+// Rule 5: a step that puts fasteners in the tray or takes some out names their compartment.
 spec fn Repair.names_compartment(self, before: Repair, step: Step, place: Place?) -> Bool {
   match step {
     :unfasten(on) => place == @trays.place((on.part, on.fastener))

@@ -61,7 +61,7 @@ pub fn State.check_invitation(self, hash: [u8; 32], now: Moment) {
 pub fn State.use_invitation(edit self, hash: [u8; 32], now: Moment) {
   claim succeeds == ((old @invitations).row(hash) is some(it) and now <= it.made_at + 168h)
 
-  // It can't admit a second person, and nobody else's is touched.
+  // Rule 9: it can't admit a second person, and nobody else's is touched.
   claim if succeeds { @invitations.row(hash) is none }
   claim @invitations.differs_only_at(old @invitations, hash)
 
@@ -76,8 +76,8 @@ spec fn State.has_sound_guides(self) -> Bool {
   }
 }
 
-// Each repair's guide is there, and its targets, ways in and counts are that guide's. So are its
-// origin's, and no origin is left over for a new repair to inherit.
+// Rule 7: each repair's guide is there, and its targets, ways in and counts are that guide's. So
+// are its origin's, and no origin is left over for a new repair to inherit.
 spec fn State.repairs_follow_guides(self) -> Bool {
   every key: (Text, Text) {
     (@origins.row(key) is none or @jobs.row(key) is not none) and every reader: Reader {
@@ -126,6 +126,7 @@ pub State is saved_state.Stored {
   }
 }
 
+// Rule 7: no repair's guide changes under it.
 inline fn guide_rules(before: State, after: State, edit tx: Tx) {
   are_fixed = after.guides.all_old_rows(before.guides, _ => false)
   kept_fixed = tx.keeps_rule("a published guide never changes", are_fixed)
@@ -135,6 +136,7 @@ inline fn guide_rules(before: State, after: State, edit tx: Tx) {
   tx.guard_rule("only an engineer publishes a guide", by_engineer)
 }
 
+// Rule 9: each invitation is an admin's.
 inline fn invitation_rules(before: State, after: State, edit tx: Tx) {
   by_admin = after.invitations.all_changes(before.invitations, (_, old_row, new_row) => {
     new_row is none
@@ -144,6 +146,7 @@ inline fn invitation_rules(before: State, after: State, edit tx: Tx) {
   tx.guard_rule("only an admin makes an invitation, and nobody extends one", by_admin)
 }
 
+// Rule 7, Rule 12: a repair is its technician's alone, keeps its guide, and stays closed.
 inline fn job_rules(before: State, after: State, edit tx: Tx) {
   are_own = after.jobs.all_changes(before.jobs, (key, _, row) => is_own(tx.user_id, key.0, row))
   kept_own = tx.keeps_rule("a technician can change only their own repairs", are_own)
@@ -181,6 +184,7 @@ inline fn job_rules(before: State, after: State, edit tx: Tx) {
   )
 }
 
+// Rule 7, Rule 10: a history is its technician's alone, and is kept whole.
 inline fn history_rules(before: State, after: State, edit tx: Tx) {
   are_own = after.steps.all_changes(before.steps, (key, _, row) => is_own(tx.user_id, key.0, row))
     and after.origins.all_changes(before.origins, (key, _, row) => is_own(tx.user_id, key.0, row))

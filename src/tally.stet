@@ -27,6 +27,7 @@ pub type Tally {
   pub readonly counted_back: Int = 0,
   pub readonly replaced: Int = 0,
 }
+  // Rule 3: each fastener is accounted for.
   claim @fastened >= 0 and @seized >= 0 and @in_tray >= 0 and @gone >= 0
   claim @counted_back >= 0 and @replaced >= 0
   claim @fastened + @seized + @in_tray + @gone == @count

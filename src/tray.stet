@@ -21,7 +21,7 @@ pub type Trays {
   // says, which spares every step from saving thousands of these.
   vacated: Map<Label, Place> = Map(),
 }
-  // A slot has one label, so two sets never share it.
+  // Rule 5: a slot has one label, so two sets never share it.
   claim every label, slot in @slots { 0 <= slot < @contents.size and @contents[slot] == label }
 
 pub Trays is store.Row
@@ -36,6 +36,7 @@ pub fn Trays.place(self, label: Label) -> Place? {
   Place { tray: slot / @size + 1, compartment: slot % @size + 1 }
 }
 
+// Rule 5: no two sets are told the same compartment.
 pub proof fn sets_are_kept_apart(trays: Trays, a: Label, b: Label) {
   claim if a != b and trays.place(a) is some(place) { trays.place(b) != place }
 }
@@ -46,6 +47,7 @@ pub spec fn Trays.has_moved_nothing_since(self, before: Trays) -> Bool {
     and every label, slot in before.slots { not @slots.has(label) or @slots[label] == slot }
 }
 
+// Rule 5: a set that hasn't moved is still told the same compartment.
 pub proof fn sets_stay_put(before: Trays, after: Trays, label: Label) {
   require after.has_moved_nothing_since(before)
 

@@ -84,7 +84,8 @@ pub data Instruction { text: Text, step: Step, place: Place? }
 pub data FinalTest { test: Id, instructions: Text, outcome: Outcome }
 
 pub fn outlook(guide: Guide, repair: Repair) -> Outlook {
-  // Someone who skips the tests that are shown as passed skips none that the plan has them run.
+  // Rule 8: someone who skips the tests that are shown as passed skips none that the plan has them
+  // run.
   claim every shown in result.tests {
     every next in result.steps {
       if next.step is :pass_test(on) and on.test == shown.test { shown.outcome is not :passed }

@@ -1,42 +1,114 @@
 # Apart and Together Again
 
-An HTTP service that guides a technician into an appliance and back out. From the maker's guide, it plans what must come off to reach the bad parts, gives each set of screws a tray compartment, and replans when a screw seizes, the targets change or a part is to be left on. It then leads the reassembly, and lists the replacements and final tests. It keeps each repair's history, and a step that was reported by mistake can be taken back.
+This is an HTTP service that guides a repair technician into an appliance and back out again.
+
+The maker's engineers publish a *guide* for each model. It says which parts block which, what fastens each part, and which seals can't be reused. A technician starts a *repair* by naming the bad parts, which are its *targets*. The service then gives a *plan*: what to take off, which tray compartment each set of screws goes in, how it all goes back, and which replacements and final tests that takes.
+
+The technician reports each *step* as it's done. The plan changes when a screw seizes, when another bad part turns up, or when a part is *marked* to be left on. The repair keeps a history of its steps, and one that was reported by mistake can be taken back by a *correction*.
 
 ## Run it
+
+Build the server, and start it with a first admin:
 
     stet build
     ADMIN_NAME=boss ADMIN_PASSWORD='a long password' tmp/main
 
-It listens on `HOST` (127.0.0.1) and `PORT` (8080), and keeps its data in the folder `DATA` (data). In another shell:
+It listens on `HOST` (127.0.0.1) and `PORT` (8080), and keeps its data in the folder `DATA` (data).
+
+## A first repair
+
+This example replaces a washing machine's pump. Run it in another shell, from the project's top, against a server that has no data yet. It needs python3, and curl 7.82 or later. Below each block is what it prints.
+
+**The admin publishes a guide, and invites Ann,** who joins as a technician.
 
 ```sh
 api=127.0.0.1:8080
+call() { curl -s -w '\n' "$@"; }
 field() { python3 -c "import json, sys; print(json.load(sys.stdin)['$1'])"; }
 
-# The maker publishes a guide, and invites a technician.
-boss="Authorization: Bearer $(curl -s $api/login --json '{"name":"boss","password":"a long password"}' | field token)"
-curl -s $api/guides -H "$boss" --json @examples/washer.json
-code=$(curl -s -X POST $api/invitations -H "$boss" | field code)
+token=$(call $api/login --json '{"name":"boss","password":"a long password"}' | field token)
+boss="Authorization: Bearer $token"
+call $api/guides -H "$boss" --json @examples/washer.json
 
-# She joins, and sets out to replace the pump. The plan goes in by the rear panel.
-ann="Authorization: Bearer $(curl -s $api/join --json '{"name":"ann","password":"another password","invitation":"'$code'"}' | field token)"
-repair=$api/repairs/$(curl -s $api/repairs -H "$ann" --json '{"model":"wm-200","targets":["pump"]}' | field id)
-curl -s $repair/plan -H "$ann"
-curl -s $repair/steps -H "$ann" --json '{"action":"unfasten","part":"lid","fastener":"screws","count":2}'
-curl -s $repair/steps -H "$ann" --json '{"action":"remove","part":"lid"}'
-
-# A screw seizes. The plan now goes in by the front, which adds a door boot and its test.
-curl -s $repair/steps -H "$ann" --json '{"action":"seize","part":"rear-panel","fastener":"screws","count":1}'
-curl -s $repair/plan -H "$ann"
-
-# That was a wrong tap. She finds its number and takes it back, and the plan goes by the rear again.
-curl -s $repair/history -H "$ann"
-curl -s $repair/corrections -H "$ann" --json '{"take_back":[3],"reason":"Wrong tap"}'
-
-# The machine is built in, so she tells the plan to leave the rear panel on. It goes by the front.
-curl -s $repair/steps -H "$ann" --json '{"action":"leave_on","part":"rear-panel"}'
-curl -s $repair/plan -H "$ann"
+code=$(call -X POST $api/invitations -H "$boss" | field code)
+token=$(call $api/join --json '{"name":"ann","password":"another password","invitation":"'$code'"}' | field token)
+ann="Authorization: Bearer $token"
 ```
+```text
+{"model":"wm-200","revision":1}
+```
+
+**Ann starts a repair, and reads the top of its plan,** which goes in by the rear panel. Here `plan` prints one field of each item in one of the plan's lists.
+
+```sh
+repair=$api/repairs/$(call $api/repairs -H "$ann" --json '{"model":"wm-200","targets":["pump"]}' | field id)
+plan() {
+  call $repair/plan -H "$ann" |
+    python3 -c "import json, sys; [print(json.dumps(it['$2'])) for it in json.load(sys.stdin)['$1']]"
+}
+
+plan steps text | sed -n 1,4p
+```
+```text
+"Read this before you loosen lid: Unplug the machine. Slide the lid back, then lift it.\nMove the screws (2 x T20-12) from lid to tray 1, compartment 1."
+"Take off lid. Unplug the machine. Slide the lid back, then lift it."
+"Move the screws (4 x T20-12) from rear-panel to tray 1, compartment 2."
+"Take off rear-panel."
+```
+
+**She reports each step as she does it.** A step that can't be right is refused, with the reason.
+
+```sh
+report() { call $repair/steps -H "$ann" --json "$1"; }
+
+report '{"action":"unfasten","part":"lid","fastener":"screws","count":2}'
+report '{"action":"remove","part":"lid"}'
+report '{"action":"remove","part":"pump"}'
+```
+```text
+{"number":1,"status":"open","place":{"tray":1,"compartment":1}}
+{"number":2,"status":"open"}
+{"error":"blocked","message":"pump has no clear way in. rear-panel is still on."}
+```
+
+**She reports a seized screw,** and the plan now goes in by the front.
+
+```sh
+report '{"action":"seize","part":"rear-panel","fastener":"screws","count":1}'
+plan steps text | sed -n 1,2p
+```
+```text
+{"number":3,"status":"open"}
+"Move the hinge-bolts (2 x M6-20) from door to tray 1, compartment 2."
+"Take off door."
+```
+
+**That was a wrong tap, so she takes step 3 back.** No screws have to return to the tray, and the plan goes by the rear again.
+
+```sh
+call $repair/corrections -H "$ann" --json '{"take_back":[3],"reason":"Wrong tap"}'
+plan steps text | sed -n 1p
+```
+```text
+{"returned":[]}
+"Move the screws (4 x T20-12) from rear-panel to tray 1, compartment 2."
+```
+
+**She sees which new parts she needs, and follows the plan to its end.** Each planned step has a `step` to send back. These take the pump off, replace it, put the washer together and pass its tests.
+
+```sh
+plan replacements part_number
+plan steps step | while read -r step; do report "$step"; done | tail -2
+```
+```text
+"PUMP-7"
+"GSK-7"
+"CLAMP-32"
+{"number":19,"status":"open"}
+{"number":20,"status":"finished"}
+```
+
+## Looking after a server
 
 A server holds one maker's guides. Only invited people can join, so invite those you trust. An invited member can still fill the store, after which no technician can record a step (507).
 
@@ -72,6 +144,8 @@ A server holds one maker's guides. Only invited people can join, so invite those
 
 A list takes `?limit=`, and `?from=` with the last page's `next`. A step that breaks a rule gets 409, with an `error` code and a `message`. Send an `idempotency-key` header with each step, so that a retry within a day isn't counted twice.
 
+## Guides, plans and steps
+
 **A guide** is like [examples/washer.json](examples/washer.json). A part can be reached when all of any one of its `ways`' `blocked_by` are off, and one that leaves out `ways` is on the outside. Taking it off disturbs its `seals`, which are never reused, and replacing it calls for its `tests`. Its `fasteners` are reused unless they're `single_use`. The plan gives its `instructions` before it loosens the part, and again when it takes it off. A guide gets 400 `flawed_guide` if it uses a name that it doesn't define, gives two of a part's ways one name, or has a part that can never be reached.
 
 **A plan** lifts as few marks as it can, then drills out as few seized fasteners, and then takes the fewest `minutes`. So it goes a long way round before it drills, and drills before it lifts a mark. Its search stops early if there are too many choices of way, as on a very tangled guide, or with some two dozen targets that each have two ways in. The plan then says `"is_best": false`. It's still safe and complete, but it may drill more, take longer or lift more marks than another plan would.
@@ -93,6 +167,8 @@ A list takes `?limit=`, and `?from=` with the last page's `next`. A step that br
 | `finish`, `abandon` | | Closes the repair |
 
 **A marked part** isn't loosened or taken off by the plan, which goes another way even if that takes longer or means drilling. Whatever has come off it still goes back. You may still report work on it, and its mark then stays. If a mark or a new target leaves no way to a target, that step is still accepted, and the plan begins with an `allow_off` for each marked part that it has to take off. None of those could be left out, even if `is_best` is false.
+
+## Corrections and long histories
 
 **A correction** makes the repair what it would be had only the other steps, which *stand*, been reported. Only its compartments may differ. Sets that stay in the tray don't move, and one that returns gets the compartment that it last had, or else the first empty one. Taking back an `abandon` opens the repair again, and its numbering carries on. A correction that's refused changes nothing, and gets 409 with the first of these that applies:
 

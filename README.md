@@ -192,30 +192,56 @@ A step replays more slowly on a larger guide. At the longest plan's rate, a corr
 
 ## What's proved, and what's tested
 
-Proved, for any guide and any sequence of steps that stand:
+A proof covers every input, where a test covers only those that it tries. `stet prove` checks the proofs, and `stet test --scripts` runs the tests.
+
+### What a technician can rely on
+
+These are proved on any guide, of the steps that you've reported and haven't taken back:
+- You can't take a part off while another blocks it or a fastener holds it, or put one back over unfinished work.
+- You can't finish until every part is on, every fastener that came out is counted back in or replaced, every disturbed seal is new, and every final test has passed.
+- Two sets of fasteners never share a compartment, and a set keeps its own for as long as any of it is in the tray.
+- A correction leaves your repair as the remaining steps would have made it, apart from its compartments.
+- No route reads or changes your repair for anyone else, and its guide never changes.
+
+Each plan is rehearsed under the same rules before you see it. It's only tested that there's always a plan, that it's the best one, and that the server saves and shows just what you reported. The rest of this page says exactly what's proved, and where that stops.
+
+### What's proved of steps and plans
+
+These hold for any guide, and any sequence of steps that stand. A refused step changes nothing.
+
+Parts and targets:
 - A part counts as off, or as back on, only by a step that reports that of that part.
 - A part comes off only when one of its ways in is clear, and as many of its fasteners are out as the guide lists. In an open repair, such a part is never refused.
 - While a part is off or lacks a fastener, the way by which it was reached stays clear. A part doesn't go back while it's a target or has a broken seal.
 - Nothing goes back in front of a target, touched or not and however deep, unless the target or a part in between would still have a clear way in.
+- A target leaves the list only when it's dropped, or replaced while it's off. Replacing a part adds its tests.
+
+Fasteners and trays:
 - A step moves just the number of fasteners that it reports, of just the set that it names. One that the guide calls single-use is never counted back. In a finished repair, every part is on, and every removed fastener was counted back in or replaced.
 - A set of fasteners has a compartment exactly while some of it is in the tray. It keeps that compartment and shares it with no other set. A step that puts some in or takes some out names that compartment.
-- A target leaves the list only when it's dropped, or replaced while it's off. Replacing a part adds its tests.
+
+Seals and final tests:
 - Taking a part off adds each of its seals and their tests. A seal is owed until a new one is reported, and a test is never dropped.
 - A seal that's owed can be reported as fitted. Each one that's fitted is counted once, and no other step changes a count of seals. In an open repair, a seal can be spoiled exactly when it isn't owed and a part that has it is off, and it's then owed again, with its test.
 - A test passes only when that's reported with the appliance together. Taking out a part or a fastener makes every test due again, and a reported failure undoes a pass. A finished repair owes no part or seal, and has passed all of its tests.
 - A plan never shows a test as passed if one of its steps runs that test.
+
+Marks:
 - In an open repair, any of the guide's parts can be marked, and any mark lifted. A marked part is listed once, after those marked before it. Those two steps change nothing but the marks, and no other step changes a mark.
 - A plan never loosens a marked part or takes it off, unless one of its earlier steps lifts that mark. That each mark it lifts is needed is only tested.
-- A refused step changes nothing.
 
-Proved of a correction, given the repair's history and how it was before step 1:
+### What's proved of a correction
+
+These hold given the repair's history, and how it was before step 1.
 - It gets `closed` exactly when the repair is finished, or is abandoned and keeps its `abandon`.
 - Otherwise it's allowed exactly when the steps to take back all stand and the rules allow each of the remaining steps in its turn. One that's refused leaves the repair unchanged.
 - If it gets `step_depends`, that names the first remaining step that the rules would refuse.
 - Apart from its compartments, the corrected repair is exactly what the remaining steps make it.
 - It never moves a set that stays in the tray. Afterward, each set in the tray has a compartment to itself, and no other set has one.
 
-Proved of the stored data, trusting the library's sign-in and store:
+### What's proved of the stored data
+
+These trust the library's sign-in and store.
 - A join succeeds only by using up an invitation, and no other route signs anyone up with a password. An invitation can be used once, at any time until it's seven days old.
 - No route but `DELETE /me` deletes an account, and the library is never told to spare a new session its password. That a missing or wrong password is refused is only tested.
 - No route changes a published guide, or saves one that uses a name it doesn't define or has a part that can't be reached.
@@ -225,7 +251,8 @@ Proved of the stored data, trusting the library's sign-in and store:
 - No route reads or changes a repair or its history for anyone but its technician.
 - No reply or refusal from the six routes under `/repairs/:id` gives anything away about anyone else's repairs or histories. One case is only tested: that `GET /repairs/:id/history` gives nothing away about other histories.
 
-Where those proofs stop:
+### Where the proofs stop
+
 - They don't promise that a request succeeds. A step or a correction that the rules allow can still fail, if the store is full (507), time runs out (422, at the sizes above) or the code panics (500).
 - They're about the repair and the plan as the server holds them. That a new repair gets the targets that were sent, and that the replies show the real targets, marks, parts, counts, compartments and planned steps, is only tested.
 - That guides are sound and that repairs follow them is proved from an empty store, and isn't checked as the server runs.
@@ -233,9 +260,13 @@ Where those proofs stop:
 - They don't show that a join looks up the code that was sent, at the right time, or that a join which fails leaves no account and keeps its code. That's only tested.
 - The proof that replies give nothing away trusts each route to pass on its real caller, and says nothing of how long a reply takes.
 
-Checked on every call: each plan is rehearsed to a finished repair under those rules before it's offered, only an engineer or an admin can save a guide, only an admin can make an invitation, nobody can extend one, and a technician stays within their quota.
+### What's checked on every call
 
-Only tested:
+Each plan is rehearsed to a finished repair, under the rules above, before it's offered. The store checks that only an engineer or an admin saves a guide, that only an admin makes an invitation and nobody extends one, and that a technician stays within their quota.
+
+### What's only tested
+
+Tests, and no proofs, show these things:
 - That there's always a plan, and that it lifts the fewest marks, then drills least, and is then the quickest. It's compared with trying every set of parts, on six-part guides that are untouched, half open or have seized screws or marks.
 - That each mark that a plan lifts is needed, even when its search is cut short, and that a mark which was lifted leaves the plan as it was.
 - That every step that the rules allow is accepted, and that a plan lists the right replacements and tests. Random repairs are compared with a separate model that was written from the spec.
@@ -245,4 +276,4 @@ Only tested:
 - That the list of repairs gives nothing away about anyone else's.
 - That a refused code gives away no name, and that no code is logged or saved.
 - That the plan gives a part's instructions before any work on it.
-- The HTTP replies and the plan's wording, and what survives crashes, retries, and simultaneous steps, corrections or joins.
+- That the HTTP replies and the plan's wording are right, and that nothing is lost or done twice through crashes, retries, or simultaneous steps, corrections or joins.

@@ -6,7 +6,8 @@ import server/request_search
 import server/scenarios { TestClient, as_user }
 import ./samples { each_kind_of_step, lid_off, washer_json }
 import ./scenes/helpers {
-  join, leave, log_in, new_code, path_of, publish, report, sign_up, start_repair, take_back,
+  join, leave, log_in, new_code, path_of, publish, report, set_role, sign_up, start_repair,
+  take_back,
 }
 
 const admin_settings: List<Text> = ["ADMIN_NAME=boss", "ADMIN_PASSWORD=boss password"]
@@ -42,8 +43,7 @@ fn set_up_customer(name: Str) -> Customer {
   expect report(owner, new_job_of(owner), each_kind_of_step).text_at("status") == "finished"
 
   joined = join("former-{name}", new_code())
-  role_path = "/members/{joined.text_at("id")}/role"
-  expect log_in("boss").put(role_path, `{"role":"engineer"}`).status() == 204
+  expect set_role(log_in("boss"), joined.text_at("id"), "engineer").status() == 204
   expect leave(as_user("former-{name}").with_login(joined)).status() == 204
 
   Customer {

@@ -1,11 +1,11 @@
 // Roles, the list of members, logging out, and deleting an account.
 import json
-import server/scenarios {
-  Reply, TestClient, anonymous, kill, day, move_clock, start, stored_rows, wait,
-}
+import server/scenarios { TestClient, anonymous, day, kill, move_clock, start, stored_rows, wait }
 import ../main { with_server }
 import ../samples { washer_json }
-import ./helpers { can_log_in, is_refused, join, leave, log_in, new_code, sign_up, with_repair }
+import ./helpers {
+  can_log_in, is_refused, join, leave, log_in, new_code, set_role, sign_up, with_repair,
+}
 
 // None of these has Ann's password.
 const wrong_bodies: List<Text> = [
@@ -21,10 +21,6 @@ const wrong_bodies: List<Text> = [
   `{"password":"ann password "}`,
   `{"password":"ann password\u0000"}`,
 ]
-
-fn set_role(caller: TestClient, id: Str, role: Str) -> Reply {
-  caller.put("/members/{id}/role", json.object().put("role", role).finish())
-}
 
 // The members whom an admin is shown, as in "ann technician". Each page has `limit`.
 fn listed_members(admin: TestClient, limit: Int = 50) -> List<Text> {

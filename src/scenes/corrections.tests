@@ -3,7 +3,6 @@ import json
 import tasks
 import server/scenarios { kill, minute, power_loss, start, stored_rows, wait }
 import ../samples { lid_off, rear_off, steps }
-import ../step { Step }
 import ./helpers { correct, follow_plan, is_refused, planned_tests, report, take_back, with_repair }
 
 test "a correction needs 1 to 50 different steps and a reason, or it changes nothing"

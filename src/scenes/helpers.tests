@@ -35,6 +35,10 @@ pub fn leave(member: TestClient) -> Reply {
   member.call("DELETE", "/me", "password={member.name}+password", :form)
 }
 
+pub fn set_role(caller: TestClient, id: Str, role: Str) -> Reply {
+  caller.put("/members/{id}/role", json.object().put("role", role).finish())
+}
+
 // Guides and new repairs
 
 // The admin publishes it.
@@ -131,8 +135,7 @@ pub fn planned_tests(technician: TestClient, path: Str) -> Text {
     .join(", ")
 }
 
-// Sends back each plan's first step, until all but `steps_left` of the first plan's number are
-// done.
+// Sends back each new plan's first step, and stops `steps_left` steps short of the end.
 pub fn follow_plan(technician: TestClient, path: Str, steps_left: Int = 0) {
   for _ in 0..technician.get("{path}/plan").int_at("steps.size") - steps_left {
     next = technician.get("{path}/plan").json_at("steps.0.step")

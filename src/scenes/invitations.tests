@@ -7,7 +7,7 @@ import server/scenarios {
 }
 import ../main { with_server }
 import ../samples { Few }
-import ./helpers { can_log_in, is_refused, join, leave, log_in, new_code }
+import ./helpers { can_log_in, is_refused, join, leave, log_in, new_code, set_role }
 
 const joiners: List<Text> = ["ann", "bo"]
 
@@ -18,11 +18,11 @@ test "only an admin gets an invitation's code" with scenarios {
     expect anonymous().post("/invitations", "").status() == 401
     expect ann.post("/invitations", "").status() == 403
 
-    role_path = "/members/{joined.text_at("id")}/role"
-    expect boss.put(role_path, `{"role":"engineer"}`).status() == 204
+    id = joined.text_at("id")
+    expect set_role(boss, id, "engineer").status() == 204
     expect ann.post("/invitations", "").status() == 403
 
-    expect boss.put(role_path, `{"role":"admin"}`).status() == 204
+    expect set_role(boss, id, "admin").status() == 204
     invited = ann.post("/invitations", "")
     expect invited.status() == 201
     expect invited.text_at("code").size >= 32 and invited.text_at("code") != new_code()

@@ -95,5 +95,8 @@ pub fn others_steps_change_no_reply(
   }
 
   after = outcome_of(state, viewer, id, ask)
+
+  // Taking one route at a time spares the prover a long search.
+  prove identical(before, after) by { cases ask }
   proof_only(identical(before, after))
 }
